@@ -1,0 +1,16 @@
+test "case and spacing don't matter" {
+  expect parse("  JOIN  Miso\tAnn-2 ") == :join("miso", "ann-2")
+}
+
+test "a name is a short word that can't disturb a terminal" {
+  longest = "a".repeat(20)
+  expect parse("join {longest} {longest}") == :join(longest, longest)
+
+  bad = each("", "ann lee", "ann:", "a\x1b[2J", "zoë", "a".repeat(21))
+  expect parse("join miso {bad}") fails :bad_name
+  expect parse("join {bad} ann") fails :bad_name
+}
+
+test "anything else isn't a command" {
+  expect parse(each("", "dance", "leave now")) fails :unknown_command
+}

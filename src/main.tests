@@ -1,0 +1,88 @@
+// These tests run the real main on a simulated network and clock.
+import tasks
+import server/scenarios { checkpoint, close, send_sigterm, wait, write_bytes }
+
+with scenarios
+
+fn with_server(scenario: fn()) {
+  scenarios.run(main, settings: ["--listen", "127.0.0.1:8090"], scenario)
+}
+
+// Sends a line on the named connection, which stays open, and returns what arrives within a second.
+fn send(connection: Str, line: Str) -> Text {
+  write_bytes(connection, "{line}\n", 1s).bytes().utf8_lossy()
+}
+
+fn receive(connection: Str) -> Text { write_bytes(connection, "", 1s).bytes().utf8_lossy() }
+
+// Seats these players at one bowl, each on a connection of the same name, and reads their
+// greetings.
+fn gather(names: [Str]) {
+  for name in names { _ = send(name, "join miso {name}") }
+  for name in names { _ = receive(name) }
+}
+
+test "players see who comes to their own bowl, and who goes" {
+  with_server(() => {
+    expect receive("ann").starts_with("Welcome to Ferry Across the Soup.")
+    expect send("ann", "join miso ann") == "ann sits down. At this bowl: ann.\n"
+    expect send("other", "join borscht ann").ends_with("At this bowl: ann.\n")
+    expect send("bob", "join miso bob\r").ends_with("At this bowl: ann, bob.\n")
+    expect send("bob", "leave") == "bob leaves the bowl.\n"
+    expect receive("ann") == "bob sits down. At this bowl: ann, bob.\nbob leaves the bowl.\n"
+    expect receive("other") == ""
+  })
+}
+
+test "a mistake gets a hint, and the player can go on" {
+  with_server(() => {
+    gather(["ann"])
+    expect send("ann", "join miso anna") == "Sorry: you're already at a bowl.\n"
+    expect send("ann", "dance").starts_with("Sorry: that isn't a command.")
+    expect send("ann", "") == ""
+    expect send("bob", "leave").ends_with("Sorry: sit down first, with join BOWL NAME.\n")
+    expect send("bob", "join miso ANN") == "Sorry: somebody at that bowl has that name.\n"
+    expect send("bob", "join miso bob") == "bob sits down. At this bowl: ann, bob.\n"
+  })
+}
+
+test "six players who arrive at once get five places" {
+  with_server(() => {
+    replies = simulate(only: [], () => tasks.map_index(6, i => send("p{i}", "join miso p{i}")))
+    expect replies.count(reply => reply.ends_with("Sorry: that bowl is full.\n")) == 1
+  })
+}
+
+test "however a connection ends, its place is freed" {
+  with_server(() => {
+    gather(["ann", "bob", "cy", "di", "ed"])
+    close("bob")
+    expect receive("ann") == "bob leaves the bowl.\n"
+    expect send("cy", "quit").ends_with("Goodbye.\n")
+    expect send("di", "x".repeat(300)).ends_with("That line is too long. Goodbye.\n")
+    wait(29m)
+    expect send("ann", "") == "cy leaves the bowl.\ndi leaves the bowl.\n"
+    wait(2m)
+    expect receive("ed").ends_with("You've been quiet for too long. Goodbye.\n")
+    expect receive("ann") == "ed leaves the bowl.\n"
+  })
+}
+
+test "a web page can't play through its visitor's browser" {
+  with_server(() => {
+    gather(["ann"])
+    expect write_bytes("page", "POST / HTTP/1.1\r\n\r\njoin miso eve\n", 1s).is_closed()
+    expect receive("ann") == ""
+  })
+}
+
+test "a shutdown says goodbye, and doesn't wait for idle players" {
+  with_server(() => {
+    gather(["ann"])
+    since = checkpoint()
+    send_sigterm()
+    expect since.exit_codes() == [0]
+    expect checkpoint().at - since.at < 1000
+    expect receive("ann") == "The kitchen is closing. Goodbye.\n"
+  })
+}

@@ -1,0 +1,99 @@
+// The state that all connections share: the bowls, and what each client has yet to be sent. A
+// change runs on a draft, so if it fails or panics, the state stays as it was.
+import shared_state { SharedState, Table, Tx, Visitor }
+import tasks
+import ./bowl { Bowl, ClientId, Message }
+import ./command { Command, Name }
+
+pub const max_outbox_size = 32 << 10  // A client that falls further behind is disconnected.
+const output_added = tasks.Notify.new()
+
+pub shared port Shared = SharedState<State>
+
+// What a client has yet to be sent. If `is_last` is set, its connection ends after that.
+pub data Outbox { text: Text = "", is_last: Bool = false }
+
+data Client { outbox: Outbox = Outbox {}, bowl: Name? = none }
+
+// A bowl lasts only while a client sits at it, so the listener's limit on connections bounds both
+// tables.
+pub type State {
+  clients: Table<ClientId, Client> = Table(),
+  bowls: Table<Name, Bowl> = Table(),
+  connections_so_far: Int = 0,
+}
+
+pub type Refusal = already_seated | not_seated
+
+fn State.visit_tables(edit self, edit visitor: Visitor) {
+  @clients.visit(edit visitor)
+  @bowls.visit(edit visitor)
+}
+
+pub fn new() -> SharedState<State> { shared_state.new(State {}, State.visit_tables) }
+
+// Wakes when there's something in this client's outbox.
+pub fn output_for(id: ClientId) -> tasks.Notify { output_added.derive(id.number) }
+
+pub fn State.connect(edit self) -> ClientId {
+  @connections_so_far += 1
+  id = ClientId { number: @connections_so_far }
+  @clients.put(id, Client {})
+  id
+}
+
+// It's safe to call this twice, as a cleanup may.
+pub fn State.disconnect(edit self, edit tx: Tx, id: ClientId) {
+  if @clients.get(id)?.bowl is some(bowl_name) { @deliver(edit tx, @leave(id, bowl_name)) }
+  @clients.remove(id)
+}
+
+pub fn State.run(edit self, edit tx: Tx, id: ClientId, command: Command) {
+  messages = match command {
+    :join(bowl_name, name) => @join(id, bowl_name, name)
+    :leave => @leave(id, @bowl_name_of(id))
+    :quit => {
+      @tell(edit tx, id, "Goodbye.\n")
+      @clients.at_to_edit(id).outbox.is_last = true
+      return
+    }
+  }
+
+  @deliver(edit tx, messages)
+}
+
+fn State.bowl_name_of(self, id: ClientId) -> Name {
+  @clients.at(id).bowl else fail Refusal.not_seated
+}
+
+fn State.join(edit self, id: ClientId, bowl_name: Name, name: Name) -> List<Message> {
+  if @clients.at(id).bowl is not none { fail Refusal.already_seated }
+  messages = @bowls.get_or_insert(bowl_name, Bowl.new()).join(id, name)
+  @clients.at_to_edit(id).bowl = bowl_name
+  messages
+}
+
+fn State.leave(edit self, id: ClientId, bowl_name: Name) -> List<Message> {
+  messages = @bowls.at_to_edit(bowl_name).leave(id)
+  if @bowls.at(bowl_name).is_empty() { @bowls.remove(bowl_name) }
+  @clients.at_to_edit(id).bowl = none
+  messages
+}
+
+fn State.deliver(edit self, edit tx: Tx, messages: [Message]) {
+  for message in messages { @tell(edit tx, message.to, message.text) }
+}
+
+pub fn State.tell(edit self, edit tx: Tx, id: ClientId, text: Str) {
+  edit outbox = @clients.at_to_edit(id).outbox
+  if outbox.is_last { return }
+  outbox.is_last = outbox.text.size + text.size > max_outbox_size
+  outbox.text.add(if outbox.is_last { "You fell too far behind. Goodbye.\n" } else { text })
+  tx.wake_all(output_for(id))
+}
+
+pub fn State.has_output(self, id: ClientId) -> Bool { not @clients.at(id).outbox.text.is_empty() }
+
+pub fn State.take_outbox(edit self, id: ClientId) -> Outbox {
+  replace(edit @clients.at_to_edit(id).outbox, Outbox {})
+}

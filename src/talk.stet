@@ -1,0 +1,90 @@
+// Handles one connection: it sends what's in the client's outbox, and runs each line that it reads.
+import net
+import shared_state
+import tasks
+import server/listener
+import ./bowl { ClientId }
+import ./command { ParseError, max_name_size }
+import ./state { Shared }
+
+const max_line_size = 256
+
+pub const options: listener.Options = listener.Options {
+  idle_timeout: 30m,  // Players stop to think, and wait for their friends.
+  shutdown_timeout: 4s,
+  files_per_connection: 0,
+  memory_per_connection: 20_480 + 2 * state.max_outbox_size,
+  limits: tasks.Limits { cpu: :per_slice(10s), memory: 4 << 20 },
+}
+
+const welcome = "Welcome to Ferry Across the Soup. To sit down, type: join BOWL NAME\n"
+
+// However the connection ends, its Session is dropped, and that frees the player's place.
+unique type Session { id: ClientId } cleanup disconnect(id)
+
+fn disconnect(id: ClientId) {
+  shared_state.change(Shared, (state, tx) => state.disconnect(edit tx, id))
+}
+
+pub fn handle_connection(edit connection: listener.Connection) {
+  session = Session { id: shared_state.change(Shared, (state, _) => state.connect()) }
+  connection.send(welcome)
+  loop {
+    outbox = shared_state.change(Shared, (state, _) => state.take_outbox(session.id))
+    connection.send(outbox.text)
+    if outbox.is_last { return }
+
+    connection.mark_idle()  // A shutdown doesn't wait for a connection that is between requests.
+    line = connection.read_line_or(
+      max_line_size,
+      state.output_for(session.id),
+      () => shared_state.read(Shared, state => state.has_output(session.id)),
+    ) else continue
+
+    run_line(session.id, line.utf8_lossy())
+  }
+}
+
+// People mistype, so a bad line gets a hint and the connection stays open.
+fn run_line(id: ClientId, line: Str) {
+  if line.is_blank() { return }
+  shared_state.change(Shared, (state, tx) => state.run(edit tx, id, command.parse(line))) catch e {
+    reason = match e {
+      ParseError(error) => explain_parse_error(error)
+      state.Refusal(refusal) => explain_state_refusal(refusal)
+      bowl.Refusal(refusal) => explain_bowl_refusal(refusal)
+    }
+
+    shared_state.change(Shared, (state, tx) => state.tell(edit tx, id, "Sorry: {reason}\n"))
+  }
+}
+
+fn explain_parse_error(error: ParseError) -> Text {
+  match error {
+    :unknown_command => "that isn't a command."
+    :bad_name => "type join BOWL NAME, each up to {max_name_size} of a-z, 0-9 and -."
+  }
+}
+
+table explain_state_refusal(refusal: state.Refusal) -> Text {
+  :already_seated => "you're already at a bowl."
+  :not_seated     => "sit down first, with join BOWL NAME."
+}
+
+table explain_bowl_refusal(refusal: bowl.Refusal) -> Text {
+  :name_taken => "somebody at that bowl has that name."
+  :bowl_full  => "that bowl is full."
+}
+
+// The listener calls this whenever a connection ends, unless handle_connection returned normally.
+pub fn send_goodbye(socket: net.Conn, reason: listener.EndReason) {
+  text = match reason {
+    :full => "The kitchen is full. Try again later.\n"
+    :draining => "The kitchen is closing. Goodbye.\n"
+    :idle => "You've been quiet for too long. Goodbye.\n"
+    :too_long => "That line is too long. Goodbye.\n"
+    :stopped(_) | :closed | :aborted => return
+  }
+
+  _ = Net.write(socket, text)
+}
