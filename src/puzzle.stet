@@ -1,0 +1,138 @@
+// Invents puzzles. Chance proposes the conditions, and `Puzzle.of` decides whether they'll do.
+import random { Rng }
+import ./solver
+import ./soup { Condition, Group, Passenger, Position, goal, is_crossing, reached_by }
+
+pub const min_players = 2
+pub const max_players = 5
+
+// Nobody knows all the conditions, so a crew needs turns for finding them out. Simulated crews that
+// only remember what was refused, and deduce nothing, win about half their games with this many.
+const spare_turns_per_player = 5
+
+// With no conditions, a crossing takes this many trips. A puzzle that's as easy would be dull.
+const trips_without_conditions = 5
+
+pub type PlayerCount = Int where min_players <= it <= max_players
+
+pub type Puzzle {
+  pub readonly players: PlayerCount,
+  pub readonly conditions: List<Condition>,  // the first seat's hand, then the second's, and so on
+  pub readonly shortest: List<Group>,
+  pub readonly turn_limit: Int,
+}
+  claim @conditions.size == @players * hand_size(@players)
+
+  // It can be solved within its turn limit.
+  claim reached_by(@conditions, @shortest) == goal and @shortest.size <= @turn_limit
+
+  // The shortest crossing really is the shortest.
+  claim every other: List<Group> {
+    if reached_by(@conditions, other) == goal { @shortest.size <= other.size }
+  }
+
+  // Every condition rules out some otherwise legal crossing.
+  claim every at in 0..@conditions.size { rules_out_a_crossing(@conditions, at, @turn_limit) }
+
+spec fn rules_out_a_crossing(conditions: [Condition], at: Int, max_trips: Int) -> Bool {
+  0 <= at < conditions.size and any loads: List<Group> {
+    loads.size <= max_trips
+      and reached_by(conditions.without(at), loads) == goal
+      and reached_by(conditions, loads) != goal
+  }
+}
+
+fn hand_size(players: PlayerCount) -> Int {
+  if players == 2 { 3 } else { 2 }
+}
+
+// The conditions that only the player in this seat is shown.
+pub fn Puzzle.hand(self, seat: Int) -> [Condition] {
+  require 0 <= seat < @players
+  claim result.size >= 2 and every condition in result { @conditions.has(condition) }
+
+  size = hand_size(@players)
+  @conditions[seat * size..(seat + 1) * size]
+}
+
+// Returns none unless the conditions can be dealt evenly, leave a way across, and all matter.
+pub fn Puzzle.of(players: PlayerCount, conditions: [Condition]) -> Puzzle? {
+  claim if result is some(puzzle) {
+    puzzle.players == players and puzzle.conditions == conditions
+  }
+
+  if conditions.size != players * hand_size(players) { return none }
+  shortest = try solver.shortest_crossing(conditions)
+  turn_limit = shortest.size + spare_turns_per_player * players
+  for at in 0..conditions.size {
+    invariant every done in 0..at { rules_out_a_crossing(conditions, done, turn_limit) }
+
+    if not matters(conditions, at, turn_limit) { return none }
+  }
+
+  Puzzle { players, conditions, shortest, turn_limit }
+}
+
+fn matters(conditions: [Condition], at: Int, max_trips: Int) -> Bool {
+  require 0 <= at < conditions.size
+  claim if result { rules_out_a_crossing(conditions, at, max_trips) }
+
+  var others = copy conditions
+  _ = others.remove(at)
+  loads = crossing_that_breaks(conditions[at], others) else return false
+  loads.size <= max_trips and is_crossing(others, loads) and not is_crossing(conditions, loads)
+}
+
+// Looks for a short crossing that keeps the other conditions, but not this one. The rules are the
+// same on both rims and in both directions. So the way on from a position to the goal is the way
+// from the start to its mirror image, taken backward.
+fn crossing_that_breaks(condition: Condition, others: [Condition]) -> List<Group>? {
+  routes = solver.shortest_routes(others)
+  crossings: List<List<Group>> = routes.filter_map((position, route) => {
+    if not condition.forbids(position.left) { return none }
+    mirrored = try routes.get(Position { ..position, spoon: position.spoon.opposite() })
+    route + mirrored.reversed()
+  })
+
+  crossings.min_by(loads => loads.size)
+}
+
+pub fn invent(edit rng: Rng, players: PlayerCount) -> Puzzle {
+  claim result.players == players
+
+  loop {
+    conditions = draw_conditions(edit rng, players * hand_size(players))
+    if Puzzle.of(players, conditions) is some(puzzle)
+        and puzzle.shortest.size > trips_without_conditions {
+      return puzzle
+    }
+  }
+}
+
+// Draws up to `count` conditions that leave a way across. Each is about a different pair.
+fn draw_conditions(edit rng: Rng, count: Int) -> List<Condition> {
+  var pairs = List<(Passenger, Passenger)>(), conditions = List<Condition>()
+  for at, first in Passenger.all {
+    for second in Passenger.all[..at] { pairs.push((first, second)) }
+  }
+
+  rng.shuffle(edit pairs)
+  for (first, second) in pairs {
+    if conditions.size == count { break }
+    conditions.push(draw_condition(edit rng, first, second))
+    if solver.shortest_crossing(conditions) is none { _ = conditions.pop() }
+  }
+
+  rng.shuffle(edit conditions)  // Those drawn last are the mildest, and shouldn't go to one seat.
+  conditions
+}
+
+fn draw_condition(edit rng: Rng, first: Passenger, second: Passenger) -> Condition {
+  (victim, neighbor) = if rng.chance(0.5) { (first, second) } else { (second, first) }
+  bystanders = Passenger.all.filter(each => each != first and each != second)
+  Condition {
+    victim,
+    neighbor,
+    protector: if rng.chance(0.8) { rng.choice(bystanders) } else { none },
+  }
+}

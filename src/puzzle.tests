@@ -1,0 +1,65 @@
+import ./model { Rule }
+
+fn as_rules(conditions: [Condition]) -> List<Rule> {
+  conditions.map(condition => Rule {
+    victim: condition.victim.name,
+    neighbor: condition.neighbor.name,
+    protector: condition.protector.map(protector => "{protector.name}"),
+  })
+}
+
+fn invented(seed: Int, players: PlayerCount) -> Puzzle {
+  var rng = random.new(seed)
+  invent(edit rng, players)
+}
+
+test "a plain search agrees that each puzzle keeps the spec's promises" {
+  puzzle = invented(each(0..5), each(2, 3, 4, 5))
+  rules = as_rules(puzzle.conditions)
+  expect model.solve(rules)?.size == puzzle.shortest.size
+  expect 5 < puzzle.shortest.size <= puzzle.turn_limit
+  for rule in rules {
+    loads = model.solve(rules.filter(other => other != rule), rule) else panic("it doesn't matter")
+    expect loads.size <= puzzle.turn_limit
+  }
+}
+
+test "every condition goes to just one player" {
+  puzzle = invented(each(0..5), each(2, 3, 4, 5))
+  hands = List.filled_by(puzzle.players, seat => copy puzzle.hand(seat))
+  expect hands.flat_map(hand => hand) == puzzle.conditions
+  expect Set.of(puzzle.conditions).size == puzzle.conditions.size
+}
+
+test "puzzles vary" {
+  puzzles = List.filled_by(30, seed => invented(seed, 3))
+  expect Set.of(puzzles.map(puzzle => puzzle.conditions)).size == 30
+  expect Set.of(puzzles.map(puzzle => puzzle.shortest.size)).size > 1
+}
+
+test "a puzzle is refused if a condition adds nothing, or a hand is short, or it has no solution" {
+  good = invented(1, 3).conditions
+  expect Puzzle.of(3, good) is not none
+  expect Puzzle.of(3, good[..5] + [good[0]]) is none
+  expect Puzzle.of(3, good[..5]) is none
+
+  three_pairs = [
+    Condition { victim: :pea, neighbor: :crouton },
+    Condition { victim: :dumpling, neighbor: :carrot },
+    Condition { victim: :noodle, neighbor: :leek },
+  ]
+  expect Puzzle.of(3, good[..3] + three_pairs) is none
+}
+
+// `invent` tries until it succeeds, and holds up the server while it does.
+test "at least one draw in five makes a puzzle" {
+  players: PlayerCount = each(2, 3, 4, 5)
+  var rng = random.new(7), accepted = 0
+  for _ in 0..100 {
+    puzzle =
+      Puzzle.of(players, draw_conditions(edit rng, players * hand_size(players))) else continue
+    if puzzle.shortest.size > trips_without_conditions { accepted += 1 }
+  }
+
+  expect accepted >= 20
+}
