@@ -1,0 +1,142 @@
+// One game: the captain proposes a load, the others answer, and the soup cools.
+import ./puzzle { Puzzle }
+import ./soup { Group, Position, goal, reached_by, start, trip }
+
+pub const spill_cost = 2
+
+// Seats are numbered from 0.
+pub type Seat = Int
+
+// Who said no isn't kept, and nor is how many did, so neither can be given away.
+pub type Ballot { pub readonly load: Group, pub readonly waiting_for: List<Seat>, has_no: Bool }
+
+// A load spills if everybody said yes, but it breaks a condition.
+pub type Verdict = sailed | voted_down | spilled
+
+// What came of a turn. `left` is who the load left behind, or would have.
+pub data Report { verdict: Verdict, load: Group, left: Group }
+
+pub type Outcome = across | cold
+
+pub type Refusal = game_over | not_captain | vote_under_way | too_heavy | wrong_rim | not_asked
+
+pub type Game {
+  pub readonly puzzle: Puzzle,
+  pub readonly position: Position = start,
+  pub readonly sailed: List<Group> = [],
+  pub readonly turns_used: Int = 0,
+  pub readonly captain: Seat = 0,
+  pub readonly ballot: Ballot? = none,
+}
+  // Everybody got where they are by legal trips, so no load that broke a condition has sailed.
+  claim reached_by(@puzzle.conditions, @sailed) == @position
+
+  // No crew beats the shortest crossing, or plays on in cold soup.
+  claim if @position == goal { @puzzle.shortest.size <= @sailed.size }
+  claim @sailed.size <= @turns_used <= @puzzle.turn_limit
+  claim if @ballot is some(ballot) {
+    @position.can_load(ballot.load) and @turns_used < @puzzle.turn_limit
+  }
+
+pub fn Game.new(take puzzle: Puzzle) -> Game { Game { puzzle } }
+
+pub fn Game.turns_left(self) -> Int { @puzzle.turn_limit - @turns_used }
+
+// Returns none while the game goes on. A crew that lands on its last turn has won.
+pub fn Game.outcome(self) -> Outcome? {
+  if @position == goal { :across } else if @turns_left() == 0 { :cold } else { none }
+}
+
+pub fn Game.propose(edit self, seat: Seat, load: Group) {
+  claim succeeds
+    == old (@outcome() is none
+      and seat == @captain
+      and @ballot is none
+      and @position.can_load(load))
+  claim if succeeds {
+    @ballot is some(ballot) and ballot.load == load and not ballot.has_no
+  }
+
+  claim if fails { @ballot == old @ballot }
+  claim identical(self, Game { ..old self, ballot: @ballot })
+
+  // Everybody but the captain is asked.
+  claim if succeeds {
+    every other in 0..@puzzle.players { @is_waiting_for(other) == (other != seat) }
+  }
+
+  if @outcome() is not none { fail Refusal.game_over }
+  if @ballot is not none { fail Refusal.vote_under_way }
+  if seat != @captain { fail Refusal.not_captain }
+  if load.size() > soup.spoon_capacity { fail Refusal.too_heavy }
+  if not @position.can_load(load) { fail Refusal.wrong_rim }
+
+  waiting_for = List.filled_by(@puzzle.players, each => each).filter(each => each != seat)
+  @ballot = Ballot { load, waiting_for, has_no: false }
+}
+
+pub fn Game.is_waiting_for(self, seat: Seat) -> Bool {
+  @ballot is some(ballot) and ballot.waiting_for.has(seat)
+}
+
+pub fn Game.answer(edit self, seat: Seat, is_yes: Bool) {
+  // Each player answers once, and a no is never forgotten.
+  claim succeeds == old @is_waiting_for(seat)
+  claim every other: Seat {
+    @is_waiting_for(other) == (other != seat and (old self).is_waiting_for(other))
+  }
+
+  claim @ballot?.has_no == if succeeds and not is_yes { true } else { old @ballot?.has_no }
+  claim @ballot?.load == old @ballot?.load
+  claim identical(self, Game { ..old self, ballot: @ballot })
+
+  if not @is_waiting_for(seat) { fail Refusal.not_asked }
+  edit ballot = @ballot else panic("a vote is under way")
+  ballot.waiting_for.retain(each => each != seat)
+  if not is_yes { ballot.has_no = true }
+}
+
+// Ends the turn once all the answers are in. Until then it returns none.
+pub fn Game.finish_turn(edit self) -> Report? {
+  claim (result is not none) == (old @ballot is some(ballot) and ballot.waiting_for.is_empty())
+  claim if result is none { identical(self, old self) }
+  claim identical(@puzzle, old @puzzle)
+
+  // A load sails exactly if nobody said no and its trip is legal, and that takes one turn.
+  claim if result is some(report) and old @ballot is some(ballot) {
+    next = trip(@puzzle.conditions, old @position, ballot.load)
+    if not ballot.has_no and next is not none {
+      report.verdict is :sailed
+        and next == @position
+        and @sailed == old @sailed + [ballot.load]
+        and @turns_used == old @turns_used + 1
+    } else {
+      report.verdict is not :sailed and @position == old @position and @sailed == old @sailed
+    }
+  }
+
+  // Every turn cools the soup, so a game can't go on for ever.
+  claim if result is not none { @turns_used > old @turns_used }
+
+  ballot = try @ballot
+  if not ballot.waiting_for.is_empty() { return none }
+
+  next = @position.after(ballot.load)
+  verdict: Verdict = if ballot.has_no {
+    :voted_down
+  } else if soup.is_safe(@puzzle.conditions, next.left) {
+    :sailed
+  } else {
+    :spilled
+  }
+
+  if verdict is :sailed {
+    @position = next
+    @sailed.push(ballot.load)
+  }
+
+  @turns_used += if verdict is :spilled { min(spill_cost, @turns_left()) } else { 1 }
+  @captain = (@captain + 1) % @puzzle.players
+  @ballot = none
+  Report { verdict, load: ballot.load, left: next.left }
+}

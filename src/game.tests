@@ -1,0 +1,86 @@
+import random
+import ./puzzle { PlayerCount }
+import ./soup { nobody }
+
+fn new_game(players: PlayerCount, seed: Int = 1) -> Game {
+  var rng = random.new(seed)
+  Game.new(puzzle.invent(edit rng, players))
+}
+
+// Plays a turn in which everybody gives the same answer.
+fn Game.play(edit self, load: Group, is_yes: Bool = true) -> Verdict {
+  @propose(@captain, load)
+  for seat in 0..@puzzle.players {
+    if @is_waiting_for(seat) { @answer(seat, is_yes) }
+  }
+
+  (@finish_turn() else panic("everybody has answered")).verdict
+}
+
+fn Game.unsafe_load(self) -> Group {
+  loads = List.filled_by(soup.group_count, bits => Group { bits: u8(bits) })
+  loads.first_where(
+    load => @position.can_load(load) and trip(@puzzle.conditions, @position, load) is none
+  ) else panic("every load is safe")
+}
+
+test "the shortest crossing wins, even if it lands on the very last turn" {
+  var game = new_game(each(2, 3, 4, 5), each(0..3))
+  shortest = copy game.puzzle.shortest
+  while game.turns_left() > shortest.size { expect game.play(shortest[0], false) == :voted_down }
+  for load in shortest {
+    expect game.outcome() is none
+    expect game.play(load) == :sailed
+  }
+
+  expect game.outcome() == :across and game.turns_left() == 0
+  expect game.propose(game.captain, nobody) fails :game_over
+}
+
+test "one no stops a safe load, whoever says it and whenever" {
+  var game = new_game(4)
+  objector = each(1..4)
+  game.propose(0, game.puzzle.shortest[0])
+  for seat in 1..4 {
+    expect game.finish_turn() is none
+    game.answer(seat, seat != objector)
+  }
+
+  expect game.finish_turn()?.verdict == :voted_down
+  expect game.position == start and game.turns_used == 1
+}
+
+test "a load that breaks a condition spills though everybody agrees, until the soup is cold" {
+  var game = new_game(3)
+  expect game.play(game.unsafe_load()) == :spilled
+  expect game.position == start and game.turns_used == 2
+
+  while game.turns_left() > 1 { _ = game.play(nobody, false) }
+  expect game.play(game.unsafe_load()) == :spilled
+  expect game.outcome() == :cold and game.position == start
+  expect game.propose(game.captain, nobody) fails :game_over
+}
+
+test "the captain changes every turn" {
+  var game = new_game(3)
+  for captain in [0, 1, 2, 0] {
+    expect game.captain == captain
+    _ = game.play(game.puzzle.shortest[0], captain == 0 and game.turns_used > 0)
+  }
+}
+
+test "a move out of turn, or a load that the spoon can't take, costs nothing" {
+  var game = new_game(3)
+  expect game.answer(1, true) fails :not_asked
+  expect game.propose(1, nobody) fails :not_captain
+  expect game.propose(0, Group.of([:pea, :leek, :carrot])) fails :too_heavy
+  expect game.play(game.puzzle.shortest[0]) == :sailed
+  expect game.propose(1, Group.of(game.position.left.members()[..1])) fails :wrong_rim
+
+  game.propose(1, nobody)
+  expect game.propose(1, nobody) fails :vote_under_way
+  expect game.answer(1, true) fails :not_asked
+  game.answer(0, false)
+  expect game.answer(0, true) fails :not_asked
+  expect game.turns_used == 1
+}
