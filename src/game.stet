@@ -27,6 +27,7 @@ pub type Game {
   pub readonly turns_used: Int = 0,
   pub readonly captain: Seat = 0,
   pub readonly ballot: Ballot? = none,
+  absent: List<Seat> = [],
 }
   // Everybody got where they are by legal trips, so no load that broke a condition has sailed.
   claim reached_by(@puzzle.conditions, @sailed) == @position
@@ -96,8 +97,37 @@ pub fn Game.answer(edit self, seat: Seat, is_yes: Bool) {
   if not is_yes { ballot.has_no = true }
 }
 
+// A player's conditions still hold after they leave, and the server answers for them.
+pub fn Game.leave(edit self, seat: Seat) {
+  @absent.push_unique(seat)
+  if seat == @captain and @ballot is none { @captain = @next_captain() }
+}
+
+pub fn Game.is_abandoned(self) -> Bool { @absent.size == @puzzle.players }
+
+// The next player round the bowl who is still here. In an abandoned game, it doesn't change.
+fn Game.next_captain(self) -> Seat {
+  for step in 1..@puzzle.players {
+    seat = (@captain + step) % @puzzle.players
+    if not @absent.has(seat) { return seat }
+  }
+
+  @captain
+}
+
+// Call this after each proposal, answer or departure. It gives a truthful answer for each absent
+// player, and returns a report if that ends the turn.
+pub fn Game.settle(edit self) -> Report? {
+  left = @position.after((try @ballot).load).left
+  for seat in copy @absent {
+    if @is_waiting_for(seat) { @answer(seat, soup.is_safe(@puzzle.hand(seat), left)) }
+  }
+
+  @finish_turn()
+}
+
 // Ends the turn once all the answers are in. Until then it returns none.
-pub fn Game.finish_turn(edit self) -> Report? {
+fn Game.finish_turn(edit self) -> Report? {
   claim (result is not none) == (old @ballot is some(ballot) and ballot.waiting_for.is_empty())
   claim if result is none { identical(self, old self) }
   claim identical(@puzzle, old @puzzle)
@@ -130,13 +160,13 @@ pub fn Game.finish_turn(edit self) -> Report? {
     :spilled
   }
 
+  @captain = @next_captain()
   if verdict is :sailed {
     @position = next
     @sailed.push(ballot.load)
   }
 
   @turns_used += if verdict is :spilled { min(spill_cost, @turns_left()) } else { 1 }
-  @captain = (@captain + 1) % @puzzle.players
   @ballot = none
   Report { verdict, load: ballot.load, left: next.left }
 }

@@ -7,14 +7,16 @@ fn new_game(players: PlayerCount, seed: Int = 1) -> Game {
   Game.new(puzzle.invent(edit rng, players))
 }
 
-// Plays a turn in which everybody gives the same answer.
+const four_player_game: Game = new_game(4)
+
+// Plays a turn in which everybody who is there gives the same answer.
 fn Game.play(edit self, load: Group, is_yes: Bool = true) -> Verdict {
   @propose(@captain, load)
   for seat in 0..@puzzle.players {
-    if @is_waiting_for(seat) { @answer(seat, is_yes) }
+    if @is_waiting_for(seat) and not @absent.has(seat) { @answer(seat, is_yes) }
   }
 
-  (@finish_turn() else panic("everybody has answered")).verdict
+  (@settle() else panic("everybody has answered")).verdict
 }
 
 fn Game.unsafe_load(self) -> Group {
@@ -42,11 +44,11 @@ test "one no stops a safe load, whoever says it and whenever" {
   objector = each(1..4)
   game.propose(0, game.puzzle.shortest[0])
   for seat in 1..4 {
-    expect game.finish_turn() is none
+    expect game.settle() is none
     game.answer(seat, seat != objector)
   }
 
-  expect game.finish_turn()?.verdict == :voted_down
+  expect game.settle()?.verdict == :voted_down
   expect game.position == start and game.turns_used == 1
 }
 
@@ -83,4 +85,62 @@ test "a move out of turn, or a load that the spoon can't take, costs nothing" {
   game.answer(0, false)
   expect game.answer(0, true) fails :not_asked
   expect game.turns_used == 1
+}
+
+test "the last player left can finish alone, and gets truthful answers for the others" {
+  var game = new_game(3, each(0..5))
+  game.leave(0)
+  game.leave(2)
+  expect game.captain == 1 and not game.is_abandoned()
+
+  load = game.unsafe_load()
+  left = start.after(load).left
+  others_agree = [0, 2].all(seat => soup.is_safe(game.puzzle.hand(seat), left))
+  expect game.play(load) == if others_agree { Verdict.spilled } else { :voted_down }
+
+  for each in copy game.puzzle.shortest { expect game.play(each) == :sailed }
+  expect game.outcome() == :across
+}
+
+test "an answer or a proposal stands after its player leaves, and nobody loses a turn as captain" {
+  var game = new_game(4)
+  game.propose(0, game.puzzle.shortest[0])
+  game.answer(2, false)
+  game.leave(2)
+  game.leave(0)
+  game.answer(1, true)
+  expect game.settle() is none
+
+  game.leave(3)
+  expect game.settle()?.verdict == :voted_down
+  expect game.captain == 1
+
+  game.leave(1)
+  expect game.is_abandoned()
+}
+
+type AnySeat = Int where 0 <= it < 4
+type Step = propose(Group) | answer(AnySeat, Bool) | leave(AnySeat)
+
+test "the game never waits for a player who has left" (steps: List<Step>) {
+  var game = copy four_player_game
+  for step in steps {
+    match step {
+      :propose(load) => game.propose(game.captain, load)
+      :answer(seat, is_yes) => game.answer(seat, is_yes)
+      :leave(seat) => game.leave(seat)
+    } catch _ {
+      continue
+    }
+
+    if game.is_abandoned() { return }
+    _ = game.settle()
+    awaited: List<Seat> = if game.ballot is some(ballot) {
+      ballot.waiting_for
+    } else {
+      [game.captain]
+    }
+
+    expect not awaited.is_empty() and not awaited.any(seat => game.absent.has(seat))
+  }
 }
