@@ -1,7 +1,9 @@
 // The players who sit around one bowl, and who is told what.
-import ./command { Name }
-
-const max_players = 5
+import random
+import ./command { Action, Name }
+import ./game { Game, Seat }
+import ./puzzle { PlayerCount, max_players }
+import ./words
 
 // Stands for one connection, and is never used again.
 pub data ClientId { number: Int }
@@ -9,11 +11,14 @@ pub data ClientId { number: Int }
 // Some whole lines for one client.
 pub data Message { to: ClientId, text: Text }
 
-pub type Refusal = name_taken | bowl_full
+pub type Refusal = name_taken | bowl_full | too_few_players | game_under_way
 
-data Player { id: ClientId, name: Name }
+// Seats are given out as a game starts. A player who comes later has none, and watches. So a hand
+// belongs to a connection, and nobody can get one by taking the name of a player who left.
+data Player { id: ClientId, name: Name, seat: Seat? = none }
 
-pub type Bowl { players: List<Player> = [] }
+// There's a game only while one is under way.
+pub type Bowl { players: List<Player> = [], game: Game? = none }
 
 pub fn Bowl.new() -> Bowl { Bowl {} }
 
@@ -23,16 +28,84 @@ pub fn Bowl.join(edit self, id: ClientId, name: Name) -> List<Message> {
   if @players.any(player => player.name == name) { fail Refusal.name_taken }
   if @players.size >= max_players { fail Refusal.bowl_full }
   @players.push(Player { id, name })
-  @to_everyone(
-    "{name} sits down. At this bowl: {@players.map(player => player.name).join(", ")}.\n"
-  )
+  @to_everyone("{name} sits down. {@roll_call()}") + @look(@player(id))
 }
 
 pub fn Bowl.leave(edit self, id: ClientId) -> List<Message> {
-  at = @players.find_where(player => player.id == id) else panic("the player is at this bowl")
-  messages = @to_everyone("{@players[at].name} leaves the bowl.\n")
-  _ = @players.remove(at)
-  messages
+  player = copy @player(id)
+  var messages = @to_everyone("{player.name} leaves the bowl.\n")
+  @players.retain(each => each.id != id)
+
+  edit game = @game else return messages
+  seat = player.seat else return messages
+  captain = game.captain
+  game.leave(seat)
+  if game.is_abandoned() {
+    @game = none
+    return messages + @to_everyone("The crew has gone. {how_to_start}")
+  }
+
+  has_new_captain = game.captain != captain
+  messages += @to_everyone("Their conditions still hold, and the cook will answer for them.\n")
+  if has_new_captain { messages + @prompt_everyone() } else { messages }
+}
+
+pub fn Bowl.act(edit self, id: ClientId, action: Action) -> List<Message> {
+  player = copy @player(id)
+  match action {
+    :start => @start(player)
+    :look => [Message { to: id, text: @roll_call() }] + @look(player)
+  }
+}
+
+fn Bowl.start(edit self, starter: Player) -> List<Message> {
+  if @game is not none { fail Refusal.game_under_way }
+  players = PlayerCount.of(@players.size) else fail Refusal.too_few_players
+  var rng = random.new(Random.bytes(8).load_le64(0))
+  game = Game.new(puzzle.invent(edit rng, players))
+  for seat, edit player in @players { player.seat = seat }
+
+  opening =
+    "\n{starter.name} starts a crossing. Get everybody to the far rim before the soup is cold.\n"
+  messages = @to_everyone(opening + words.board(game))
+  @game = game
+  messages + @prompt_everyone()
+}
+
+const how_to_start = "When everybody is here, type start.\n"
+
+fn Bowl.look(self, player: Player) -> List<Message> {
+  text = if @game is some(game) { words.board(game) + @prompt(game, player) } else { how_to_start }
+  [Message { to: player.id, text }]
+}
+
+fn Bowl.prompt_everyone(self) -> List<Message> {
+  game = @game else panic("a game is under way")
+  @players.map(player => Message { to: player.id, text: @prompt(game, player) })
+}
+
+// Tells one player what they know, and whose move it is.
+fn Bowl.prompt(self, game: Game, player: Player) -> Text {
+  secrets = if player.seat is some(seat) {
+    words.hand(game.puzzle.hand(seat))
+  } else {
+    "You're watching until the next crossing.\n"
+  }
+
+  if player.seat == game.captain { return secrets + "You're the captain.\n" }
+  secrets + "The captain is {@name_in(game.captain)}.\n"
+}
+
+fn Bowl.roll_call(self) -> Text {
+  "At this bowl: {@players.map(player => player.name).join(", ")}.\n"
+}
+
+fn Bowl.player(self, id: ClientId) -> read Player {
+  @players.first_where(player => player.id == id) else panic("the player is at this bowl")
+}
+
+fn Bowl.name_in(self, seat: Seat) -> Str {
+  (@players.first_where(player => player.seat == seat) else panic("the seat's player is here")).name
 }
 
 fn Bowl.to_everyone(self, text: Str) -> List<Message> {

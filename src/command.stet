@@ -9,7 +9,10 @@ fn is_name(word: Str) -> Bool {
   1 <= word.size <= max_name_size and word.bytes.all(byte => byte is 'a'..='z' | '0'..='9' | '-')
 }
 
-pub type Command = join(bowl: Name, name: Name) | leave | quit
+pub type Command = join(bowl: Name, name: Name) | play(Action) | leave | quit
+
+// What a player can do at a bowl.
+pub type Action = start | look
 
 pub type ParseError = unknown_command | bad_name
 
@@ -18,6 +21,8 @@ pub fn parse(line: Str) -> Command {
   match lowered.words().list() {
     ["join", bowl, name] => :join(parse_name(bowl), parse_name(name))
     ["join", ..] => fail ParseError.bad_name
+    ["start"] => :play(:start)
+    ["look"] => :play(:look)
     ["leave"] => :leave
     ["quit"] => :quit
     else => fail ParseError.unknown_command

@@ -1,8 +1,11 @@
 // These tests run the real main on a simulated network and clock.
 import tasks
 import server/scenarios { checkpoint, close, send_sigterm, wait, write_bytes }
+import ./model { Rule, rules_in }
 
 with scenarios
+
+const hint = "When everybody is here, type start.\n"
 
 fn with_server(scenario: fn()) {
   scenarios.run(main, settings: ["--listen", "127.0.0.1:8090"], scenario)
@@ -25,9 +28,9 @@ fn gather(names: [Str]) {
 test "players see who comes to their own bowl, and who goes" {
   with_server(() => {
     expect receive("ann").starts_with("Welcome to Ferry Across the Soup.")
-    expect send("ann", "join miso ann") == "ann sits down. At this bowl: ann.\n"
-    expect send("other", "join borscht ann").ends_with("At this bowl: ann.\n")
-    expect send("bob", "join miso bob\r").ends_with("At this bowl: ann, bob.\n")
+    expect send("ann", "join miso ann") == "ann sits down. At this bowl: ann.\n{hint}"
+    expect send("other", "join borscht ann").ends_with("At this bowl: ann.\n{hint}")
+    expect send("bob", "join miso bob\r").ends_with("At this bowl: ann, bob.\n{hint}")
     expect send("bob", "leave") == "bob leaves the bowl.\n"
     expect receive("ann") == "bob sits down. At this bowl: ann, bob.\nbob leaves the bowl.\n"
     expect receive("other") == ""
@@ -42,7 +45,7 @@ test "a mistake gets a hint, and the player can go on" {
     expect send("ann", "") == ""
     expect send("bob", "leave").ends_with("Sorry: sit down first, with join BOWL NAME.\n")
     expect send("bob", "join miso ANN") == "Sorry: somebody at that bowl has that name.\n"
-    expect send("bob", "join miso bob") == "bob sits down. At this bowl: ann, bob.\n"
+    expect send("bob", "join miso bob") == "bob sits down. At this bowl: ann, bob.\n{hint}"
   })
 }
 
@@ -84,5 +87,49 @@ test "a shutdown says goodbye, and doesn't wait for idle players" {
     expect since.exit_codes() == [0]
     expect checkpoint().at - since.at < 1000
     expect receive("ann") == "The kitchen is closing. Goodbye.\n"
+  })
+}
+
+// Starts a game, and returns the hand that each player is shown.
+fn deal(names: [Str]) -> List<List<Rule>> {
+  gather(names)
+  opening = send(names[0], "start")
+  [rules_in(opening)] + names[1..].map(name => rules_in(receive(name)))
+}
+
+test "each player is shown a few conditions that nobody else sees" {
+  with_server(() => {
+    count = each(2..6)
+    names: List<Str> = ["ann", "bob", "cy", "di", "ed"]
+    hands = deal(names[..count])
+    expect hands.all(hand => hand.size == if count == 2 { 3 } else { 2 })
+    expect Set.of(hands.flat_map(hand => hand)).size == hands.sum(hand => hand.size)
+    for seat, hand in hands { expect rules_in(send(names[seat], "look")) == hand }
+  })
+}
+
+test "a game needs two players, and starts once though they all ask at once" {
+  with_server(() => {
+    gather(["p0"])
+    expect send("p0", "start") == "Sorry: wait for a friend to join this bowl.\n"
+    gather(["p1", "p2"])
+    replies = simulate(only: [], () => tasks.map_index(3, i => send("p{i}", "start")))
+    expect replies.all(reply => reply.count("starts a crossing") == 1)
+    expect replies.count(reply => reply.contains("Sorry: a crossing is already under way.")) == 2
+  })
+}
+
+test "a latecomer watches, even under the name of a player who left" {
+  with_server(() => {
+    _ = deal(["ann", "bob"])
+    close("ann")
+    expect receive("bob").ends_with("You're the captain.\n")
+
+    seen = send("eve", "join miso ann") + send("eve", "look")
+    expect rules_in(seen).is_empty()
+    expect seen.ends_with("You're watching until the next crossing.\nThe captain is bob.\n")
+
+    close("bob")
+    expect receive("eve") == "bob leaves the bowl.\nThe crew has gone. {hint}"
   })
 }

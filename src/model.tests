@@ -54,3 +54,19 @@ pub fn solve(rules: [Rule], to_break: Rule? = none) -> List<List<Text>>? {
 
   none
 }
+
+// Reads the conditions in what a player was sent, each just once.
+pub fn rules_in(text: Str) -> List<Rule> {
+  var rules = List<Rule>()
+  for line in text.lines() {
+    if not line.contains(" beside the ") { continue }
+    named = line.trim_suffix(".").words().list().filter(word => everyone.has(word))
+    rules.push_unique(Rule {
+      victim: named[0],
+      neighbor: named[1],
+      protector: named.get(2).map(word => "{word}"),
+    })
+  }
+
+  rules
+}

@@ -51,6 +51,7 @@ pub fn State.disconnect(edit self, edit tx: Tx, id: ClientId) {
 pub fn State.run(edit self, edit tx: Tx, id: ClientId, command: Command) {
   messages = match command {
     :join(bowl_name, name) => @join(id, bowl_name, name)
+    :play(action) => @bowls.at_to_edit(@bowl_name_of(id)).act(id, action)
     :leave => @leave(id, @bowl_name_of(id))
     :quit => {
       @tell(edit tx, id, "Goodbye.\n")

@@ -72,8 +72,10 @@ table explain_state_refusal(refusal: state.Refusal) -> Text {
 }
 
 table explain_bowl_refusal(refusal: bowl.Refusal) -> Text {
-  :name_taken => "somebody at that bowl has that name."
-  :bowl_full  => "that bowl is full."
+  :name_taken      => "somebody at that bowl has that name."
+  :bowl_full       => "that bowl is full."
+  :too_few_players => "wait for a friend to join this bowl."
+  :game_under_way  => "a crossing is already under way."
 }
 
 // The listener calls this whenever a connection ends, unless handle_connection returned normally.
