@@ -1,9 +1,12 @@
 // The players who sit around one bowl, and who is told what.
 import random
 import ./command { Action, Name }
-import ./game { Game, Seat }
+import ./game { Game, Report, Seat }
 import ./puzzle { PlayerCount, max_players }
+import ./soup { Group }
 import ./words
+
+const how_to_start = "When everybody is here, type start.\n"
 
 // Stands for one connection, and is never used again.
 pub data ClientId { number: Int }
@@ -11,7 +14,7 @@ pub data ClientId { number: Int }
 // Some whole lines for one client.
 pub data Message { to: ClientId, text: Text }
 
-pub type Refusal = name_taken | bowl_full | too_few_players | game_under_way
+pub type Refusal = name_taken | bowl_full | too_few_players | game_under_way | no_game | watching
 
 // Seats are given out as a game starts. A player who comes later has none, and watches. So a hand
 // belongs to a connection, and nobody can get one by taking the name of a player who left.
@@ -47,7 +50,7 @@ pub fn Bowl.leave(edit self, id: ClientId) -> List<Message> {
 
   has_new_captain = game.captain != captain
   messages += @to_everyone("Their conditions still hold, and the cook will answer for them.\n")
-  if has_new_captain { messages + @prompt_everyone() } else { messages }
+  if has_new_captain { messages + @prompt_everyone() } else { messages + @settle() }
 }
 
 pub fn Bowl.act(edit self, id: ClientId, action: Action) -> List<Message> {
@@ -55,6 +58,8 @@ pub fn Bowl.act(edit self, id: ClientId, action: Action) -> List<Message> {
   match action {
     :start => @start(player)
     :look => [Message { to: id, text: @roll_call() }] + @look(player)
+    :propose(load) => @propose(player, load)
+    :answer(is_yes) => @answer(player, is_yes)
   }
 }
 
@@ -72,11 +77,48 @@ fn Bowl.start(edit self, starter: Player) -> List<Message> {
   messages + @prompt_everyone()
 }
 
-const how_to_start = "When everybody is here, type start.\n"
+fn Bowl.propose(edit self, player: Player, load: Group) -> List<Message> {
+  edit game = @game else fail Refusal.no_game
+  game.propose(player.seat else fail Refusal.watching, load)
+  messages = @to_everyone("\n{player.name} proposes a load.\n{words.proposal(game.position, load)}")
+  ending = @settle()
+  messages + if ending.is_empty() { @prompt_everyone() } else { ending }
+}
+
+// The others hear nothing until every answer is in, so that the timing can't give a no away.
+fn Bowl.answer(edit self, player: Player, is_yes: Bool) -> List<Message> {
+  edit game = @game else fail Refusal.no_game
+  game.answer(player.seat else fail Refusal.watching, is_yes)
+  [Message { to: player.id, text: "Your answer is in.\n" }] + @settle()
+}
+
+// If the turn is over, says what came of it and what's next. Otherwise there are no messages.
+fn Bowl.settle(edit self) -> List<Message> {
+  edit game = @game else panic("a game is under way")
+  report = game.settle() else return []
+  messages =
+    @players.map(player => Message { to: player.id, text: report_for(game, report, player) })
+  outcome =
+    game.outcome() else return messages + @to_everyone(words.board(game)) + @prompt_everyone()
+
+  ending = "{words.ending(game, outcome)}\nTo play again, type start.\n"
+  @game = none
+  messages + @to_everyone(ending)
+}
+
+fn report_for(game: Game, report: Report, player: Player) -> Text {
+  if report.verdict is :spilled and player.seat is some(seat) {
+    return words.report(report) + words.overlooked(game.puzzle.hand(seat), report.left)
+  }
+
+  words.report(report)
+}
 
 fn Bowl.look(self, player: Player) -> List<Message> {
-  text = if @game is some(game) { words.board(game) + @prompt(game, player) } else { how_to_start }
-  [Message { to: player.id, text }]
+  game = @game else return [Message { to: player.id, text: how_to_start }]
+  var text = words.board(game)
+  if game.ballot is some(ballot) { text.add(words.proposal(game.position, ballot.load)) }
+  [Message { to: player.id, text: text + @prompt(game, player) }]
 }
 
 fn Bowl.prompt_everyone(self) -> List<Message> {
@@ -92,7 +134,18 @@ fn Bowl.prompt(self, game: Game, player: Player) -> Text {
     "You're watching until the next crossing.\n"
   }
 
-  if player.seat == game.captain { return secrets + "You're the captain.\n" }
+  if game.ballot is some(ballot) {
+    if player.seat is some(seat) and game.is_waiting_for(seat) {
+      return secrets + "May it sail? Type yes or no.\n"
+    }
+
+    return secrets + "Waiting for {ballot.waiting_for.map(seat => @name_in(seat)).join(", ")}.\n"
+  }
+
+  if player.seat == game.captain {
+    return secrets + "You're the captain. Type load and one or two passengers, or load nobody.\n"
+  }
+
   secrets + "The captain is {@name_in(game.captain)}.\n"
 }
 

@@ -1,4 +1,5 @@
 // What a player can type.
+import ./soup { Group, Passenger }
 
 pub const max_name_size = 20
 
@@ -12,17 +13,22 @@ fn is_name(word: Str) -> Bool {
 pub type Command = join(bowl: Name, name: Name) | play(Action) | leave | quit
 
 // What a player can do at a bowl.
-pub type Action = start | look
+pub type Action = start | look | propose(Group) | answer(is_yes: Bool)
 
-pub type ParseError = unknown_command | bad_name
+pub type ParseError = unknown_command | bad_name | bad_load
 
 pub fn parse(line: Str) -> Command {
-  lowered = line.lower_ascii()
-  match lowered.words().list() {
+  lowered = line.lower_ascii().replace(",", " ")
+  words = lowered.words().list()
+  match words {
     ["join", bowl, name] => :join(parse_name(bowl), parse_name(name))
     ["join", ..] => fail ParseError.bad_name
     ["start"] => :play(:start)
     ["look"] => :play(:look)
+    ["load", "nobody"] => :play(:propose(soup.nobody))
+    ["load", ..] => :play(:propose(parse_load(words[1..])))
+    ["yes" | "y"] => :play(:answer(true))
+    ["no" | "n"] => :play(:answer(false))
     ["leave"] => :leave
     ["quit"] => :quit
     else => fail ParseError.unknown_command
@@ -30,3 +36,16 @@ pub fn parse(line: Str) -> Command {
 }
 
 fn parse_name(word: Str) -> Name { Name.of(word) else fail ParseError.bad_name }
+
+// A proposal costs a turn, so anything that looks like a slip is refused.
+fn parse_load(words: [Str]) -> Group {
+  load = Group.of(words.map(parse_passenger))
+  if words.is_empty() or load.size() != words.size { fail ParseError.bad_load }
+  load
+}
+
+// The start of a name will do, if only one passenger's begins that way.
+fn parse_passenger(word: Str) -> Passenger {
+  [only] = Passenger.all.filter(each => each.name.starts_with(word)) else fail ParseError.bad_load
+  only
+}

@@ -14,3 +14,10 @@ test "a name is a short word that can't disturb a terminal" {
 test "anything else isn't a command" {
   expect parse(each("", "dance", "leave now")) fails :unknown_command
 }
+
+test "a load names its passengers, in full or by their first letters" {
+  expected = Command.play(:propose(Group.of([:pea, :crouton])))
+  expect parse(each("load pea crouton", "load Crouton, pea", "load p cr")) == expected
+  expect parse("load nobody") == :play(:propose(soup.nobody))
+  expect parse("load {each("", "c", "pea pea", "peanut", "pea nobody")}") fails :bad_load
+}

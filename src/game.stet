@@ -10,6 +10,11 @@ pub type Seat = Int
 // Who said no isn't kept, and nor is how many did, so neither can be given away.
 pub type Ballot { pub readonly load: Group, pub readonly waiting_for: List<Seat>, has_no: Bool }
 
+fn Ballot.record(edit self, seat: Seat, is_yes: Bool) {
+  @waiting_for.retain(each => each != seat)
+  if not is_yes { @has_no = true }
+}
+
 // A load spills if everybody said yes, but it breaks a condition.
 pub type Verdict = sailed | voted_down | spilled
 
@@ -93,8 +98,7 @@ pub fn Game.answer(edit self, seat: Seat, is_yes: Bool) {
 
   if not @is_waiting_for(seat) { fail Refusal.not_asked }
   edit ballot = @ballot else panic("a vote is under way")
-  ballot.waiting_for.retain(each => each != seat)
-  if not is_yes { ballot.has_no = true }
+  ballot.record(seat, is_yes)
 }
 
 // A player's conditions still hold after they leave, and the server answers for them.
@@ -118,9 +122,10 @@ fn Game.next_captain(self) -> Seat {
 // Call this after each proposal, answer or departure. It gives a truthful answer for each absent
 // player, and returns a report if that ends the turn.
 pub fn Game.settle(edit self) -> Report? {
-  left = @position.after((try @ballot).load).left
-  for seat in copy @absent {
-    if @is_waiting_for(seat) { @answer(seat, soup.is_safe(@puzzle.hand(seat), left)) }
+  edit ballot = @ballot else return none
+  left = @position.after(ballot.load).left
+  for seat in @absent {
+    if ballot.waiting_for.has(seat) { ballot.record(seat, soup.is_safe(@puzzle.hand(seat), left)) }
   }
 
   @finish_turn()

@@ -1,7 +1,7 @@
 // These tests run the real main on a simulated network and clock.
 import tasks
 import server/scenarios { checkpoint, close, send_sigterm, wait, write_bytes }
-import ./model { Rule, rules_in }
+import ./model { Rule, Scene, rules_in }
 
 with scenarios
 
@@ -123,13 +123,118 @@ test "a latecomer watches, even under the name of a player who left" {
   with_server(() => {
     _ = deal(["ann", "bob"])
     close("ann")
-    expect receive("bob").ends_with("You're the captain.\n")
+    expect receive("bob")
+      .ends_with("You're the captain. Type load and one or two passengers, or load nobody.\n")
 
     seen = send("eve", "join miso ann") + send("eve", "look")
     expect rules_in(seen).is_empty()
     expect seen.ends_with("You're watching until the next crossing.\nThe captain is bob.\n")
+    expect send("eve", each("load pea", "no"))
+      == "Sorry: you're watching until the next crossing.\n"
 
     close("bob")
     expect receive("eve") == "bob leaves the bowl.\nThe crew has gone. {hint}"
+  })
+}
+
+fn load_command(load: [Text]) -> Text {
+  if load.is_empty() { "load nobody" } else { "load {load.join(" ")}" }
+}
+
+// Plays a turn in which everybody gives the same answer, and returns what each player was sent.
+fn play_turn(names: [Str], captain: Int, load: [Text], answer: Str = "yes") -> List<Text> {
+  var seen = names.map(_ => Text())
+  seen[captain] += send(names[captain], load_command(load))
+  for seat, name in names {
+    if seat != captain { seen[seat] += send(name, answer) }
+  }
+
+  for seat, name in names { seen[seat] += receive(name) }
+  seen
+}
+
+test "a crew that pools its hands crosses, and is compared with the shortest crossing" {
+  with_server(() => {
+    names: List<Str> = ["ann", "bob", "cy"]
+    rules = deal(names).flat_map(hand => hand)
+    shortest = model.solve(rules) else panic("every puzzle can be solved")
+    detour = each(0, 2)  // The first load may go over and come straight back.
+    loads = List.filled(detour, shortest[0]) + shortest
+
+    var last = Text()
+    for turn, load in loads {
+      last = play_turn(names, turn % 3, load)[0]
+      expect last.contains("The spoon sails")
+    }
+
+    verdict = if detour == 0 { "and none is shorter" } else { "which is 2 more than it needed" }
+    expect last.contains("Everybody is across, on turn {loads.size} of {shortest.size + 15}!")
+    expect last.contains("Your crossing took {loads.size} trips, {verdict}.")
+    expect last.contains("The shortest crossing takes {shortest.size} trips:")
+    expect Set.of(rules_in(last)) == Set.of(rules)
+
+    // The crossing that's printed is a legal one of that length.
+    printed =
+      last.lines().filter(line => line.contains(". over with") or line.contains(". back with"))
+    var scene = Scene {}
+    for line in printed {
+      load = model.everyone.filter(each => line.contains(each))
+      expect scene.loads().any(each => each.sorted() == load)
+      expect not rules.any(rule => rule.is_broken_by(scene.left_by(load)))
+      scene = scene.after(load)
+    }
+
+    expect scene.near.is_empty() and printed.size == shortest.size
+    expect send("bob", "start").contains("Turn 1 of")
+  })
+}
+
+test "a load that breaks a condition spills, and only its holder hears which" {
+  with_server(() => {
+    names: List<Str> = ["ann", "bob", "cy"]
+    hands = deal(names)
+    rules = hands.flat_map(hand => hand)
+    load = Scene {}.loads()
+        .first_where(each => rules.any(rule => rule.is_broken_by(Scene {}.left_by(each))))
+      else panic("some first load is unsafe")
+
+    for seat, seen in play_turn(names, 0, load) {
+      expect seen.contains("It spills") and seen.contains("Turn 3 of")
+      expect seen.contains("far         (nobody)")
+      expect rules_in(seen) == hands[seat]
+      expect seen.contains("you overlooked")
+        == hands[seat].any(rule => rule.is_broken_by(Scene {}.left_by(load)))
+    }
+  })
+}
+
+test "the soup goes cold when the turns run out" {
+  with_server(() => {
+    names: List<Str> = ["ann", "bob"]
+    limit = (model.solve(deal(names).flat_map(hand => hand)) else panic("it's solvable")).size + 10
+    for turn in 0..limit {
+      seen = play_turn(names, turn % 2, ["pea"], "no")[0]
+      expect seen.contains("Somebody said no.")
+      expect seen.contains("The soup has gone cold, after {limit} turns and 0 trips.")
+        == (turn == limit - 1)
+    }
+
+    expect send("ann", "load pea") == "Sorry: no crossing is under way.\n"
+  })
+}
+
+test "answers and a hang-up that arrive together end the turn just once" {
+  with_server(() => {
+    names: List<Str> = ["ann", "bob", "cy", "di"]
+    shortest = model.solve(deal(names).flat_map(hand => hand)) else panic("it's solvable")
+    _ = send("ann", load_command(shortest[0]))
+    _ = simulate(
+      only: [],
+      () => tasks.map_index(3, i => send(names[i + 1], if i == 2 { "quit" } else { "yes\nno" })),
+    )
+
+    seen = receive("ann")
+    expect seen.count("The spoon sails") == 1 and seen.count("Turn ") == 1
+    expect seen.contains("The captain is bob.")
   })
 }

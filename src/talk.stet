@@ -5,6 +5,7 @@ import tasks
 import server/listener
 import ./bowl { ClientId }
 import ./command { ParseError, max_name_size }
+import ./game
 import ./state { Shared }
 
 const max_line_size = 256
@@ -53,6 +54,7 @@ fn run_line(id: ClientId, line: Str) {
       ParseError(error) => explain_parse_error(error)
       state.Refusal(refusal) => explain_state_refusal(refusal)
       bowl.Refusal(refusal) => explain_bowl_refusal(refusal)
+      game.Refusal(refusal) => explain_game_refusal(refusal)
     }
 
     shared_state.change(Shared, (state, tx) => state.tell(edit tx, id, "Sorry: {reason}\n"))
@@ -63,6 +65,7 @@ fn explain_parse_error(error: ParseError) -> Text {
   match error {
     :unknown_command => "that isn't a command."
     :bad_name => "type join BOWL NAME, each up to {max_name_size} of a-z, 0-9 and -."
+    :bad_load => "name each passenger once, as in load pea leek, or type load nobody."
   }
 }
 
@@ -76,6 +79,17 @@ table explain_bowl_refusal(refusal: bowl.Refusal) -> Text {
   :bowl_full       => "that bowl is full."
   :too_few_players => "wait for a friend to join this bowl."
   :game_under_way  => "a crossing is already under way."
+  :no_game         => "no crossing is under way."
+  :watching        => "you're watching until the next crossing."
+}
+
+table explain_game_refusal(refusal: game.Refusal) -> Text {
+  :game_over      => "the crossing is over."
+  :not_captain    => "you aren't the captain this turn."
+  :vote_under_way => "a load is still waiting for its answers."
+  :too_heavy      => "the spoon holds only two."
+  :wrong_rim      => "passengers can board only from the rim where the spoon is."
+  :not_asked      => "nobody is waiting for an answer from you."
 }
 
 // The listener calls this whenever a connection ends, unless handle_connection returned normally.

@@ -1,6 +1,16 @@
 // Puts the game into words. Each function returns whole lines, unless it says that it's a phrase.
-import ./game { Game }
-import ./soup { Condition, Rim }
+import ./game { Game, Outcome, Report }
+import ./soup { Condition, Group, Position, Rim }
+
+// A phrase, such as "the pea and the leek".
+fn names(group: Group) -> Text {
+  members = group.members().map(each => "the {each.name}")
+  match members {
+    [] => "nobody"
+    [only] => only
+    [.., last] => "{members[..members.size - 1].join(", ")} and {last}"
+  }
+}
 
 fn condition_line(condition: Condition) -> Text {
   Condition { victim, neighbor, protector } = condition
@@ -27,4 +37,51 @@ fn rim_line(game: Game, rim: Rim) -> Text {
   here = game.position.on(rim).members().map(each => each.name)
   spoon = if game.position.spoon == rim { `\_/--` } else { "     " }
   "  {rim.name.pad_end(4)} {spoon}  {if here.is_empty() { "(nobody)" } else { here.join(" ") }}\n"
+}
+
+pub fn proposal(position: Position, load: Group) -> Text {
+  "The spoon would carry {names(load)} to the {position.spoon.opposite().name} rim.\n"
+    + "That would leave {names(position.after(load).left)} behind.\n"
+}
+
+pub fn report(report: Report) -> Text {
+  match report.verdict {
+    :sailed => "Everybody said yes. The spoon sails with {names(report.load)} aboard.\n"
+    :voted_down => "Somebody said no. The spoon stays where it is.\n"
+    :spilled =>
+      "Everybody said yes, but that load breaks a condition! It spills, and doesn't sail.\n"
+  }
+}
+
+// Tells a player, after a spill, which conditions of theirs it broke.
+pub fn overlooked(conditions: [Condition], left: Group) -> Text {
+  broken = conditions.filter(condition => condition.forbids(left))
+  if broken.is_empty() { return "" }
+  "Just between us, you overlooked this:\n{broken.map(condition_line).join("")}"
+}
+
+pub fn ending(game: Game, outcome: Outcome) -> Text {
+  puzzle = game.puzzle
+  trips = game.sailed.size
+  var text = match outcome {
+    :across => {
+      extra = trips - puzzle.shortest.size
+      "\nEverybody is across, on turn {game.turns_used} of {puzzle.turn_limit}!\n"
+        + "Your crossing took {trips} trips, "
+        + if extra == 0 {
+          "and none is shorter.\n"
+        } else {
+          "which is {extra} more than it needed.\n"
+        }
+    }
+    :cold => "\nThe soup has gone cold, after {game.turns_used} turns and {trips.with_noun("trip", "trips")}.\n"
+  }
+
+  text.add("The shortest crossing takes {puzzle.shortest.size} trips:\n")
+  for at, load in puzzle.shortest {
+    text.add("  {at + 1}. {if at % 2 == 0 { "over" } else { "back" }} with {names(load)}\n")
+  }
+
+  // They're sorted, because the order of the hands would tell who had been saying no.
+  text + "The conditions were:\n" + puzzle.conditions.map(condition_line).sorted().join("")
 }
