@@ -10,7 +10,7 @@ fn is_name(word: Str) -> Bool {
   1 <= word.size <= max_name_size and word.bytes.all(byte => byte is 'a'..='z' | '0'..='9' | '-')
 }
 
-pub type Command = join(bowl: Name, name: Name) | play(Action) | leave | quit
+pub type Command = join(bowl: Name, name: Name) | play(Action) | leave | help | quit
 
 // What a player can do at a bowl.
 pub type Action = start | look | propose(Group) | answer(is_yes: Bool)
@@ -30,6 +30,7 @@ pub fn parse(line: Str) -> Command {
     ["yes" | "y"] => :play(:answer(true))
     ["no" | "n"] => :play(:answer(false))
     ["leave"] => :leave
+    ["help"] => :help
     ["quit"] => :quit
     else => fail ParseError.unknown_command
   }

@@ -32,6 +32,7 @@ pub type Game {
   pub readonly turns_used: Int = 0,
   pub readonly captain: Seat = 0,
   pub readonly ballot: Ballot? = none,
+  pub readonly refused: List<Group> = [],  // who would have been left by the loads that didn't sail
   absent: List<Seat> = [],
 }
   // Everybody got where they are by legal trips, so no load that broke a condition has sailed.
@@ -169,6 +170,8 @@ fn Game.finish_turn(edit self) -> Report? {
   if verdict is :sailed {
     @position = next
     @sailed.push(ballot.load)
+  } else {
+    @refused.push_unique(next.left)
   }
 
   @turns_used += if verdict is :spilled { min(spill_cost, @turns_left()) } else { 1 }

@@ -238,3 +238,19 @@ test "answers and a hang-up that arrive together end the turn just once" {
     expect seen.contains("The captain is bob.")
   })
 }
+
+test "help works anywhere, and look recalls what was refused and who has yet to answer" {
+  with_server(() => {
+    expect send("ann", "help").ends_with("hang up\n")
+
+    names: List<Str> = ["ann", "bob", "cy"]
+    _ = deal(names)
+    _ = play_turn(names, 0, ["pea", "leek"], "no")
+    _ = send("bob", "load carrot")
+    _ = send("ann", "yes")
+    seen = send("ann", "look")
+    expect seen.contains("would have left behind:\n  crouton dumpling carrot noodle\n")
+    expect seen.contains("The spoon would carry the carrot to the far rim.")
+    expect seen.ends_with("Waiting for cy.\n")
+  })
+}

@@ -4,6 +4,7 @@ import shared_state { SharedState, Table, Tx, Visitor }
 import tasks
 import ./bowl { Bowl, ClientId, Message }
 import ./command { Command, Name }
+import ./words
 
 pub const max_outbox_size = 32 << 10  // A client that falls further behind is disconnected.
 const output_added = tasks.Notify.new()
@@ -53,6 +54,7 @@ pub fn State.run(edit self, edit tx: Tx, id: ClientId, command: Command) {
     :join(bowl_name, name) => @join(id, bowl_name, name)
     :play(action) => @bowls.at_to_edit(@bowl_name_of(id)).act(id, action)
     :leave => @leave(id, @bowl_name_of(id))
+    :help => [Message { to: id, text: words.help }]
     :quit => {
       @tell(edit tx, id, "Goodbye.\n")
       @clients.at_to_edit(id).outbox.is_last = true

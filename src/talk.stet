@@ -18,7 +18,7 @@ pub const options: listener.Options = listener.Options {
   limits: tasks.Limits { cpu: :per_slice(10s), memory: 4 << 20 },
 }
 
-const welcome = "Welcome to Ferry Across the Soup. To sit down, type: join BOWL NAME\n"
+const welcome = "Welcome to Ferry Across the Soup. Type join BOWL NAME to sit down, or help.\n"
 
 // However the connection ends, its Session is dropped, and that frees the player's place.
 unique type Session { id: ClientId } cleanup disconnect(id)
@@ -63,7 +63,7 @@ fn run_line(id: ClientId, line: Str) {
 
 fn explain_parse_error(error: ParseError) -> Text {
   match error {
-    :unknown_command => "that isn't a command."
+    :unknown_command => "that isn't a command. Type help to see them."
     :bad_name => "type join BOWL NAME, each up to {max_name_size} of a-z, 0-9 and -."
     :bad_load => "name each passenger once, as in load pea leek, or type load nobody."
   }

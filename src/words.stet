@@ -2,6 +2,22 @@
 import ./game { Game, Outcome, Report }
 import ./soup { Condition, Group, Position, Rim }
 
+pub const help = """
+  Six passengers have to cross the soup, in a spoon that holds two and may go empty.
+  Each player secretly knows of some who can't be left together on the rim that
+  the spoon leaves. The captain proposes a load, and the others answer anonymously.
+  It sails if all say yes. A proposal takes a turn whether it sails or not, but one
+  that all agree to and that breaks a condition spills, and takes two.
+    join BOWL NAME   sit down at a bowl with your friends, 2 to 5 in all
+    start            begin a crossing
+    load pea leek    as captain, propose a load (or: load p l, load nobody)
+    yes, no          answer a proposal (or: y, n)
+    look             see the rims, your conditions and what has been refused
+    leave            get up from the bowl
+    quit             hang up
+
+  """
+
 // A phrase, such as "the pea and the leek".
 fn names(group: Group) -> Text {
   members = group.members().map(each => "the {each.name}")
@@ -10,6 +26,11 @@ fn names(group: Group) -> Text {
     [only] => only
     [.., last] => "{members[..members.size - 1].join(", ")} and {last}"
   }
+}
+
+// A phrase for a column, such as "pea leek".
+fn roster(group: Group) -> Text {
+  if group == soup.nobody { "(nobody)" } else { group.members().map(each => each.name).join(" ") }
 }
 
 fn condition_line(condition: Condition) -> Text {
@@ -34,9 +55,15 @@ fn warmth(game: Game) -> Str {
 }
 
 fn rim_line(game: Game, rim: Rim) -> Text {
-  here = game.position.on(rim).members().map(each => each.name)
   spoon = if game.position.spoon == rim { `\_/--` } else { "     " }
-  "  {rim.name.pad_end(4)} {spoon}  {if here.is_empty() { "(nobody)" } else { here.join(" ") }}\n"
+  "  {rim.name.pad_end(4)} {spoon}  {roster(game.position.on(rim))}\n"
+}
+
+// The crew's shared memory, from which they can work out each other's conditions.
+pub fn refusals(game: Game) -> Text {
+  if game.refused.is_empty() { return "" }
+  lines = game.refused.map(left => "  {roster(left)}\n")
+  "Refused loads would have left behind:\n{lines.join("")}"
 }
 
 pub fn proposal(position: Position, load: Group) -> Text {
