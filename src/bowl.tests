@@ -1,0 +1,76 @@
+import ./model { rules_in }
+
+fn client(number: Int) -> ClientId { ClientId { number } }
+
+// A game has just begun, and each client's number is its seat.
+fn bowl_of(players: Int) -> Bowl {
+  var bowl = Bowl.new()
+  for number in 0..players { _ = bowl.join(client(number), "p{number}") }
+  _ = bowl.act(client(0), :start)
+  bowl
+}
+
+// All that anybody is sent in a turn of four players, if they all look round after each answer.
+fn transcript(take bowl: Bowl, load: Group, objectors: [Int]) -> List<Message> {
+  var messages = bowl.act(client(0), :propose(load))
+  for voter in 1..4 {
+    messages += bowl.act(client(voter), :answer(not objectors.has(voter)))
+    for looker in 0..4 { messages += bowl.act(client(looker), :look) }
+  }
+
+  messages
+}
+
+test "nobody can tell who said no, or how many did" {
+  bowl = bowl_of(4)
+  load = Group.of([each(soup.Passenger.all)])
+  expected = transcript(bowl, load, [1, 2, 3])
+  for objectors in [[1, 1], [2, 2], [3, 3], [1, 2], [1, 3], [2, 3]] {
+    expect transcript(bowl, load, objectors) == expected
+  }
+}
+
+type Who = Int where 0 <= it < 6
+
+// `turn` has the captain propose, and then all who are asked say yes, so that games get somewhere.
+type Step = join(Who) | leave(Who) | act(Who, Action) | turn(Group)
+
+fn Bowl.is_seated(self, who: Int) -> Bool { @players.any(player => player.id == client(who)) }
+
+fn Bowl.take_step(edit self, step: Step) -> List<Message> {
+  match step {
+    :join(who) if not @is_seated(who) => @join(client(who), "p{who}")
+    :leave(who) if @is_seated(who) => @leave(client(who))
+    :act(who, action) if @is_seated(who) => @act(client(who), action)
+    :turn(load) => {
+      var messages = List<Message>()
+      for action in [Action.propose(load), :answer(true)] {
+        for player in copy @players {
+          messages += (@act(player.id, action) catch _ { continue })
+        }
+      }
+
+      messages
+    }
+    else => []
+  }
+}
+
+test "whoever comes, goes or acts, a player hears only their own hand until the end" (
+  steps: List<Step>,
+) {
+  var bowl = bowl_of(3)
+  for step in steps {
+    messages = bowl.take_step(step) catch _ { continue }
+    game = bowl.game else continue
+    for message in messages {
+      seat = bowl.players.first_where(player => player.id == message.to)?.seat
+      own = if seat is some(it) { rules_in(words.hand(game.puzzle.hand(it))) } else { [] }
+      expect rules_in(message.text).all(rule => own.has(rule))
+    }
+
+    // A game under way always has somebody there whose move it is.
+    prompts = bowl.prompt_everyone().map(message => message.text)
+    expect prompts.any(text => text.contains("You're the captain") or text.contains("May it sail?"))
+  }
+}
