@@ -67,14 +67,12 @@ fn Bowl.start(edit self, starter: Player) -> List<Message> {
   if @game is not none { fail Refusal.game_under_way }
   players = PlayerCount.of(@players.size) else fail Refusal.too_few_players
   var rng = random.new(Random.bytes(8).load_le64(0))
-  game = Game.new(puzzle.invent(edit rng, players))
+  @game = Game.new(puzzle.invent(edit rng, players))
   for seat, edit player in @players { player.seat = seat }
 
   opening =
     "\n{starter.name} starts a crossing. Get everybody to the far rim before the soup is cold.\n"
-  messages = @to_everyone(opening + words.board(game))
-  @game = game
-  messages + @prompt_everyone()
+  @to_everyone(opening) + @players.flat_map(player => @look(player))
 }
 
 fn Bowl.propose(edit self, player: Player, load: Group) -> List<Message> {
@@ -118,35 +116,37 @@ fn Bowl.look(self, player: Player) -> List<Message> {
   game = @game else return [Message { to: player.id, text: how_to_start }]
   var text = words.board(game) + words.refusals(game)
   if game.ballot is some(ballot) { text.add(words.proposal(game.position, ballot.load)) }
-  [Message { to: player.id, text: text + @prompt(game, player) }]
+  [Message { to: player.id, text: text + secrets(game, player) + @prompt(game, player) }]
 }
 
+// Players who have to decide something are reminded of their hands.
 fn Bowl.prompt_everyone(self) -> List<Message> {
   game = @game else panic("a game is under way")
-  @players.map(player => Message { to: player.id, text: @prompt(game, player) })
+  @players.map(player => {
+    reminder = if has_move(game, player) { secrets(game, player) } else { "" }
+    Message { to: player.id, text: reminder + @prompt(game, player) }
+  })
 }
 
-// Tells one player what they know, and whose move it is.
+fn has_move(game: Game, player: Player) -> Bool {
+  seat = player.seat else return false
+  if game.ballot is none { seat == game.captain } else { game.is_waiting_for(seat) }
+}
+
+fn secrets(game: Game, player: Player) -> Text {
+  seat = player.seat else return "You're watching until the next crossing.\n"
+  words.hand(game.puzzle.hand(seat))
+}
+
+// Tells one player whose move it is.
 fn Bowl.prompt(self, game: Game, player: Player) -> Text {
-  secrets = if player.seat is some(seat) {
-    words.hand(game.puzzle.hand(seat))
-  } else {
-    "You're watching until the next crossing.\n"
+  match (game.ballot, has_move(game, player)) {
+    (none, true) => "You're the captain. Type load and one or two passengers, or load nobody.\n"
+    (none, false) => "The captain is {@name_in(game.captain)}.\n"
+    (some(_), true) => "May it sail? Type yes or no.\n"
+    (some(ballot), false) =>
+      "Waiting for {ballot.waiting_for.map(seat => @name_in(seat)).join(", ")}.\n"
   }
-
-  if game.ballot is some(ballot) {
-    if player.seat is some(seat) and game.is_waiting_for(seat) {
-      return secrets + "May it sail? Type yes or no.\n"
-    }
-
-    return secrets + "Waiting for {ballot.waiting_for.map(seat => @name_in(seat)).join(", ")}.\n"
-  }
-
-  if player.seat == game.captain {
-    return secrets + "You're the captain. Type load and one or two passengers, or load nobody.\n"
-  }
-
-  secrets + "The captain is {@name_in(game.captain)}.\n"
 }
 
 fn Bowl.roll_call(self) -> Text {

@@ -74,3 +74,10 @@ test "whoever comes, goes or acts, a player hears only their own hand until the 
     expect prompts.any(text => text.contains("You're the captain") or text.contains("May it sail?"))
   }
 }
+
+test "only those who have to decide are reminded of their hands" {
+  var bowl = bowl_of(3)
+  reminded =
+    bowl.act(client(0), :propose(soup.nobody)).filter(message => message.text.contains("secret"))
+  expect reminded.map(message => message.to.number) == [1, 2]
+}

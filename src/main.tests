@@ -201,9 +201,11 @@ test "a load that breaks a condition spills, and only its holder hears which" {
     for seat, seen in play_turn(names, 0, load) {
       expect seen.contains("It spills") and seen.contains("Turn 3 of")
       expect seen.contains("far         (nobody)")
-      expect rules_in(seen) == hands[seat]
-      expect seen.contains("you overlooked")
-        == hands[seat].any(rule => rule.is_broken_by(Scene {}.left_by(load)))
+      broken = hands[seat].filter(rule => rule.is_broken_by(Scene {}.left_by(load)))
+      expect seen.contains("you overlooked") == not broken.is_empty()
+
+      // Those who answer are also reminded of their whole hands.
+      expect rules_in(seen) == if seat == 0 { broken } else { hands[seat] }
     }
   })
 }
