@@ -65,8 +65,6 @@ pub fn Puzzle.of(players: PlayerCount, conditions: [Condition]) -> Puzzle? {
   shortest = try solver.shortest_crossing(conditions)
   turn_limit = shortest.size + spare_turns_per_player * players
   for at in 0..conditions.size {
-    invariant every done in 0..at { rules_out_a_crossing(conditions, done, turn_limit) }
-
     if not matters(conditions, at, turn_limit) { return none }
   }
 

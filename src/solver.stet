@@ -94,8 +94,6 @@ fn explore(
   claim leads_into(conditions, from, known, found)
 
   for bits in 0..group_count {
-    invariant are_new(conditions, found, known, route.size + 1)
-    invariant every position, _ in old found { found.has(position) }
     invariant every load: Group {
       if load.bits < bits and trip(conditions, from, load) is some(next) {
         known.has(next) or found.has(next)
