@@ -18,3 +18,23 @@
 5. A load sails if it breaks no condition and everybody said yes, and never if somebody said no.
 6. Nobody is told who said no, or which conditions another player holds.
 7. A player who leaves doesn't hold up the others.
+
+## Other rules that a player would notice
+- Two players get three conditions each, and a larger crew gets two each. No two conditions are about
+  the same pair of passengers.
+- The turn limit is the length of the shortest crossing, plus five turns for each player.
+- The shortest crossing always takes more than the five trips that it would with no conditions.
+- The first captain is whoever has sat at the bowl longest.
+- A crew that lands on its last turn wins. A spill on the last turn costs just that turn.
+- A mistyped command, or a load that the spoon can't take, costs no turn. An answer can't be changed.
+- A captain may propose a load that breaks their own condition, and it's treated like any other.
+- After a spill, each player is told privately which of their own conditions it broke.
+- The end of a game shows all the conditions, but not who held them.
+- When a player leaves or hangs up, their conditions still hold, and the server answers truthfully for
+  them. They're skipped as captain, and can't get the seat back. The last player may finish alone.
+- A player who joins during a game takes one of the five places, and watches until the next game.
+- Nobody is hurried, so a player who stays connected but doesn't move holds up their bowl. The others
+  can leave for another.
+- A connection is closed after 30 minutes without a line (a blank one will do), at a line of over 256
+  bytes, or when it falls 32 KB behind in reading.
+- Names have 1 to 20 of a-z, 0-9 and -. Upper case is read as lower case, in commands too.
