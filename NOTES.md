@@ -8,7 +8,8 @@
 - **How anonymous is an answer?** Players hear only whether anybody said no, and not how many did.
   With two players the captain can still tell who that was.
 - **What is an "otherwise legal crossing"?** We take the strong reading: a whole crossing, within the
-  turn limit, that breaks this condition and no other. Every condition rules one out.
+  turn limit, that breaks this condition and no other. It may take a detour, but it ends the first
+  time that everybody is across, as a game does. Every condition rules one out.
 
 ## Rules that must always hold
 1. Every puzzle can be solved within its turn limit.

@@ -36,12 +36,17 @@ pub fn Scene.loads(self) -> List<List<Text>> {
   loads
 }
 
-// A shortest crossing that keeps `rules`, and breaks `to_break` at least once if that's given.
+// A shortest crossing that keeps `rules`, and breaks `to_break` at least once if that's given. It
+// stops when everybody is across, as a game does.
 pub fn solve(rules: [Rule], to_break: Rule? = none) -> List<List<Text>>? {
   var queue = Deque<(Scene, Bool, List<List<Text>>)>(), seen = Set<(Scene, Bool)>()
   queue.push_back((Scene {}, to_break is none, []))
   while queue.pop_front() is some((scene, has_broken, loads)) {
-    if scene.near.is_empty() and has_broken { return loads }
+    if scene.near.is_empty() {
+      if has_broken { return loads }
+      continue
+    }
+
     for load in scene.loads() {
       left = scene.left_by(load)
       if rules.any(rule => rule.is_broken_by(left)) { continue }

@@ -1,7 +1,10 @@
 // Invents puzzles. Chance proposes the conditions, and `Puzzle.of` decides whether they'll do.
 import random { Rng }
 import ./solver
-import ./soup { Condition, Group, Passenger, Position, goal, is_crossing, reached_by }
+import ./soup {
+  Condition, Group, Passenger, Position, ends_on_landing, goal, is_crossing, is_playable,
+  reached_by,
+}
 
 pub const min_players = 2
 pub const max_players = 5
@@ -24,20 +27,20 @@ pub type Puzzle {
   claim @conditions.size == @players * hand_size(@players)
 
   // It can be solved within its turn limit.
-  claim reached_by(@conditions, @shortest) == goal and @shortest.size <= @turn_limit
+  claim ends_on_landing(@conditions, @shortest) and @shortest.size <= @turn_limit
 
   // The shortest crossing really is the shortest.
   claim every other: List<Group> {
     if reached_by(@conditions, other) == goal { @shortest.size <= other.size }
   }
 
-  // Every condition rules out some otherwise legal crossing.
+  // Every condition rules out some crossing that a crew could otherwise play.
   claim every at in 0..@conditions.size { rules_out_a_crossing(@conditions, at, @turn_limit) }
 
 spec fn rules_out_a_crossing(conditions: [Condition], at: Int, max_trips: Int) -> Bool {
   0 <= at < conditions.size and any loads: List<Group> {
     loads.size <= max_trips
-      and reached_by(conditions.without(at), loads) == goal
+      and ends_on_landing(conditions.without(at), loads)
       and reached_by(conditions, loads) != goal
   }
 }
@@ -78,12 +81,13 @@ fn matters(conditions: [Condition], at: Int, max_trips: Int) -> Bool {
   var others = copy conditions
   _ = others.remove(at)
   loads = crossing_that_breaks(conditions[at], others) else return false
-  loads.size <= max_trips and is_crossing(others, loads) and not is_crossing(conditions, loads)
+  loads.size <= max_trips and is_playable(others, loads) and not is_crossing(conditions, loads)
 }
 
 // Looks for a short crossing that keeps the other conditions, but not this one. The rules are the
 // same on both rims and in both directions. So the way on from a position to the goal is the way
-// from the start to its mirror image, taken backward.
+// from the start to its mirror image, taken backward. Of two that tie it takes the first, whose
+// position is nearer the start, since the way to the other may lead through the goal.
 fn crossing_that_breaks(condition: Condition, others: [Condition]) -> List<Group>? {
   routes = solver.shortest_routes(others)
   crossings: List<List<Group>> = routes.filter_map((position, route) => {

@@ -24,6 +24,18 @@ test "a plain search agrees that each puzzle keeps the spec's promises" {
   }
 }
 
+// Otherwise `Puzzle.of` would throw away good puzzles, and nothing else would show it.
+test "the crossing that shows a condition to matter is as short as a plain search can find" {
+  var rng = random.new(each(0..6))
+  conditions = draw_conditions(edit rng, each(6, 10))
+  for condition in conditions {
+    others = conditions.filter(other => other != condition)
+    loads = crossing_that_breaks(condition, others)
+    expect loads?.size == model.solve(as_rules(others), as_rules([condition])[0])?.size
+    if loads is some(found) { expect is_playable(others, found) }
+  }
+}
+
 test "every condition goes to just one player" {
   puzzle = invented(each(0..5), each(2, 3, 4, 5))
   hands = List.filled_by(puzzle.players, seat => copy puzzle.hand(seat))

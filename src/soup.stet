@@ -149,3 +149,20 @@ pub fn is_crossing(conditions: [Condition], loads: [Group]) -> Bool {
 
   position == goal
 }
+
+// A game ends as soon as everybody is across, so a crew can't play a crossing that lands, sets off
+// again and comes back.
+pub spec fn ends_on_landing(conditions: [Condition], loads: [Group]) -> Bool {
+  reached_by(conditions, loads) == goal
+    and every trips in 0..loads.size { reached_by(conditions, loads[..trips]) != goal }
+}
+
+pub fn is_playable(conditions: [Condition], loads: [Group]) -> Bool {
+  claim result == ends_on_landing(conditions, loads)
+
+  for trips in 0..loads.size {
+    if is_crossing(conditions, loads[..trips]) { return false }
+  }
+
+  is_crossing(conditions, loads)
+}

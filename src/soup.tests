@@ -36,3 +36,12 @@ test "a crossing has to be legal all the way, and bring everybody over" {
   expect not is_crossing([soggy], loads)
   expect not is_crossing([], loads[..each(0..5)])
 }
+
+test "a crossing can't be played if it lands, goes back to break a condition, and lands again" {
+  pair = Group.of([:crouton, :dumpling])
+  others = [Group.of([:pea, :carrot]), Group.of([:noodle, :leek])]
+  loads: List<Group> = [pair, nobody, others[0], nobody, others[1]]
+  encore = loads + List.filled(2, Group.of([:carrot]))
+  expect is_playable([], loads) and not is_playable([soggy], loads)
+  expect is_crossing([], encore) and not is_playable([], encore)
+}
