@@ -51,6 +51,9 @@ pub fn Game.turns_left(self) -> Int { @puzzle.turn_limit - @turns_used }
 
 // Returns none while the game goes on. A crew that lands on its last turn has won.
 pub fn Game.outcome(self) -> Outcome? {
+  claim (result == :across) == (@position == goal)
+  claim (result == :cold) == (@position != goal and @turns_used == @puzzle.turn_limit)
+
   if @position == goal { :across } else if @turns_left() == 0 { :cold } else { none }
 }
 
@@ -123,37 +126,88 @@ fn Game.next_captain(self) -> Seat {
 // Call this after each proposal, answer or departure. It gives a truthful answer for each absent
 // player, and returns a report if that ends the turn.
 pub fn Game.settle(edit self) -> Report? {
-  edit ballot = @ballot else return none
-  left = @position.after(ballot.load).left
-  for seat in @absent {
-    if ballot.waiting_for.has(seat) { ballot.record(seat, soup.is_safe(@puzzle.hand(seat), left)) }
+  // The turn ends as soon as everybody who is still here has answered, and no sooner.
+  claim (result is not none)
+    == old (@ballot is some(ballot) and every seat in ballot.waiting_for { @absent.has(seat) })
+  claim every seat: Seat {
+    @is_waiting_for(seat) == ((old self).is_waiting_for(seat) and not @absent.has(seat))
   }
 
+  claim if result is none {
+    identical(self, Game { ..old self, ballot: @ballot })
+      and @ballot?.load == old @ballot?.load
+      and if @ballot is some(ballot) { ballot.has_no == is_opposed(old self) }
+  }
+
+  claim identical(@puzzle, old @puzzle) and @absent == old @absent
+
+  // A load sails exactly if nobody said no and its trip is legal, and the report says what
+  // happened.
+  claim if result is some(report) and old @ballot is some(ballot) {
+    next = trip(@puzzle.conditions, old @position, ballot.load)
+    report.load == ballot.load
+      and report.left == (old @position).after(ballot.load).left
+      and (report.verdict is :voted_down) == is_opposed(old self)
+      and (report.verdict is :sailed) == (not is_opposed(old self) and next is not none)
+      and if report.verdict is :sailed {
+        next == @position and @sailed == old @sailed + [ballot.load]
+      } else {
+        @position == old @position and @sailed == old @sailed
+      }
+  }
+
+  // Every turn cools the soup, so a game can't go on for ever. A spill takes two if there are two.
+  claim if result is some(report) {
+    cost = if report.verdict is :spilled and old @turns_left() > 1 { 2 } else { 1 }
+    @ballot is none and @turns_used == old @turns_used + cost
+  }
+
+  @answer_for_absent()
+  prove if @ballot?.waiting_for.first() is some(seat) { @is_waiting_for(seat) }
   @finish_turn()
+}
+
+// Whether somebody has said no to the load, or left without answering and holds a condition that it
+// breaks.
+spec fn is_opposed(game: Game) -> Bool {
+  game.ballot is some(ballot)
+    and (ballot.has_no or any seat in game.absent { would_object(game, seat) })
+}
+
+spec fn would_object(game: Game, seat: Seat) -> Bool {
+  0 <= seat < game.puzzle.players
+    and game.ballot is some(ballot)
+    and ballot.waiting_for.has(seat)
+    and not soup.is_safe(game.puzzle.hand(seat), game.position.after(ballot.load).left)
+}
+
+fn Game.answer_for_absent(edit self) {
+  claim identical(self, Game { ..old self, ballot: @ballot })
+  claim @ballot?.load == old @ballot?.load
+  claim if @ballot is some(ballot) { ballot.has_no == is_opposed(old self) }
+  claim every seat: Seat {
+    @is_waiting_for(seat) == ((old self).is_waiting_for(seat) and not @absent.has(seat))
+  }
+
+  spec before = self
+  edit ballot = @ballot else return
+  spec asked = ballot
+  left = @position.after(ballot.load).left
+  for at, seat in @absent {
+    invariant ballot.load == asked.load
+    invariant every each: Seat {
+      ballot.waiting_for.has(each) == (asked.waiting_for.has(each) and not @absent[..at].has(each))
+    }
+
+    invariant ballot.has_no
+      == (asked.has_no or any each in @absent[..at] { would_object(before, each) })
+
+    if ballot.waiting_for.has(seat) { ballot.record(seat, soup.is_safe(@puzzle.hand(seat), left)) }
+  }
 }
 
 // Ends the turn once all the answers are in. Until then it returns none.
 fn Game.finish_turn(edit self) -> Report? {
-  claim (result is not none) == (old @ballot is some(ballot) and ballot.waiting_for.is_empty())
-  claim if result is none { identical(self, old self) }
-  claim identical(@puzzle, old @puzzle)
-
-  // A load sails exactly if nobody said no and its trip is legal, and that takes one turn.
-  claim if result is some(report) and old @ballot is some(ballot) {
-    next = trip(@puzzle.conditions, old @position, ballot.load)
-    if not ballot.has_no and next is not none {
-      report.verdict is :sailed
-        and next == @position
-        and @sailed == old @sailed + [ballot.load]
-        and @turns_used == old @turns_used + 1
-    } else {
-      report.verdict is not :sailed and @position == old @position and @sailed == old @sailed
-    }
-  }
-
-  // Every turn cools the soup, so a game can't go on for ever.
-  claim if result is not none { @turns_used > old @turns_used }
-
   ballot = try @ballot
   if not ballot.waiting_for.is_empty() { return none }
 

@@ -1,6 +1,8 @@
 import random
+import ./model
 import ./puzzle { PlayerCount }
 import ./soup { nobody }
+import ./words
 
 fn new_game(players: PlayerCount, seed: Int = 1) -> Game {
   var rng = random.new(seed)
@@ -19,9 +21,12 @@ fn Game.play(edit self, load: Group, is_yes: Bool = true) -> Verdict {
   (@settle() else panic("everybody has answered")).verdict
 }
 
+fn all_groups() -> List<Group> {
+  List.filled_by(soup.group_count, bits => Group { bits: u8(bits) })
+}
+
 fn Game.unsafe_load(self) -> Group {
-  loads = List.filled_by(soup.group_count, bits => Group { bits: u8(bits) })
-  loads.first_where(
+  all_groups().first_where(
     load => @position.can_load(load) and trip(@puzzle.conditions, @position, load) is none
   ) else panic("every load is safe")
 }
@@ -100,6 +105,18 @@ test "the last player left can finish alone, and gets truthful answers for the o
 
   for each in copy game.puzzle.shortest { expect game.play(each) == :sailed }
   expect game.outcome() == :across
+}
+
+test "the answer for an absent player is truthful in every seat, for every first load" {
+  var game = new_game(5, each(0..3))
+  absent = each(0..5)
+  game.leave(absent)
+  rules = model.rules_in(words.hand(game.puzzle.hand(absent)))
+  for load in all_groups().filter(load => start.can_load(load)) {
+    left = start.after(load).left.members().map(passenger => "{passenger.name}")
+    var turn = copy game
+    expect (turn.play(load) == :voted_down) == rules.any(rule => rule.is_broken_by(left))
+  }
 }
 
 test "an answer or a proposal stands after its player leaves, and nobody loses a turn as captain" {

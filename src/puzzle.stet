@@ -58,6 +58,15 @@ pub fn Puzzle.hand(self, seat: Int) -> [Condition] {
   @conditions[seat * size..(seat + 1) * size]
 }
 
+// Every condition is dealt, so if all answer truthfully, no load spills and no safe one is refused.
+pub proof fn hands_cover_the_conditions(puzzle: Puzzle, left: Group) {
+  claim soup.is_safe(puzzle.conditions, left)
+    == every seat in 0..puzzle.players { soup.is_safe(puzzle.hand(seat), left) }
+
+  spec size = hand_size(puzzle.players)
+  prove every at, condition in puzzle.conditions { puzzle.hand(at / size)[at % size] == condition }
+}
+
 // Returns none unless the conditions can be dealt evenly, leave a way across, and all matter.
 pub fn Puzzle.of(players: PlayerCount, conditions: [Condition]) -> Puzzle? {
   claim if result is some(puzzle) {

@@ -102,13 +102,21 @@ pub proof fn trip_follows_the_rules(conditions: [Condition], from: Position, loa
 
   claim every each: Passenger { rim_of(start, each) == :near and rim_of(goal, each) == :far }
 
-  prove every each: Passenger {
+  judges_who_stays_behind(conditions, from, load)
+}
+
+// Legal or not, a load is judged by the passengers that it would leave behind.
+pub proof fn judges_who_stays_behind(conditions: [Condition], from: Position, load: Group) {
+  claim every each: Passenger {
     from.after(load).left.has(each) == stays_behind(each, from, load)
   }
 
-  prove every condition in conditions {
+  claim every condition in conditions {
     condition.forbids(from.after(load).left) == is_broken(condition, from, load)
   }
+
+  claim is_safe(conditions, from.after(load).left)
+    == every condition in conditions { not is_broken(condition, from, load) }
 }
 
 spec fn headcount(group: Group) -> Int {
