@@ -45,6 +45,16 @@ pub type Game {
     @position.can_load(ballot.load) and @turns_used < @puzzle.turn_limit
   }
 
+  // A proposal is never awaited from a player who has left, unless they all have.
+  claim 0 <= @captain < @puzzle.players
+  claim if @ballot is none and @absent.has(@captain) {
+    every seat in 0..@puzzle.players { @absent.has(seat) }
+  }
+
+  claim if @ballot is some(ballot) {
+    every seat in ballot.waiting_for { 0 <= seat < @puzzle.players }
+  }
+
 pub fn Game.new(take puzzle: Puzzle) -> Game { Game { puzzle } }
 
 pub fn Game.turns_left(self) -> Int { @puzzle.turn_limit - @turns_used }
@@ -107,15 +117,56 @@ pub fn Game.answer(edit self, seat: Seat, is_yes: Bool) {
 
 // A player's conditions still hold after they leave, and the server answers for them.
 pub fn Game.leave(edit self, seat: Seat) {
-  @absent.push_unique(seat)
+  // It costs no turn, and any proposal or answer that they've given stands.
+  claim identical(self, Game { ..old self, captain: @captain, absent: @absent })
+  claim every other: Seat {
+    @absent.has(other) == (other == seat or (old @absent).has(other))
+  }
+
+  claim if seat == old @captain and @ballot is none {
+    is_next_captain(old self, @captain)
+  } else {
+    @captain == old @captain
+  }
+
   if seat == @captain and @ballot is none { @captain = @next_captain() }
+  @absent.push_unique(seat)
 }
 
-pub fn Game.is_abandoned(self) -> Bool { @absent.size == @puzzle.players }
+pub fn Game.is_abandoned(self) -> Bool {
+  claim result == every seat in 0..@puzzle.players { @absent.has(seat) }
 
-// The next player round the bowl who is still here. In an abandoned game, it doesn't change.
+  for seat in 0..@puzzle.players {
+    if not @absent.has(seat) { return false }
+  }
+
+  true
+}
+
+// The captaincy goes round the bowl, and passes over just those who have left. It comes back to the
+// same seat only if nobody else is here.
+spec fn is_next_captain(game: Game, next: Seat) -> Bool {
+  0 <= next < game.puzzle.players
+    and (next == game.captain or not game.absent.has(next))
+    and every seat in 0..game.puzzle.players {
+      if places_after_captain(game, seat) < places_after_captain(game, next) {
+        game.absent.has(seat)
+      }
+    }
+}
+
+spec fn places_after_captain(game: Game, seat: Seat) -> Int {
+  if seat > game.captain { seat - game.captain } else { seat + game.puzzle.players - game.captain }
+}
+
 fn Game.next_captain(self) -> Seat {
+  claim is_next_captain(self, result)
+
   for step in 1..@puzzle.players {
+    invariant every passed in 0..@puzzle.players {
+      if places_after_captain(self, passed) < step { @absent.has(passed) }
+    }
+
     seat = (@captain + step) % @puzzle.players
     if not @absent.has(seat) { return seat }
   }
@@ -161,6 +212,8 @@ pub fn Game.settle(edit self) -> Report? {
     cost = if report.verdict is :spilled and old @turns_left() > 1 { 2 } else { 1 }
     @ballot is none and @turns_used == old @turns_used + cost
   }
+
+  claim if result is not none { is_next_captain(old self, @captain) }
 
   @answer_for_absent()
   prove if @ballot?.waiting_for.first() is some(seat) { @is_waiting_for(seat) }
