@@ -1,4 +1,6 @@
 // One game: the captain proposes a load, the others answer, and the soup cools.
+part proofs/game
+
 import ./puzzle { Puzzle }
 import ./soup { Group, Position, goal, reached_by, start, trip }
 
