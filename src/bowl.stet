@@ -22,21 +22,56 @@ data Player { id: ClientId, name: Name, seat: Seat? = none }
 
 // There's a game only while one is under way.
 pub type Bowl { players: List<Player> = [], game: Game? = none }
+  claim @players.size <= max_players
+  claim every at, player in @players {
+    every other in @players[..at] { other.id != player.id }
+  }
+
+  // A game always waits for somebody, and only for players who are at the bowl.
+  claim if @game is some(game) { are_seated(@players, game) and awaits_a_move(game) }
+
+// The seats that aren't empty are taken by one player each.
+spec fn are_seated(players: [Player], game: Game) -> Bool {
+  every seat in 0..game.puzzle.players {
+    game.absent.has(seat) or any player in players { player.seat == seat }
+  }
+    and every at, player in players {
+      if player.seat is some(seat) {
+        0 <= seat < game.puzzle.players
+          and not game.absent.has(seat)
+          and every other in players[..at] { other.seat != seat }
+      }
+    }
+}
+
+spec fn awaits_a_move(game: Game) -> Bool {
+  game.outcome() is none
+    and if game.ballot is some(ballot) {
+      not ballot.waiting_for.is_empty()
+        and every seat in ballot.waiting_for { not game.absent.has(seat) }
+    } else {
+      not game.absent.has(game.captain)
+    }
+}
 
 pub fn Bowl.new() -> Bowl { Bowl {} }
 
 pub fn Bowl.is_empty(self) -> Bool { @players.is_empty() }
 
 pub fn Bowl.join(edit self, id: ClientId, name: Name) -> List<Message> {
+  require not @players.any(player => player.id == id)
+
   if @players.any(player => player.name == name) { fail Refusal.name_taken }
   if @players.size >= max_players { fail Refusal.bowl_full }
   @players.push(Player { id, name })
-  @to_everyone("{name} sits down. {@roll_call()}") + @look(@player(id))
+  to_everyone(@players, "{name} sits down. {@roll_call()}") + @look(@player(id))
 }
 
 pub fn Bowl.leave(edit self, id: ClientId) -> List<Message> {
+  claim every player in @players { player.id != id }
+
   player = copy @player(id)
-  var messages = @to_everyone("{player.name} leaves the bowl.\n")
+  var messages = to_everyone(@players, "{player.name} leaves the bowl.\n")
   @players.retain(each => each.id != id)
 
   edit game = @game else return messages
@@ -45,12 +80,19 @@ pub fn Bowl.leave(edit self, id: ClientId) -> List<Message> {
   game.leave(seat)
   if game.is_abandoned() {
     @game = none
-    return messages + @to_everyone("The crew has gone. {how_to_start}")
+    return messages + to_everyone(@players, "The crew has gone. {how_to_start}")
   }
 
   has_new_captain = game.captain != captain
-  messages += @to_everyone("Their conditions still hold, and the cook will answer for them.\n")
-  if has_new_captain { messages + @prompt_everyone() } else { messages + @settle() }
+  messages += to_everyone(
+    @players,
+    "Their conditions still hold, and the cook will answer for them.\n",
+  )
+  if has_new_captain {
+    messages + prompt_everyone(@players, game)
+  } else {
+    messages + settle(@players, edit @game)
+  }
 }
 
 pub fn Bowl.act(edit self, id: ClientId, action: Action) -> List<Message> {
@@ -72,36 +114,48 @@ fn Bowl.start(edit self, starter: Player) -> List<Message> {
 
   opening =
     "\n{starter.name} starts a crossing. Get everybody to the far rim before the soup is cold.\n"
-  @to_everyone(opening) + @players.flat_map(player => @look(player))
+  to_everyone(@players, opening) + @players.flat_map(player => @look(player))
 }
 
 fn Bowl.propose(edit self, player: Player, load: Group) -> List<Message> {
   edit game = @game else fail Refusal.no_game
   game.propose(player.seat else fail Refusal.watching, load)
-  messages = @to_everyone("\n{player.name} proposes a load.\n{words.proposal(game.position, load)}")
-  ending = @settle()
-  messages + if ending.is_empty() { @prompt_everyone() } else { ending }
+  messages =
+    to_everyone(@players, "\n{player.name} proposes a load.\n{words.proposal(game.position, load)}")
+  ending = settle(@players, edit @game)
+  messages
+    + if ending.is_empty() and @game is some(open) {
+      prompt_everyone(@players, open)
+    } else {
+      ending
+    }
 }
 
 // The others hear nothing until every answer is in, so that the timing can't give a no away.
 fn Bowl.answer(edit self, player: Player, is_yes: Bool) -> List<Message> {
   edit game = @game else fail Refusal.no_game
   game.answer(player.seat else fail Refusal.watching, is_yes)
-  [Message { to: player.id, text: "Your answer is in.\n" }] + @settle()
+  [Message { to: player.id, text: "Your answer is in.\n" }] + settle(@players, edit @game)
 }
 
 // If the turn is over, says what came of it and what's next. Otherwise there are no messages.
-fn Bowl.settle(edit self) -> List<Message> {
-  edit game = @game else panic("a game is under way")
+fn settle(players: [Player], edit current: Game?) -> List<Message> {
+  proved require current is some(game)
+    and are_seated(players, game)
+    and game.outcome() is none
+    and not game.is_abandoned()
+  claim if current is some(game) { are_seated(players, game) and awaits_a_move(game) }
+
+  edit game = current else panic("a game is under way")
   report = game.settle() else return []
   messages =
-    @players.map(player => Message { to: player.id, text: report_for(game, report, player) })
-  outcome =
-    game.outcome() else return messages + @to_everyone(words.board(game)) + @prompt_everyone()
+    players.map(player => Message { to: player.id, text: report_for(game, report, player) })
+  outcome = game.outcome()
+    else return messages + to_everyone(players, words.board(game)) + prompt_everyone(players, game)
 
   ending = "{words.ending(game, outcome)}\nTo play again, type start.\n"
-  @game = none
-  messages + @to_everyone(ending)
+  current = none
+  messages + to_everyone(players, ending)
 }
 
 fn report_for(game: Game, report: Report, player: Player) -> Text {
@@ -116,15 +170,14 @@ fn Bowl.look(self, player: Player) -> List<Message> {
   game = @game else return [Message { to: player.id, text: how_to_start }]
   var text = words.board(game) + words.refusals(game)
   if game.ballot is some(ballot) { text.add(words.proposal(game.position, ballot.load)) }
-  [Message { to: player.id, text: text + secrets(game, player) + @prompt(game, player) }]
+  [Message { to: player.id, text: text + secrets(game, player) + prompt(@players, game, player) }]
 }
 
 // Players who have to decide something are reminded of their hands.
-fn Bowl.prompt_everyone(self) -> List<Message> {
-  game = @game else panic("a game is under way")
-  @players.map(player => {
+fn prompt_everyone(players: [Player], game: Game) -> List<Message> {
+  players.map(player => {
     reminder = if has_move(game, player) { secrets(game, player) } else { "" }
-    Message { to: player.id, text: reminder + @prompt(game, player) }
+    Message { to: player.id, text: reminder + prompt(players, game, player) }
   })
 }
 
@@ -139,13 +192,13 @@ fn secrets(game: Game, player: Player) -> Text {
 }
 
 // Tells one player whose move it is.
-fn Bowl.prompt(self, game: Game, player: Player) -> Text {
+fn prompt(players: [Player], game: Game, player: Player) -> Text {
   match (game.ballot, has_move(game, player)) {
     (none, true) => "You're the captain. Type load and one or two passengers, or load nobody.\n"
-    (none, false) => "The captain is {@name_in(game.captain)}.\n"
+    (none, false) => "The captain is {name_in(players, game.captain)}.\n"
     (some(_), true) => "May it sail? Type yes or no.\n"
     (some(ballot), false) =>
-      "Waiting for {ballot.waiting_for.map(seat => @name_in(seat)).join(", ")}.\n"
+      "Waiting for {ballot.waiting_for.map(seat => name_in(players, seat)).join(", ")}.\n"
   }
 }
 
@@ -157,10 +210,10 @@ fn Bowl.player(self, id: ClientId) -> read Player {
   @players.first_where(player => player.id == id) else panic("the player is at this bowl")
 }
 
-fn Bowl.name_in(self, seat: Seat) -> Str {
-  (@players.first_where(player => player.seat == seat) else panic("the seat's player is here")).name
+fn name_in(players: [Player], seat: Seat) -> Str {
+  (players.first_where(player => player.seat == seat) else panic("the seat's player is here")).name
 }
 
-fn Bowl.to_everyone(self, text: Str) -> List<Message> {
-  @players.map(player => Message { to: player.id, text })
+fn to_everyone(players: [Player], text: Str) -> List<Message> {
+  players.map(player => Message { to: player.id, text })
 }

@@ -70,7 +70,7 @@ test "whoever comes, goes or acts, a player hears only their own hand until the 
     }
 
     // A game under way always has somebody there whose move it is.
-    prompts = bowl.prompt_everyone().map(message => message.text)
+    prompts = prompt_everyone(bowl.players, game).map(message => message.text)
     expect prompts.any(text => text.contains("You're the captain") or text.contains("May it sail?"))
   }
 }

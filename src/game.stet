@@ -35,7 +35,7 @@ pub type Game {
   pub readonly captain: Seat = 0,
   pub readonly ballot: Ballot? = none,
   pub readonly refused: List<Group> = [],  // who would have been left by the loads that didn't sail
-  absent: List<Seat> = [],
+  pub readonly absent: List<Seat> = [],
 }
   // Everybody got where they are by legal trips, so no load that broke a condition has sailed.
   claim reached_by(@puzzle.conditions, @sailed) == @position
