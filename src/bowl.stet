@@ -1,4 +1,6 @@
 // The players who sit around one bowl, and who is told what.
+part proofs/secrecy
+
 import random
 import ./command { Action, Name }
 import ./game { Game, Report, Seat }
@@ -145,6 +147,9 @@ fn settle(players: [Player], edit current: Game?) -> List<Message> {
     and game.outcome() is none
     and not game.is_abandoned()
   claim if current is some(game) { are_seated(players, game) and awaits_a_move(game) }
+  claim if old current is some(game) and awaits_a_move(game) {
+    result.is_empty() and identical(current, old current)
+  }
 
   edit game = current else panic("a game is under way")
   report = game.settle() else return []

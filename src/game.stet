@@ -110,6 +110,10 @@ pub fn Game.answer(edit self, seat: Seat, is_yes: Bool) {
 
   claim @ballot?.has_no == if succeeds and not is_yes { true } else { old @ballot?.has_no }
   claim @ballot?.load == old @ballot?.load
+  claim if succeeds and @ballot is some(after) and old @ballot is some(before) {
+    after.waiting_for == before.waiting_for.filter(each => each != seat)
+  }
+
   claim identical(self, Game { ..old self, ballot: @ballot })
 
   if not @is_waiting_for(seat) { fail Refusal.not_asked }
@@ -192,6 +196,10 @@ pub fn Game.settle(edit self) -> Report? {
       and if @ballot is some(ballot) { ballot.has_no == is_opposed(old self) }
   }
 
+  claim if result is none and every seat in @absent { not (old self).is_waiting_for(seat) } {
+    identical(self, old self)
+  }
+
   claim identical(@puzzle, old @puzzle) and @absent == old @absent
 
   // A load sails exactly if nobody said no and its trip is legal, and the report says what
@@ -244,12 +252,20 @@ fn Game.answer_for_absent(edit self) {
     @is_waiting_for(seat) == ((old self).is_waiting_for(seat) and not @absent.has(seat))
   }
 
+  claim if every seat in @absent { not (old self).is_waiting_for(seat) } {
+    identical(self, old self)
+  }
+
   spec before = self
   edit ballot = @ballot else return
   spec asked = ballot
   left = @position.after(ballot.load).left
   for at, seat in @absent {
     invariant ballot.load == asked.load
+    invariant if every each in @absent { not asked.waiting_for.has(each) } {
+      identical(ballot, asked)
+    }
+
     invariant every each: Seat {
       ballot.waiting_for.has(each) == (asked.waiting_for.has(each) and not @absent[..at].has(each))
     }

@@ -109,6 +109,31 @@ pub fn ending(game: Game, outcome: Outcome) -> Text {
     text.add("  {at + 1}. {if at % 2 == 0 { "over" } else { "back" }} with {names(load)}\n")
   }
 
-  // They're sorted, because the order of the hands would tell who had been saying no.
-  text + "The conditions were:\n" + puzzle.conditions.map(condition_line).sorted().join("")
+  text + all_conditions(puzzle.conditions)
+}
+
+// They're sorted, because the order of the hands would tell who had been saying no.
+fn all_conditions(conditions: [Condition]) -> Text {
+  "The conditions were:\n" + conditions.map(condition_line).sorted().join("")
+}
+
+// The ending is the same however the conditions were dealt.
+pub proof fn ending_hides_the_deal(a: Game, b: Game, outcome: Outcome) {
+  require a.sailed == b.sailed and a.turns_used == b.turns_used
+  require a.puzzle.turn_limit == b.puzzle.turn_limit and a.puzzle.shortest == b.puzzle.shortest
+  require is_permutation(a.puzzle.conditions, b.puzzle.conditions)
+  claim ending(a, outcome) == ending(b, outcome)
+
+  order_is_hidden(a.puzzle.conditions, b.puzzle.conditions)
+}
+
+proof fn order_is_hidden(a: [Condition], b: [Condition]) {
+  require is_permutation(a, b) and a.size <= 10
+  claim all_conditions(a) == all_conditions(b)
+
+  permutation_map(a, b, condition_line)
+  spec x = a.map(condition_line)
+  spec y = b.map(condition_line)
+  prove is_permutation(x.sorted(), y.sorted())
+  permutation_sorted(x.sorted(), y.sorted(), (p, q) => p < q)
 }
