@@ -81,3 +81,44 @@ test "only those who have to decide are reminded of their hands" {
     bowl.act(client(0), :propose(soup.nobody)).filter(message => message.text.contains("secret"))
   expect reminded.map(message => message.to.number) == [1, 2]
 }
+
+// The same game, but with the other players' conditions dealt the other way round.
+fn redealt(bowl: Bowl, viewer: Seat) -> Bowl {
+  dealt = (bowl.game else panic("a game has begun")).puzzle
+  hand = dealt.hand(viewer)
+  others = dealt.conditions.filter(condition => not hand.has(condition)).reversed()
+  conditions = others[..viewer * hand.size] + hand + others[viewer * hand.size..]
+  other = puzzle.Puzzle.of(dealt.players, conditions) else panic("the deal doesn't matter")
+  Bowl { players: bowl.players, game: Game.new(other) }
+}
+
+// All that one player is sent or refused, in a whole game in which everybody acts at random.
+fn heard_in_game(take bowl: Bowl, viewer: Seat, seed: Int) -> List<Text> {
+  var rng = random.new(seed), heard = List<Text>()
+  while bowl.game is not none {
+    actor = rng.below(bowl.players.size)
+    action: Action = match rng.below(8) {
+      0 => :look
+      1..=4 => :propose(Group { bits: u8(rng.below(soup.group_count)) })
+      else => :answer(rng.chance(0.9))
+    }
+
+    messages = bowl.act(client(actor), action) catch e {
+      if actor == viewer { heard.push("{e}") }
+      continue
+    }
+
+    heard += messages.filter(message => message.to == client(viewer)).map(message => message.text)
+  }
+
+  heard
+}
+
+test "a player hears the same whole game, ending and all, however the other hands were dealt" {
+  players = each(3, 4, 5)
+  viewer = each(0..players)
+  bowl = bowl_of(players)
+  heard = heard_in_game(bowl, viewer, seed: viewer)
+  expect heard.last()?.contains("The conditions were:") == true
+  expect heard_in_game(redealt(bowl, viewer), viewer, seed: viewer) == heard
+}

@@ -48,3 +48,41 @@ pub fn who_said_no_is_hidden(
 spec fn seat_of(bowl: Bowl, id: ClientId) -> Seat? {
   bowl.players.first_where(player => player.id == id)?.seat
 }
+
+// What a player is shown is the same in any two games that look alike to them.
+pub proof fn look_hides_other_hands(a: Bowl, b: Bowl, viewer: Player) {
+  require identical(a.players, b.players)
+  require a.game is some(one) and b.game is some(other) and look_alike(one, other, viewer)
+  claim a.look(viewer) == b.look(viewer)
+}
+
+pub proof fn turn_hides_other_hands(a: Game, b: Game, viewer: Player, report: Report) {
+  require look_alike(a, b, viewer)
+  claim words.board(a) == words.board(b)
+  claim report_for(a, report, viewer) == report_for(b, report, viewer)
+}
+
+pub proof fn prompts_hide_other_hands(players: [Player], a: Game, b: Game, at: Int) {
+  require 0 <= at < players.size and look_alike(a, b, players[at])
+  claim if prompt_everyone(players, a) returns these {
+    if prompt_everyone(players, b) returns those {
+      these[at].to == players[at].id and these[at] == those[at]
+    }
+  }
+}
+
+// They agree on what's public, and on the viewer's hand. They may differ in every other condition,
+// in the shortest crossing, and in whether somebody has said no.
+spec fn look_alike(a: Game, b: Game, viewer: Player) -> Bool {
+  a.puzzle.players == b.puzzle.players
+    and a.puzzle.turn_limit == b.puzzle.turn_limit
+    and a.position == b.position
+    and a.turns_used == b.turns_used
+    and a.captain == b.captain
+    and a.refused == b.refused
+    and a.ballot?.load == b.ballot?.load
+    and a.ballot?.waiting_for == b.ballot?.waiting_for
+    and if viewer.seat is some(seat) {
+      0 <= seat < a.puzzle.players and a.puzzle.hand(seat) == b.puzzle.hand(seat)
+    }
+}
