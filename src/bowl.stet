@@ -108,6 +108,11 @@ pub fn Bowl.act(edit self, id: ClientId, action: Action) -> List<Message> {
 }
 
 fn Bowl.start(edit self, starter: Player) -> List<Message> {
+  // A seed from the clock or a counter would let a player work out the other hands.
+  claim before random.new(seed) {
+    last Random.bytes(8) returned bytes and seed == bytes.load_le64(0)
+  }
+
   if @game is not none { fail Refusal.game_under_way }
   players = PlayerCount.of(@players.size) else fail Refusal.too_few_players
   var rng = random.new(Random.bytes(8).load_le64(0))

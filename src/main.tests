@@ -108,6 +108,33 @@ test "each player is shown a few conditions that nobody else sees" {
   })
 }
 
+fn conditions_dealt(names: [Str]) -> Set<Rule> {
+  hands = deal(names)
+  for name in names { _ = send(name, "leave") }
+  Set.of(hands.flat_map(hand => hand))
+}
+
+// Otherwise a crew would know each other's hands from the ending of their last game.
+test "each game gets a new puzzle, at a new bowl or at the same one" {
+  with_server(() => {
+    names: List<Str> = ["ann", "bob"]
+    var puzzles = List.filled_by(3, _ => conditions_dealt(names))
+    gather(names)
+    for _ in 0..3 {
+      _ = send("ann", "start")
+      var seen = Text(), turn = 0
+      while not seen.contains("The conditions were:") {
+        seen = play_turn(names, turn % 2, [], "no")[0]
+        turn += 1
+      }
+
+      puzzles.push(Set.of(rules_in(seen.cut_text("The conditions were:").1 else panic("it ended"))))
+    }
+
+    for at, puzzle in puzzles { expect not puzzles[..at].has(puzzle) }
+  })
+}
+
 test "a game needs two players, and starts once though they all ask at once" {
   with_server(() => {
     gather(["p0"])
