@@ -1,0 +1,300 @@
+// A plain version of one bowl, written from README.md and NOTES.md. It says exactly what each
+// player should be sent. It learns the conditions from the hands that they're shown, and shares no
+// code with the server.
+import ./model { Rule, Scene }
+
+pub type Move = join | leave | hang_up | start | look | load(List<Text>) | answer(Bool)
+
+// What each player is sent for one move, by name. Those who are sent nothing are left out.
+pub type Mail = Map<Text, Text>
+
+pub data Crossing {
+  crew: List<Text>,  // who was dealt each hand
+  hands: List<List<Rule>>,
+  shortest: List<List<Text>>,
+  has_left: List<Bool>,
+  scene: Scene = Scene {},
+  captain: Int = 0,
+  turns: Int = 0,
+  trips: Int = 0,
+  refused: List<List<Text>> = [],
+  load: List<Text>? = none,
+  answers: Map<Int, Bool> = Map(),
+}
+
+pub data Referee { names: List<Text> = [], crossing: Crossing? = none }
+
+const hint = "When everybody is here, type start.\n"
+
+// `sent` is read only for what's up to the server: the hands, and which shortest crossing it
+// prints.
+pub fn Referee.expected(edit self, name: Str, move: Move, sent: Mail) -> Mail {
+  var mail = Mail()
+  if @refusal(name, move) is some(reason) {
+    if move is not :hang_up { mail[name] = "Sorry: {reason}.\n" }
+    return mail
+  }
+
+  match move {
+    :join => {
+      @names.push(name)
+      @announce(edit mail, "{name} sits down. {@roll_call()}")
+      mail[name] += @view(name)
+    }
+    :leave | :hang_up => @leave(edit mail, name, sent)
+    :start => @start(edit mail, name, sent)
+    :look => mail[name] = @roll_call() + @view(name)
+    :load(load) => {
+      edit crossing = @crossing else panic("it wasn't refused")
+      crossing.load = load
+      crossing.answers = Map.of_pairs([(crossing.captain, true)])
+      proposal = crossing.proposal()
+      @announce(edit mail, "\n{name} proposes a load.\n{proposal}")
+      if not @try_to_end_turn(edit mail, sent) { @prompt_all(edit mail) }
+    }
+    :answer(is_yes) => {
+      edit crossing = @crossing else panic("it wasn't refused")
+      crossing.answers.put(crossing.seat_of(name) else panic("it wasn't refused"), is_yes)
+      mail[name] = "Your answer is in.\n"
+      _ = @try_to_end_turn(edit mail, sent)
+    }
+  }
+
+  if move is :hang_up { _ = mail.swap_remove(name) }
+  mail
+}
+
+fn Referee.refusal(self, name: Str, move: Move) -> Text? {
+  if move is :join {
+    if @names.has(name) { return "you're already at a bowl" }
+    return if @names.size == 5 { "that bowl is full" } else { none }
+  }
+
+  if not @names.has(name) { return "sit down first, with join BOWL NAME" }
+  if move is :leave | :hang_up | :look { return none }
+  if move is :start {
+    if @crossing is not none { return "a crossing is already under way" }
+    return if @names.size == 1 { "wait for a friend to join this bowl" } else { none }
+  }
+
+  crossing = @crossing else return "no crossing is under way"
+  seat = crossing.seat_of(name) else return "you're watching until the next crossing"
+  :load(load) = move
+    else return if crossing.awaited().has(seat) {
+      none
+    } else {
+      "nobody is waiting for an answer from you"
+    }
+
+  if crossing.load is not none { return "a load is still waiting for its answers" }
+  if seat != crossing.captain { return "you aren't the captain this turn" }
+  if load.size > 2 { return "the spoon holds only two" }
+  if load.all(each => crossing.scene.left_by([]).has(each)) { return none }
+  "passengers can board only from the rim where the spoon is"
+}
+
+fn Referee.start(edit self, edit mail: Mail, starter: Str, sent: Mail) {
+  hands = @names.map(name => model.rules_in(sent.get(name) else panic("everybody is shown a hand")))
+  expect hands.all(hand => hand.size == if hands.size == 2 { 3 } else { 2 })
+  shortest = model.solve(hands.flat_map(hand => hand)) else panic("every puzzle can be solved")
+  @crossing = Crossing { crew: @names, hands, shortest, has_left: @names.map(_ => false) }
+  @announce(
+    edit mail,
+    "\n{starter} starts a crossing. Get everybody to the far rim before the soup is cold.\n",
+  )
+  for name in @names { mail[name] += @view(name) }
+}
+
+fn Referee.leave(edit self, edit mail: Mail, name: Str, sent: Mail) {
+  @announce(edit mail, "{name} leaves the bowl.\n")
+  @names.retain(each => each != name)
+  edit crossing = @crossing else return
+  seat = crossing.seat_of(name) else return
+  crossing.has_left[seat] = true
+  if not crossing.has_left.has(false) {
+    @crossing = none
+    return @announce(edit mail, "The crew has gone. {hint}")
+  }
+
+  was_to_propose = crossing.load is none and seat == crossing.captain
+  if was_to_propose { crossing.pass_captaincy() }
+  @announce(edit mail, "Their conditions still hold, and the cook will answer for them.\n")
+  if was_to_propose { @prompt_all(edit mail) } else { _ = @try_to_end_turn(edit mail, sent) }
+}
+
+fn Referee.try_to_end_turn(edit self, edit mail: Mail, sent: Mail) -> Bool {
+  var crossing = @crossing else return false
+  load = copy crossing.load else return false
+  if not crossing.awaited().is_empty() { return false }
+
+  left = crossing.scene.left_by(load)
+  broken = crossing.hands.map(hand => hand.filter(rule => rule.is_broken_by(left)))
+  is_agreed = crossing.seats().all(seat => crossing.answers.get(seat) else broken[seat].is_empty())
+  crossing.turns += 1
+  if is_agreed and broken.all(rules => rules.is_empty()) {
+    @announce(edit mail, "Everybody said yes. The spoon sails with {phrase(load)} aboard.\n")
+    crossing.scene = crossing.scene.after(load)
+    crossing.trips += 1
+  } else if is_agreed {
+    @announce(
+      edit mail,
+      "Everybody said yes, but that load breaks a condition! It spills, and doesn't sail.\n",
+    )
+    for seat, rules in broken {
+      if crossing.has_left[seat] or rules.is_empty() { continue }
+      mail[crossing.crew[seat]] += "Just between us, you overlooked this:\n{rules.map(rule_line).join("")}"
+    }
+
+    crossing.refused.push_unique(left)
+    if crossing.turns < crossing.limit() { crossing.turns += 1 }
+  } else {
+    @announce(edit mail, "Somebody said no. The spoon stays where it is.\n")
+    crossing.refused.push_unique(left)
+  }
+
+  crossing.load = none
+  crossing.pass_captaincy()
+  if crossing.scene.near.is_empty() or crossing.turns == crossing.limit() {
+    @announce(edit mail, crossing.ending(sent.get(@names[0]) else panic("everybody is told")))
+    @crossing = none
+  } else {
+    @announce(edit mail, crossing.board())
+    @crossing = crossing
+    @prompt_all(edit mail)
+  }
+
+  true
+}
+
+fn Referee.announce(self, edit mail: Mail, text: Str) {
+  for name in @names { mail.get_or_insert(name, "").add(text) }
+}
+
+fn Referee.prompt_all(self, edit mail: Mail) {
+  crossing = @crossing else panic("a crossing is under way")
+  for name in @names {
+    if crossing.movers().has(name) { mail[name] += crossing.hand(name) }
+    mail[name] += crossing.prompt(name)
+  }
+}
+
+fn Referee.roll_call(self) -> Text { "At this bowl: {@names.join(", ")}.\n" }
+
+fn Referee.view(self, name: Str) -> Text {
+  crossing = @crossing else return hint
+  var text = crossing.board()
+  if not crossing.refused.is_empty() { text += "Refused loads would have left behind:\n" }
+  for left in crossing.refused { text += "  {column(left)}\n" }
+  text + crossing.proposal() + crossing.hand(name) + crossing.prompt(name)
+}
+
+fn Crossing.seats(self) -> List<Int> { List.filled_by(@crew.size, seat => seat) }
+
+pub fn Crossing.seat_of(self, name: Str) -> Int? {
+  @seats().first_where(seat => @crew[seat] == name and not @has_left[seat])
+}
+
+fn Crossing.awaited(self) -> List<Int> {
+  @seats().filter(seat => @load is not none and not @has_left[seat] and not @answers.has(seat))
+}
+
+// The names of those whose move it is.
+pub fn Crossing.movers(self) -> List<Text> {
+  if @load is none { [@crew[@captain]] } else { @awaited().map(seat => @crew[seat]) }
+}
+
+fn Crossing.limit(self) -> Int { @shortest.size + 5 * @crew.size }
+
+fn Crossing.pass_captaincy(edit self) {
+  loop {
+    @captain = (@captain + 1) % @crew.size
+    if not @has_left[@captain] { return }
+  }
+}
+
+fn Crossing.board(self) -> Text {
+  warmth: List<Str> = ["piping hot", "hot", "warm", "lukewarm", "nearly cold"]
+  (near, far) = if @scene.is_spoon_near { (`\_/--`, "     ") } else { ("     ", `\_/--`) }
+  "\nTurn {@turns + 1} of {@limit()}. The soup is {warmth[5 * @turns / @limit()]}.\n"
+    + "  near {near}  {column(@scene.near)}\n  far  {far}  {column(@scene.far)}\n"
+}
+
+fn Crossing.proposal(self) -> Text {
+  load = @load else return ""
+  "The spoon would carry {phrase(load)} to the {if @scene.is_spoon_near { "far" } else { "near" }} rim.\n"
+    + "That would leave {phrase(@scene.left_by(load))} behind.\n"
+}
+
+fn Crossing.hand(self, name: Str) -> Text {
+  seat = @seat_of(name) else return "You're watching until the next crossing.\n"
+  "Your secret conditions:\n{@hands[seat].map(rule_line).join("")}"
+}
+
+fn Crossing.prompt(self, name: Str) -> Text {
+  match (@load is none, @movers().has(name)) {
+    (true, true) => "You're the captain. Type load and one or two passengers, or load nobody.\n"
+    (true, false) => "The captain is {@crew[@captain]}.\n"
+    (false, true) => "May it sail? Type yes or no.\n"
+    (false, false) => "Waiting for {@movers().join(", ")}.\n"
+  }
+}
+
+fn Crossing.ending(self, sent: Str) -> Text {
+  extra = @trips - @shortest.size
+  var text = if @scene.near.is_empty() {
+    comparison = if extra == 0 {
+      "and none is shorter"
+    } else {
+      "which is {extra} more than it needed"
+    }
+
+    "\nEverybody is across, on turn {@turns} of {@limit()}!\nYour crossing took {@trips} trips, {comparison}.\n"
+  } else {
+    "\nThe soup has gone cold, after {@turns} turns and {@trips.with_noun("trip", "trips")}.\n"
+  }
+
+  text += "The shortest crossing takes {@shortest.size} trips:\n"
+  rules = @hands.flat_map(hand => hand)
+  var scene = Scene {}
+  for trip in 1..=@shortest.size {
+    line = sent.lines().first_where(line => line.starts_with("  {trip}. "))
+      else panic("a trip is missing")
+    load = model.everyone.filter(each => line.contains(each))
+    expect scene.loads().any(each => each.sorted() == load)
+    expect not rules.any(rule => rule.is_broken_by(scene.left_by(load)))
+    text += "  {trip}. {if scene.is_spoon_near { "over" } else { "back" }} with {phrase(load)}\n"
+    scene = scene.after(load)
+  }
+
+  expect scene.near.is_empty()
+  "{text}The conditions were:\n{rules.map(rule_line).sorted().join("")}\nTo play again, type start.\n"
+}
+
+// The passengers, in the order that they're listed.
+const mishaps: Map<Text, Text> = Map.of_pairs([
+  ("pea", "gets squashed"),
+  ("crouton", "goes soggy"),
+  ("dumpling", "falls apart"),
+  ("carrot", "turns to mush"),
+  ("noodle", "gets in a knot"),
+  ("leek", "wilts"),
+])
+
+fn rule_line(rule: Rule) -> Text {
+  unless = if rule.protector is some(it) { " unless the {it} is present" } else { "" }
+  "  The {rule.victim} {mishaps[rule.victim]} beside the {rule.neighbor}{unless}.\n"
+}
+
+fn column(group: [Text]) -> Text {
+  if group.is_empty() {
+    "(nobody)"
+  } else {
+    mishaps.keys().filter(each => group.has(each)).join(" ")
+  }
+}
+
+fn phrase(group: [Text]) -> Text {
+  var names = mishaps.keys().filter(each => group.has(each))
+  last = names.pop() else return "nobody"
+  if names.is_empty() { "the {last}" } else { "the {names.join(", the ")} and the {last}" }
+}

@@ -1,0 +1,129 @@
+// Types lines at two bowls, and compares all that anybody is sent with what a plain referee says.
+import random { Rng }
+import ./model
+import ./referee { Crossing, Mail, Move, Referee }
+
+with Shared = state.new()
+
+// One more than a bowl can seat. Both bowls use the same names.
+const names: List<Text> = ["ann", "bob", "cy", "di", "ed", "flo"]
+
+// `plan` is a way on from where the passengers are, last load first.
+type Party {
+  bowl: Text,
+  ids: List<ClientId>,
+  referee: Referee = Referee {},
+  plan: List<List<Text>> = [],
+}
+
+fn connect() -> ClientId { shared_state.change(Shared, (state, _) => state.connect()) }
+
+fn Party.new(bowl: Str) -> Party { Party { bowl, ids: names.map(_ => connect()) } }
+
+fn Party.collect_mail(self) -> Mail {
+  var mail = Mail()
+  for at, id in @ids {
+    text = shared_state.change(Shared, (state, _) => state.take_outbox(id)).text
+    if not text.is_empty() { mail[names[at]] = text }
+  }
+
+  mail
+}
+
+// Makes a move on the server and before the referee, and returns what was sent.
+fn Party.play(edit self, name: Str, move: Move) -> Mail {
+  edit id = @ids[names.find(name) else panic("it's one of the names")]
+  match move {
+    :join => run_line(id, "join {@bowl} {name}")
+    :leave => run_line(id, "leave")
+    :start => run_line(id, "start")
+    :look => run_line(id, "look")
+    :load(load) => run_line(id, "load {if load.is_empty() { "nobody" } else { load.join(" ") }}")
+    :answer(is_yes) => run_line(id, if is_yes { "yes" } else { "no" })
+    :hang_up => {
+      disconnect(id)
+      id = connect()
+    }
+  }
+
+  before = copy @referee.crossing
+  sent = @collect_mail()
+  expect sent == @referee.expected(name, move, sent)
+
+  if @referee.crossing is some(crossing) {
+    if before is none { @plan = crossing.shortest.reversed() }
+    if before is some(earlier) and earlier.trips < crossing.trips {
+      load =
+        model.everyone.filter(each => earlier.scene.near.has(each) != crossing.scene.near.has(each))
+      if @plan.last()?.sorted() == load { _ = @plan.pop() } else { @plan.push(load) }
+    }
+  }
+
+  sent
+}
+
+// Most moves are made in turn and get somewhere, or few games would reach an ending.
+fn Party.choose(self, edit rng: Rng) -> (Text, Move) {
+  anybody = names[rng.below(names.size)]
+  passengers = rng.sample(model.everyone, rng.below(4))
+  crossing = @referee.crossing else {
+    moves: List<Move> = [
+      :join,
+      :join,
+      :join,
+      :leave,
+      :start,
+      :look,
+      :load(passengers),
+      :answer(true),
+    ]
+    return (anybody, moves[rng.below(moves.size)])
+  }
+
+  mover = rng.choice(crossing.movers()) else panic("it's somebody's move")
+  match rng.below(50) {
+    0 => (anybody, if rng.chance(0.5) { :leave } else { :hang_up })
+    1 => (anybody, if rng.chance(0.5) { :join } else { :start })
+    2..=4 => (anybody, :look)
+    5..=6 => (anybody, :load(passengers))
+    7..=8 => (anybody, :answer(rng.chance(0.5)))
+    _ if crossing.has_left.has(true) and rng.chance(0.05) => (mover, :leave)
+    _ if crossing.load is not none => (mover, :answer(rng.chance(0.95)))
+    9..=24 => (mover, :load(passengers))
+    else => (mover, :load(@plan.last() else panic("they aren't across yet")))
+  }
+}
+
+// Returns everything that was sent.
+fn play_at_random(seed: Int, moves: Int) -> Text {
+  var rng = random.new(seed), parties = [Party("miso"), Party("borscht")], all_sent = Text()
+  for _ in 0..moves {
+    at = rng.below(2)
+    (name, move) = parties[at].choose(edit rng)
+    for _, text in parties[at].play(name, move) { all_sent += text }
+    expect parties[1 - at].collect_mail().is_empty()
+  }
+
+  all_sent
+}
+
+test "a long evening goes just as the referee says, and has every kind of turn and ending" {
+  set_time_limit(120s)
+  sent = play_at_random(seed: 1, moves: 4000)
+  for event in [
+    "none is shorter",
+    "more than it needed",
+    "gone cold",
+    "The crew has gone",
+    "you overlooked",
+    "cook will answer",
+    "You're watching",
+    "bowl is full",
+  ] {
+    expect sent.contains(event)
+  }
+}
+
+test "any evening goes just as the referee says" (seed: Int) {
+  _ = play_at_random(seed, moves: 300)
+}
