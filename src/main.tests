@@ -42,7 +42,9 @@ test "a mistake gets a hint, and the player can go on" {
     gather(["ann"])
     expect send("ann", "join miso anna") == "Sorry: you're already at a bowl.\n"
     expect send("ann", "dance").starts_with("Sorry: that isn't a command.")
+    expect send("ann", "load c").starts_with("Sorry: name each passenger once")
     expect send("ann", "") == ""
+    expect send("bob", "join miso").contains("Sorry: type join BOWL NAME, each up to 20 of")
     expect send("bob", "leave").ends_with("Sorry: sit down first, with join BOWL NAME.\n")
     expect send("bob", "join miso ANN") == "Sorry: somebody at that bowl has that name.\n"
     expect send("bob", "join miso bob") == "bob sits down. At this bowl: ann, bob.\n{hint}"
@@ -68,6 +70,16 @@ test "however a connection ends, its place is freed" {
     wait(2m)
     expect receive("ed").ends_with("You've been quiet for too long. Goodbye.\n")
     expect receive("ann") == "ed leaves the bowl.\n"
+  })
+}
+
+test "a line may have 256 bytes, and nothing that follows quit is run" {
+  with_server(() => {
+    gather(["ann", "bob"])
+    expect send("bob", "look".pad_end(256)).starts_with("At this bowl: ann, bob.")
+    expect send("bob", "quit\nstart") == "Goodbye.\n"
+    expect send("ann", "look".pad_end(257))
+      == "bob leaves the bowl.\nThat line is too long. Goodbye.\n"
   })
 }
 
@@ -281,5 +293,37 @@ test "help works anywhere, and look recalls what was refused and who has yet to 
     expect seen.contains("would have left behind:\n  crouton dumpling carrot noodle\n")
     expect seen.contains("The spoon would carry the carrot to the far rim.")
     expect seen.ends_with("Waiting for cy.\n")
+  })
+}
+
+test "a silent player is dropped after 30 minutes, whatever they're sent, and the turn goes on" {
+  with_server(() => {
+    _ = deal(["ann", "bob"])
+    wait(20m)
+    expect send("ann", "load pea").ends_with("Waiting for bob.\n")
+    wait(9m)
+    expect receive("ann") == ""
+    wait(2m)
+    seen = receive("ann")
+    expect seen.starts_with("bob leaves the bowl.") and seen.contains("You're the captain.")
+  })
+}
+
+test "a player who stops reading is dropped, and the turn goes on" {
+  with_server(() => {
+    _ = deal(["ann", "bob"])
+    _ = send("ann", "load pea")
+    var seen = Text()
+    for _ in 0..20 {
+      _ = send("eve", "join miso {"e".repeat(20)}\nleave\n".repeat(100))
+      seen += receive("ann")
+    }
+
+    wait(1m)
+    seen += receive("ann")
+    expect seen.contains("bob leaves the bowl.") and not seen.contains("too far behind")
+    expect seen.ends_with(
+      "You're the captain. Type load and one or two passengers, or load nobody.\n"
+    )
   })
 }
