@@ -28,6 +28,7 @@ pub type Puzzle {
 
   // It can be solved within its turn limit.
   claim ends_on_landing(@conditions, @shortest) and @shortest.size <= @turn_limit
+  claim @turn_limit == @shortest.size + 5 * @players
 
   // The shortest crossing really is the shortest.
   claim every other: List<Group> {
@@ -109,7 +110,7 @@ fn crossing_that_breaks(condition: Condition, others: [Condition]) -> List<Group
 }
 
 pub fn invent(edit rng: Rng, players: PlayerCount) -> Puzzle {
-  claim result.players == players
+  claim result.players == players and result.shortest.size > 5
 
   loop {
     conditions = draw_conditions(edit rng, players * hand_size(players))

@@ -43,6 +43,18 @@ test "every condition goes to just one player" {
   expect Set.of(puzzle.conditions).size == puzzle.conditions.size
 }
 
+test "each condition is about its own pair, and any protector is a third passenger" (
+  seed: Int,
+  players: PlayerCount,
+) {
+  conditions = invented(seed, players).conditions
+  pairs = conditions.map(condition => Group.of([condition.victim, condition.neighbor]))
+  expect pairs.all(pair => pair.size() == 2) and Set.of(pairs).size == pairs.size
+  for at, condition in conditions {
+    if condition.protector is some(protector) { expect not pairs[at].has(protector) }
+  }
+}
+
 test "puzzles vary" {
   puzzles = List.filled_by(30, seed => invented(seed, 3))
   expect Set.of(puzzles.map(puzzle => puzzle.conditions)).size == 30
