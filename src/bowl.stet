@@ -125,6 +125,13 @@ fn Bowl.start(edit self, starter: Player) -> List<Message> {
 }
 
 fn Bowl.propose(edit self, player: Player, load: Group) -> List<Message> {
+  // A refusal is free, so it mustn't depend on any condition.
+  claim succeeds
+    == old (@game is some(game)
+      and player.seat == game.captain
+      and game.ballot is none
+      and game.position.can_load(load))
+
   edit game = @game else fail Refusal.no_game
   game.propose(player.seat else fail Refusal.watching, load)
   messages =
@@ -140,6 +147,9 @@ fn Bowl.propose(edit self, player: Player, load: Group) -> List<Message> {
 
 // The others hear nothing until every answer is in, so that the timing can't give a no away.
 fn Bowl.answer(edit self, player: Player, is_yes: Bool) -> List<Message> {
+  claim succeeds
+    == old (@game is some(game) and player.seat is some(seat) and game.is_waiting_for(seat))
+
   edit game = @game else fail Refusal.no_game
   game.answer(player.seat else fail Refusal.watching, is_yes)
   [Message { to: player.id, text: "Your answer is in.\n" }] + settle(@players, edit @game)
