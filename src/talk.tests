@@ -8,12 +8,16 @@ with Shared = state.new()
 // One more than a bowl can seat. Both bowls use the same names.
 const names: List<Text> = ["ann", "bob", "cy", "di", "ed", "flo"]
 
+// A contrary crew lets the soup go cold, and a restless one walks out on its watchers.
+type Mood = steady | contrary | restless
+
 // `plan` is a way on from where the passengers are, last load first.
 type Party {
   bowl: Text,
   ids: List<ClientId>,
   referee: Referee = Referee {},
   plan: List<List<Text>> = [],
+  mood: Mood = :steady,
 }
 
 fn connect() -> ClientId { shared_state.change(Shared, (state, _) => state.connect()) }
@@ -87,8 +91,10 @@ fn Party.choose(self, edit rng: Rng) -> (Text, Move) {
     2..=4 => (anybody, :look)
     5..=6 => (anybody, :load(passengers))
     7..=8 => (anybody, :answer(rng.chance(0.5)))
-    _ if crossing.has_left.has(true) and rng.chance(0.05) => (mover, :leave)
-    _ if crossing.load is not none => (mover, :answer(rng.chance(0.95)))
+    9..=16 if @mood is :restless => (mover, :leave)
+    17..=20 if @mood is :restless => (anybody, :join)
+    _ if crossing.load is not none =>
+      (mover, :answer(rng.chance(if @mood is :contrary { 0.5 } else { 0.95 })))
     9..=24 => (mover, :load(passengers))
     else => (mover, :load(@plan.last() else panic("they aren't across yet")))
   }
@@ -99,6 +105,7 @@ fn play_at_random(seed: Int, moves: Int) -> Text {
   var rng = random.new(seed), parties = [Party("miso"), Party("borscht")], all_sent = Text()
   for _ in 0..moves {
     at = rng.below(2)
+    if parties[at].referee.crossing is none { parties[at].mood = Mood.all[rng.below(3)] }
     (name, move) = parties[at].choose(edit rng)
     for _, text in parties[at].play(name, move) { all_sent += text }
     expect parties[1 - at].collect_mail().is_empty()
