@@ -169,10 +169,6 @@ fn Game.next_captain(self) -> Seat {
   claim is_next_captain(self, result)
 
   for step in 1..@puzzle.players {
-    invariant every passed in 0..@puzzle.players {
-      if places_after_captain(self, passed) < step { @absent.has(passed) }
-    }
-
     seat = (@captain + step) % @puzzle.players
     if not @absent.has(seat) { return seat }
   }
@@ -261,11 +257,6 @@ fn Game.answer_for_absent(edit self) {
   spec asked = ballot
   left = @position.after(ballot.load).left
   for at, seat in @absent {
-    invariant ballot.load == asked.load
-    invariant if every each in @absent { not asked.waiting_for.has(each) } {
-      identical(ballot, asked)
-    }
-
     invariant every each: Seat {
       ballot.waiting_for.has(each) == (asked.waiting_for.has(each) and not @absent[..at].has(each))
     }

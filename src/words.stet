@@ -131,9 +131,7 @@ proof fn order_is_hidden(a: [Condition], b: [Condition]) {
   require is_permutation(a, b) and a.size <= 10
   claim all_conditions(a) == all_conditions(b)
 
-  permutation_map(a, b, condition_line)
-  spec x = a.map(condition_line)
-  spec y = b.map(condition_line)
-  prove is_permutation(x.sorted(), y.sorted())
-  permutation_sorted(x.sorted(), y.sorted(), (p, q) => p < q)
+  spec these = a.map(condition_line).sorted()
+  spec those = b.map(condition_line).sorted()
+  permutation_sorted(these, those, (line, next) => line < next)
 }

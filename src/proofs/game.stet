@@ -14,11 +14,9 @@ fn crossing_wins(puzzle: Puzzle, loads: [Group]) -> Bool {
 
   var game = Game.new(puzzle)
   for at, load in loads {
-    invariant identical(game.puzzle, puzzle) and game.absent.is_empty() and game.ballot is none
     invariant game.sailed == loads[..at] and game.turns_used == at
 
     proof first_trips_are_legal(puzzle.conditions, loads, at + 1)
-    prove trip(puzzle.conditions, game.position, load) is not none
     play_legal_trip(edit game, load)
   }
 
@@ -35,7 +33,6 @@ fn play_legal_trip(edit game: Game, load: Group) {
   left = game.position.after(load).left
   game.propose(game.captain, load)
   for seat in 0..game.puzzle.players {
-    invariant identical(game, Game { ..old game, ballot: game.ballot })
     invariant game.ballot?.load == load and game.ballot?.has_no == false
     invariant every done in 0..seat { not game.is_waiting_for(done) }
 

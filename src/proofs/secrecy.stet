@@ -34,7 +34,6 @@ pub fn who_said_no_is_hidden(
     and b.ballot is some(y)
     and x.waiting_for == y.waiting_for
     and x.load == y.load
-  prove identical(real.player(second), both.player(second))
   real_second = real.act(second, :answer(answers.1))
   both_second = both.act(second, :answer(false))
   prove identical(real, both)
