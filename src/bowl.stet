@@ -109,6 +109,7 @@ pub fn Bowl.act(edit self, id: ClientId, action: Action) -> List<Message> {
 
 fn Bowl.start(edit self, starter: Player) -> List<Message> {
   // A seed from the clock or a counter would let a player work out the other hands.
+  claim if succeeds { random.new called }
   claim before random.new(seed) {
     last Random.bytes(8) returned bytes and seed == bytes.load_le64(0)
   }
