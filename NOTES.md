@@ -7,6 +7,8 @@
   which costs two turns where a no costs one, so that the answers matter.
 - **How anonymous is an answer?** Players hear only whether anybody said no, and not how many did.
   With two players the captain can still tell who that was.
+- **Should the ending show all the conditions?** It does, without their holders. But with two
+  players, those that aren't yours are plainly the other's, so rule 6 holds only until the game ends.
 - **What is an "otherwise legal crossing"?** We take the strong reading: a whole crossing, within the
   turn limit, that breaks this condition and no other. It may take a detour, but it ends the first
   time that everybody is across, as a game does. Every condition rules one out.
@@ -25,6 +27,7 @@
   the same pair of passengers.
 - The turn limit is the length of the shortest crossing, plus five turns for each player.
 - The shortest crossing always takes more than the five trips that it would with no conditions.
+- Each game gets a new puzzle, drawn at random.
 - The first captain is whoever has sat at the bowl longest.
 - A crew that lands on its last turn wins. A spill on the last turn costs just that turn.
 - A mistyped command, or a load that the spoon can't take, costs no turn. An answer can't be changed.
@@ -37,5 +40,5 @@
 - Nobody is hurried, so a player who stays connected but doesn't move holds up their bowl. The others
   can leave for another.
 - A connection is closed after 30 minutes without a line (a blank one will do), at a line of over 256
-  bytes, or when it falls 32 KB behind in reading.
+  bytes, when it falls 32 KB behind in reading, or when a write to it has been stuck for a minute.
 - Names have 1 to 20 of a-z, 0-9 and -. Upper case is read as lower case, in commands too.

@@ -37,25 +37,58 @@ There are no accounts and no encryption, so anybody who knows a bowl's name can 
 kept in memory, and end when the server stops.
 
 ## What's proved
-- Every puzzle has a legal crossing that fits in its turn limit.
+The proofs are about one puzzle, one game or one bowl. They stop short of the connections, and none
+says that the wording is right.
+
+**Puzzles**
+- Every puzzle can be won. A crew that stays, follows its shortest crossing and answers truthfully
+  lands within the turn limit, which is that crossing's length plus five turns for each player.
 - A puzzle's shortest crossing is legal, and no legal crossing is shorter.
+- Each hand has at least two of the puzzle's conditions, and a load keeps all the conditions exactly
+  if it keeps those of every hand.
+
+**Turns**
 - A load that breaks a condition, is too large or isn't beside the spoon never sails.
-- Everybody but the captain is asked, and the turn doesn't end until each has an answer. The load
-  then sails exactly if nobody said no and it breaks no condition, and sailing takes one turn.
-- No game uses more turns than its limit.
+- A proposal is accepted exactly if it's the captain's, no other is open and the spoon can take it.
+  An answer is accepted exactly if it's awaited. So being refused never depends on a condition.
+- Everybody but the captain is asked, and the turn ends as soon as all who are still there have
+  answered. The load then sails exactly if nobody said no and it breaks no condition.
+- A spill takes two turns if two are left, and any other proposal takes one. No game uses more turns
+  than its limit, and a crew that lands on the last one has won.
+- The captaincy goes round the bowl, and passes over just those who have left.
+
+**Leaving**
+- A game under way is always waiting for somebody, and only for players who are at the bowl.
+- Leaving costs no turn, and a proposal or an answer that was given stands. The server says no for an
+  absent player exactly if the load breaks a condition in their hand.
+
+**Secrets**
+- If two players answer one after the other and either says no, everybody is sent the same as if both
+  had, and the bowl is left the same.
+- A player's view of the game, their prompt and their report of a given verdict don't depend on
+  anybody else's conditions, or on whether a no has been heard so far. What is public, such as the
+  turn limit and which loads were refused, does depend on the conditions.
+- The ending is the same however the conditions were dealt, given the same shortest crossing.
+- The random numbers for a puzzle are seeded with eight fresh bytes from the system.
 
 ## What's checked for each puzzle
-Every condition rules out a whole crossing that fits in the turn limit and keeps all the other
-conditions. The server finds that crossing and checks it, or else throws the puzzle away. It's proved
-that no puzzle skips this check, and that each hand has at least two of the puzzle's conditions.
+Every condition rules out a whole crossing that a crew could otherwise play: it fits in the turn
+limit, keeps all the other conditions, and ends the first time that everybody is across. The server
+finds that crossing and checks it, or else throws the puzzle away. It's proved that the check means
+this, and that no puzzle skips it. Likewise it throws away a puzzle that takes only five trips.
 
 ## What's only tested
 - That inventing a puzzle ends. It tries until it succeeds, which takes a few milliseconds.
-- Reading commands, and putting the game into words, including the shortest crossing as it's printed.
-  Whole games are played against a separate, plain solver that knows only what the players are sent.
-- That nobody is told who said no, or what another player holds.
-- Winning on the last turn, passing the captaincy, and answering for a player who has left.
-- Connections: many players at once, slow readers, timeouts and shutdown.
+- That puzzles vary, that each condition is about its own pair, and that no two hands share one.
+- Reading commands, passing each to the game as its player meant it, and putting the game into words,
+  including the shortest crossing as it's printed. Whole games are played at random, with players
+  coming and going, and all that's sent is compared with what a separate, plain referee expects.
+- That each message goes to the right player, and that nothing else gives a secret away, such as the
+  reason for a refusal or the choice of shortest crossing. Whole games are played with the other hands
+  dealt two ways, and whole turns with different players saying no. How long a reply takes isn't
+  checked.
+- Connections: that one which ends, falls silent or stops reading frees its seat, many players at
+  once, and shutdown.
 
 ## Where things are
 | In src/ | |
@@ -65,3 +98,5 @@ that no puzzle skips this check, and that each hand has at least two of the puzz
 | game.stet | turns, proposals and answers |
 | bowl.stet, words.stet | who is told what, and in which words |
 | command.stet, state.stet, talk.stet, main.stet | the server |
+| proofs/ | lemmas for the search, and the proofs that a puzzle can be won and that secrets are kept |
+| model.tests, referee.tests | the plain solver and referee, which share no code with the server |
