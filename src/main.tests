@@ -327,3 +327,19 @@ test "a player who stops reading is dropped, and the turn goes on" {
     )
   })
 }
+
+test "a stranger who keeps coming and going can't cost a slow reader their seat" {
+  with_server(() => {
+    _ = deal(["ann", "bob"])
+    _ = send("ann", "load pea")
+    for _ in 0..20 {
+      _ = send("eve", "join miso {"e".repeat(20)}\nleave\n".repeat(100))
+      _ = receive("ann")
+    }
+
+    // Bob has read nothing for a few seconds.
+    seen = send("bob", "no")
+    expect not seen.contains("You fell too far behind.")
+    expect seen.contains("Your answer is in.\nSomebody said no.")
+  })
+}
