@@ -24,18 +24,22 @@ fn connect() -> ClientId { shared_state.change(Shared, (state, _) => state.conne
 
 fn Party.new(bowl: Str) -> Party { Party { bowl, ids: names.map(_ => connect()) } }
 
+fn Party.take_outbox(self, at: Int) -> state.Outbox {
+  shared_state.change(Shared, (state, _) => state.take_outbox(@ids[at]))
+}
+
 fn Party.collect_mail(self) -> Mail {
   var mail = Mail()
-  for at, id in @ids {
-    text = shared_state.change(Shared, (state, _) => state.take_outbox(id)).text
+  for at in 0..@ids.size {
+    text = @take_outbox(at).text
     if not text.is_empty() { mail[names[at]] = text }
   }
 
   mail
 }
 
-// Makes a move on the server and before the referee, and returns what was sent.
-fn Party.play(edit self, name: Str, move: Move) -> Mail {
+// Makes a move on the server.
+fn Party.make(edit self, name: Str, move: Move) {
   edit id = @ids[names.find(name) else panic("it's one of the names")]
   match move {
     :join => run_line(id, "join {@bowl} {name}")
@@ -49,7 +53,11 @@ fn Party.play(edit self, name: Str, move: Move) -> Mail {
       id = connect()
     }
   }
+}
 
+// Makes a move on the server and before the referee, and returns what was sent.
+fn Party.play(edit self, name: Str, move: Move) -> Mail {
+  @make(name, move)
   before = copy @referee.crossing
   sent = @collect_mail()
   expect sent == @referee.expected(name, move, sent)
@@ -133,4 +141,31 @@ test "a long evening goes just as the referee says, and has every kind of turn a
 
 test "any evening goes just as the referee says" (seed: Int) {
   _ = play_at_random(seed, moves: 300)
+}
+
+// Ann sits in the crew or watches. The others move at random, and no time passes while they do.
+test "whatever the others do, a player who reads once a minute is never cut off" (seed: Int) {
+  set_time_limit(120s)
+  var rng = random.new(seed), party = Party("miso")
+  is_watching = each(false, true)
+  if not is_watching { party.make("ann", :join) }
+  for name in names[1..4] { party.make(name, :join) }
+  party.make("bob", :start)
+  if is_watching { party.make("ann", :join) }
+
+  // Those who stay get through a game, which those who come and go would abandon.
+  plays: List<Move> = [:start, :look, :load(["pea"]), :answer(true), :answer(false)]
+  visits: List<Move> = [:join, :join, :leave, :hang_up]
+  stayers = rng.below(4)
+  for _ in 0..2 {
+    for _ in 0..5000 {
+      at = 1 + rng.below(names.size - 1)
+      moves = if at <= stayers { plays } else { plays + visits }
+      party.make(names[at], moves[rng.below(moves.size)])
+      _ = party.take_outbox(at)
+    }
+
+    expect not party.take_outbox(0).is_last
+    _ = tasks.sleep(1m)
+  }
 }
