@@ -21,6 +21,7 @@
 5. A load sails if it breaks no condition and everybody said yes, and never if somebody said no.
 6. Nobody is told who said no, or which conditions another player holds.
 7. A player who leaves doesn't hold up the others.
+8. Nothing that the others do can unseat a player who keeps reading.
 
 ## Other rules that a player would notice
 - Two players get three conditions each, and a larger crew gets two each. No two conditions are about
@@ -37,6 +38,7 @@
 - When a player leaves or hangs up, their conditions still hold, and the server answers truthfully for
   them. They're skipped as captain, and can't get the seat back. The last player may finish alone.
 - A player who joins during a game takes one of the five places, and watches until the next game.
+- A bowl seats at most 30 arrivals in any minute, and asks the rest to try again.
 - Nobody is hurried, so a player who stays connected but doesn't move holds up their bowl. The others
   can leave for another.
 - A connection is closed after 30 minutes without a line (a blank one will do), at a line of over 256

@@ -88,7 +88,7 @@ this, and that no puzzle skips it. Likewise it throws away a puzzle that takes o
   dealt two ways, and whole turns with different players saying no. How long a reply takes isn't
   checked.
 - Connections: that one which ends, falls silent or stops reading frees its seat, many players at
-  once, and shutdown.
+  once, and shutdown. Also that the others can't send a player enough to get them cut off.
 
 ## Where things are
 | In src/ | |

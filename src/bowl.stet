@@ -2,6 +2,7 @@
 part proofs/secrecy
 
 import random
+import rate_limit { Window, WindowLimit }
 import ./command { Action, Name }
 import ./game { Game, Report, Seat }
 import ./puzzle { PlayerCount, max_players }
@@ -10,20 +11,31 @@ import ./words
 
 const how_to_start = "When everybody is here, type start.\n"
 
+// Everybody is told of each arrival, and a player who falls behind in reading loses their seat. So
+// without a limit, a stranger could unseat them by coming and going.
+const arrival_limit = WindowLimit { n: 30, per: 1m }
+
 // Stands for one connection, and is never used again.
 pub data ClientId { number: Int }
 
 // Some whole lines for one client.
 pub data Message { to: ClientId, text: Text }
 
-pub type Refusal = name_taken | bowl_full | too_few_players | game_under_way | no_game | watching
+pub type Refusal =
+  | name_taken
+  | bowl_full
+  | bowl_busy
+  | too_few_players
+  | game_under_way
+  | no_game
+  | watching
 
 // Seats are given out as a game starts. A player who comes later has none, and watches. So a hand
 // belongs to a connection, and nobody can get one by taking the name of a player who left.
 data Player { id: ClientId, name: Name, seat: Seat? = none }
 
 // There's a game only while one is under way.
-pub type Bowl { players: List<Player> = [], game: Game? = none }
+pub type Bowl { players: List<Player> = [], game: Game? = none, arrivals: Window = Window.new() }
   claim @players.size <= max_players
   claim every at, player in @players {
     every other in @players[..at] { other.id != player.id }
@@ -65,6 +77,7 @@ pub fn Bowl.join(edit self, id: ClientId, name: Name) -> List<Message> {
 
   if @players.any(player => player.name == name) { fail Refusal.name_taken }
   if @players.size >= max_players { fail Refusal.bowl_full }
+  if @arrivals.try_take(arrival_limit, Clock.monotonic()) is :wait(_) { fail Refusal.bowl_busy }
   @players.push(Player { id, name })
   to_everyone(@players, "{name} sits down. {@roll_call()}") + @look(@player(id))
 }

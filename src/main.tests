@@ -313,14 +313,16 @@ test "a player who stops reading is dropped, and the turn goes on" {
   with_server(() => {
     _ = deal(["ann", "bob"])
     _ = send("ann", "load pea")
+
+    // This fills bob's connection well before he would be dropped for his silence.
     var seen = Text()
-    for _ in 0..20 {
-      _ = send("eve", "join miso {"e".repeat(20)}\nleave\n".repeat(100))
+    for _ in 0..24 {
+      _ = send("eve", "join miso {"e".repeat(20)}\nleave\n".repeat(28))
+      wait(1m)
       seen += receive("ann")
+      if seen.contains("bob leaves the bowl.") { break }
     }
 
-    wait(1m)
-    seen += receive("ann")
     expect seen.contains("bob leaves the bowl.") and not seen.contains("too far behind")
     expect seen.ends_with(
       "You're the captain. Type load and one or two passengers, or load nobody.\n"
@@ -341,5 +343,35 @@ test "a stranger who keeps coming and going can't cost a slow reader their seat"
     seen = send("bob", "no")
     expect not seen.contains("You fell too far behind.")
     expect seen.contains("Your answer is in.\nSomebody said no.")
+  })
+}
+
+test "a bowl seats 30 arrivals in a minute, and those who are turned away don't count" {
+  with_server(() => {
+    busy = "Sorry: too many have come and gone at that bowl. Try again in a minute.\n"
+    gather(["ann"])
+    for _ in 0..50 { _ = send("eve", "join miso ann") }
+    expect send("eve", "join miso eve\nleave\n".repeat(29)).count("eve sits down") == 29
+    _ = receive("ann")
+
+    expect send("bob", "join miso bob").ends_with(busy)
+    expect send("bob", "join borscht bob\nleave").starts_with("bob sits down.")
+    wait(30s)
+    expect send("bob", "join miso bob\n".repeat(40)).count(busy) == 40
+    expect send("ann", "look") == "At this bowl: ann.\n{hint}"
+    wait(30s)
+    expect send("bob", "join miso bob") == "bob sits down. At this bowl: ann, bob.\n{hint}"
+  })
+}
+
+test "a full crew can get up and sit down again five times in a minute" {
+  with_server(() => {
+    names: List<Str> = ["ann", "bob", "cy", "di", "ed"]
+    gather(names)
+    for _ in 0..5 {
+      for name in names { expect send(name, "leave\njoin miso {name}").ends_with(hint) }
+    }
+
+    expect send("ann", "start").contains("ann starts a crossing.")
   })
 }

@@ -1,9 +1,12 @@
+import tasks
+
 test "a client that doesn't read is cut off, and nothing is left once everyone has gone" {
   var state = State {}, tx = Tx.for_test()
   slow = state.connect()
   busy = state.connect()
   state.run(edit tx, slow, :join("miso", "ann"))
   for _ in 0..1000 {
+    _ = tasks.sleep(3s)  // A bowl limits how fast players arrive.
     state.run(edit tx, busy, :join("miso", "bob"))
     state.run(edit tx, busy, :leave)
     expect not state.take_outbox(busy).is_last

@@ -77,6 +77,7 @@ table explain_state_refusal(refusal: state.Refusal) -> Text {
 table explain_bowl_refusal(refusal: bowl.Refusal) -> Text {
   :name_taken      => "somebody at that bowl has that name."
   :bowl_full       => "that bowl is full."
+  :bowl_busy       => "too many have come and gone at that bowl. Try again in a minute."
   :too_few_players => "wait for a friend to join this bowl."
   :game_under_way  => "a crossing is already under way."
   :no_game         => "no crossing is under way."

@@ -112,6 +112,7 @@ fn Party.choose(self, edit rng: Rng) -> (Text, Move) {
 fn play_at_random(seed: Int, moves: Int) -> Text {
   var rng = random.new(seed), parties = [Party("miso"), Party("borscht")], all_sent = Text()
   for _ in 0..moves {
+    _ = tasks.sleep(3s)  // The referee has no clock, so stay under the limit on arrivals.
     at = rng.below(2)
     if parties[at].referee.crossing is none { parties[at].mood = Mood.all[rng.below(3)] }
     (name, move) = parties[at].choose(edit rng)
