@@ -57,8 +57,10 @@ says that the wording is right.
   than its limit, and a crew that lands on the last one has won.
 - The captaincy goes round the bowl, and passes over just those who have left.
 
-**Leaving**
+**Coming and going**
 - A game under way is always waiting for somebody, and only for players who are at the bowl.
+- Sitting down doesn't change a game under way. After somebody leaves, the rest of the crew carry on
+  from where they were, unless a vote has nobody left to wait for and so ends.
 - Leaving costs no turn, and a proposal or an answer that was given stands. The server says no for an
   absent player exactly if the load breaks a condition in their hand.
 

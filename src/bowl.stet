@@ -68,12 +68,27 @@ spec fn awaits_a_move(game: Game) -> Bool {
     }
 }
 
+// Whether any of these players is in the crew and, if there's a vote, has yet to answer.
+spec fn has_crew_to_move(players: [Player], game: Game) -> Bool {
+  any player in players {
+    player.seat is some(seat) and (game.ballot is none or game.is_waiting_for(seat))
+  }
+}
+
+spec fn has_same_progress(before: Game, after: Game) -> Bool {
+  identical(after.puzzle, before.puzzle)
+    and after.sailed == before.sailed
+    and after.turns_used == before.turns_used
+    and after.ballot?.load == before.ballot?.load
+}
+
 pub fn Bowl.new() -> Bowl { Bowl {} }
 
 pub fn Bowl.is_empty(self) -> Bool { @players.is_empty() }
 
 pub fn Bowl.join(edit self, id: ClientId, name: Name) -> List<Message> {
   require not @players.any(player => player.id == id)
+  claim identical(@game, old @game)
 
   if @players.any(player => player.name == name) { fail Refusal.name_taken }
   if @players.size >= max_players { fail Refusal.bowl_full }
@@ -84,6 +99,11 @@ pub fn Bowl.join(edit self, id: ClientId, name: Name) -> List<Message> {
 
 pub fn Bowl.leave(edit self, id: ClientId) -> List<Message> {
   claim every player in @players { player.id != id }
+
+  // Unless it ends a vote, the rest of the crew carry on from just where they were.
+  claim if old @game is some(before) and has_crew_to_move(@players, before) {
+    @game is some(after) and has_same_progress(before, after)
+  }
 
   player = copy @player(id)
   var messages = to_everyone(@players, "{player.name} leaves the bowl.\n")
@@ -178,6 +198,10 @@ fn settle(players: [Player], edit current: Game?) -> List<Message> {
   claim if current is some(game) { are_seated(players, game) and awaits_a_move(game) }
   claim if old current is some(game) and awaits_a_move(game) {
     result.is_empty() and identical(current, old current)
+  }
+
+  claim if old current is some(before) and has_crew_to_move(players, before) {
+    current is some(after) and has_same_progress(before, after)
   }
 
   edit game = current else panic("a game is under way")
