@@ -6,12 +6,20 @@
 - **What if everyone says yes to a load that breaks a condition?** It still doesn't sail. It spills,
   which costs two turns where a no costs one, so that the answers matter.
 - **How anonymous is an answer?** Players hear only whether anybody said no, and not how many did.
-  With two players the captain can still tell who that was.
+  With two players the captain can still tell who that was, and with three, so can one who said yes.
 - **Should the ending show all the conditions?** It does, without their holders. But with two
   players, those that aren't yours are plainly the other's, so rule 6 holds only until the game ends.
 - **What is an "otherwise legal crossing"?** We take the strong reading: a whole crossing, within the
   turn limit, that breaks this condition and no other. It may take a detour, but it ends the first
-  time that everybody is across, as a game does. Every condition rules one out.
+  time that everybody is across, as a game does. Every condition rules one out. For about 1 hand
+  in 300 at a bowl of five, every such crossing comes back to a position that it has already been in,
+  so a crew that never doubles back has no use for that hand. We could throw those puzzles away.
+- **Should waiting for somebody count as silence?** It does. So if a player walks away on their move,
+  those who wait without typing are dropped too, often just before that player is, and lose their
+  seats. We could count only the time in which it's the player's own move.
+- **Should a crew be able to keep a stranger out?** It can't. Anybody who knows the bowl's name can
+  take its free places, use up its arrivals, or start a game and never move. The crew can only go to
+  another bowl. We could add a password, or a time limit on a move.
 
 ## Rules that must always hold
 1. Every puzzle can be solved within its turn limit.
@@ -21,7 +29,7 @@
 5. A load sails if it breaks no condition and everybody said yes, and never if somebody said no.
 6. Nobody is told who said no, or which conditions another player holds.
 7. A player who leaves doesn't hold up the others.
-8. Nothing that the others do can unseat a player who keeps reading.
+8. The others can't send a player who keeps reading enough to get them cut off.
 
 ## Other rules that a player would notice
 - Two players get three conditions each, and a larger crew gets two each. No two conditions are about
@@ -41,6 +49,9 @@
 - A bowl seats at most 30 arrivals in any minute, and asks the rest to try again.
 - Nobody is hurried, so a player who stays connected but doesn't move holds up their bowl. The others
   can leave for another.
-- A connection is closed after 30 minutes without a line (a blank one will do), at a line of over 256
-  bytes, when it falls 32 KB behind in reading, or when a write to it has been stuck for a minute.
+- A connection is closed after 30 minutes without sending anything (a blank line will do), at a line
+  of over 256 bytes, when it falls 32 KB behind in reading, or when a write to it has been stuck for a
+  minute.
+- A passenger's name can be cut short if only one begins that way, but `nobody` can't. So `load n` and
+  `load no` propose the noodle.
 - Names have 1 to 20 of a-z, 0-9 and -. Upper case is read as lower case, in commands too.

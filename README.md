@@ -73,6 +73,9 @@ says that the wording is right.
 - The ending is the same however the conditions were dealt, given the same shortest crossing.
 - The random numbers for a puzzle are seeded with eight fresh bytes from the system.
 
+None of this stops a small crew from reasoning by elimination. With two players, the captain knows who
+said no, and the ending shows the other's hand. With three, whoever said yes knows who said no.
+
 ## What's checked for each puzzle
 Every condition rules out a whole crossing that a crew could otherwise play: it fits in the turn
 limit, keeps all the other conditions, and ends the first time that everybody is across. The server
@@ -90,7 +93,8 @@ this, and that no puzzle skips it. Likewise it throws away a puzzle that takes o
   dealt two ways, and whole turns with different players saying no. How long a reply takes isn't
   checked.
 - Connections: that one which ends, falls silent or stops reading frees its seat, many players at
-  once, and shutdown. Also that the others can't send a player enough to get them cut off.
+  once, and shutdown. Also the limit on how fast players arrive at a bowl, and that the others can't
+  send a player who keeps reading enough to get them cut off.
 
 ## Where things are
 | In src/ | |
