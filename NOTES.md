@@ -1,25 +1,9 @@
 # Notes
 
 ## Open questions
-- **What does "left together" cover?** We judge only the rim that the spoon has just left. Passengers
-  in the spoon, or on the rim where it rests, come to no harm.
-- **What if everyone says yes to a load that breaks a condition?** It still doesn't sail. It spills,
-  which costs two turns where a no costs one, so that the answers matter.
-- **How anonymous is an answer?** Players hear only whether anybody said no, and not how many did.
-  With two players the captain can still tell who that was, and with three, so can one who said yes.
-- **Should the ending show all the conditions?** It does, without their holders. But with two
-  players, those that aren't yours are plainly the other's, so rule 6 holds only until the game ends.
-- **What is an "otherwise legal crossing"?** We take the strong reading: a whole crossing, within the
-  turn limit, that breaks this condition and no other. It may take a detour, but it ends the first
-  time that everybody is across, as a game does. Every condition rules one out. For about 1 hand
-  in 300 at a bowl of five, every such crossing comes back to a position that it has already been in,
-  so a crew that never doubles back has no use for that hand. We could throw those puzzles away.
 - **Should waiting for somebody count as silence?** It does. So if a player walks away on their move,
   those who wait without typing are dropped too, often just before that player is, and lose their
   seats. We could count only the time in which it's the player's own move.
-- **Should a crew be able to keep a stranger out?** It can't. Anybody who knows the bowl's name can
-  take its free places, use up its arrivals, or start a game and never move. The crew can only go to
-  another bowl. We could add a password, or a time limit on a move.
 
 ## Rules that must always hold
 1. Every puzzle can be solved within its turn limit.
@@ -27,25 +11,35 @@
 3. A load that breaks a condition never sails.
 4. The reported shortest crossing really is the shortest.
 5. A load sails if it breaks no condition and everybody said yes, and never if somebody said no.
-6. Nobody is told who said no, or which conditions another player holds.
+6. Nobody is ever told who said no. Nobody is shown another's conditions while a game is under way,
+   and the ending names no holder.
 7. A player who leaves doesn't hold up the others.
 8. The others can't send a player who keeps reading enough to get them cut off.
 
 ## Other rules that a player would notice
+- Only the rim that the spoon has just left is judged. Passengers in the spoon, or on the rim where it
+  rests, come to no harm.
+- An "otherwise legal crossing" is a whole one, within the turn limit, that breaks this condition and
+  no other. It ends the first time that everybody is across. One that doubles back is still a
+  crossing, so a puzzle is kept even if a hand rules out no other kind.
 - Two players get three conditions each, and a larger crew gets two each. No two conditions are about
   the same pair of passengers.
 - The turn limit is the length of the shortest crossing, plus five turns for each player.
 - The shortest crossing always takes more than the five trips that it would with no conditions.
 - Each game gets a new puzzle, drawn at random.
 - The first captain is whoever has sat at the bowl longest.
+- A load that breaks a condition spills if everybody says yes. That costs two turns, and a no costs one.
 - A crew that lands on its last turn wins. A spill on the last turn costs just that turn.
 - A mistyped command, or a load that the spoon can't take, costs no turn. An answer can't be changed.
+- Players hear only whether anybody said no, and not how many did.
 - A captain may propose a load that breaks their own condition, and it's treated like any other.
 - After a spill, each player is told privately which of their own conditions it broke.
-- The end of a game shows all the conditions, but not who held them.
+- The end of a game shows all the conditions, even to a crew of two.
 - When a player leaves or hangs up, their conditions still hold, and the server answers truthfully for
   them. They're skipped as captain, and can't get the seat back. The last player may finish alone.
 - A player who joins during a game takes one of the five places, and watches until the next game.
+- A bowl has no password. Anybody who knows its name can take its free places, use up its arrivals or
+  start a game.
 - A bowl seats at most 30 arrivals in any minute, and asks the rest to try again.
 - Nobody is hurried, so a player who stays connected but doesn't move holds up their bowl. The others
   can leave for another.

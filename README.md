@@ -33,8 +33,9 @@ nothing moves, and it takes two turns. At the end, your crossing is compared wit
 | `look` | see the rims, your conditions and what has been refused |
 | `help`, `leave`, `quit` | read the rules, get up from the bowl, or hang up |
 
-There are no accounts and no encryption, so anybody who knows a bowl's name can sit at it. Games are
-kept in memory, and end when the server stops.
+There are no accounts, passwords or encryption, so anybody who knows a bowl's name can sit at it. If
+your crew wants privacy, pick a name that's hard to guess. Games are kept in memory, and end when the
+server stops.
 
 ## What's proved
 The proofs are about one puzzle, one game or one bowl. They stop short of the connections, and none
