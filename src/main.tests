@@ -375,3 +375,32 @@ test "a full crew can get up and sit down again five times in a minute" {
     expect send("ann", "start").contains("ann starts a crossing.")
   })
 }
+
+test "a short form that fits two names is refused, and costs no turn" {
+  with_server(() => {
+    _ = deal(["ann", "bob"])
+    expect send("ann", "load no") == "Sorry: \"no\" could mean noodle or nobody.\n"
+    expect send("ann", "load n") == "Sorry: \"n\" could mean noodle or nobody.\n"
+    expect send("ann", "load pea c") == "Sorry: \"c\" could mean crouton or carrot.\n"
+    expect receive("bob") == ""
+
+    seen = send("ann", "look")
+    expect seen.contains("Turn 1 of") and seen.contains("You're the captain.")
+  })
+}
+
+test "a short form that fits one name is proposed, and nobody is a name only by itself" {
+  with_server(() => {
+    _ = deal(["ann", "bob"])
+    (line, reply) = each(
+      ("load noo", "The spoon would carry the noodle to the far rim."),
+      ("load nob", "The spoon would carry nobody to the far rim."),
+      ("load p n", "The spoon would carry the pea and the noodle to the far rim."),
+      (
+        "load pea nob",
+        "Sorry: name each passenger once, as in load pea leek, or type load nobody.",
+      ),
+    )
+    expect send("ann", line).lines().has(reply)
+  })
+}
