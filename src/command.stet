@@ -40,6 +40,18 @@ fn parse_name(word: Str) -> Name { Name.of(word) else fail ParseError.bad_name }
 
 // A proposal costs a turn, so anything that looks like a slip is refused.
 fn parse_load(words: [Str]) -> Group {
+  // A short form that could mean two things never becomes a proposal.
+  claim if succeeds {
+    every word in words {
+      every one: Passenger {
+        if one.name.starts_with(word) {
+          not (words.size == 1 and "nobody".starts_with(word))
+            and every other: Passenger { other == one or not other.name.starts_with(word) }
+        }
+      }
+    }
+  }
+
   load = Group.of(words.map(parse_passenger))
   if words.is_empty() or load.size() != words.size { fail ParseError.bad_load }
   load

@@ -170,3 +170,45 @@ test "whatever the others do, a player who reads once a minute is never cut off"
     _ = tasks.sleep(1m)
   }
 }
+
+// The names of the passengers that a load proposes, or else the reason that its captain is given.
+fn reading_of(typed: [Text]) -> Text {
+  parsed = command.parse("load {typed.join(" ")}") catch e { return explain_parse_error(e) }
+  :play(:propose(load)) = parsed else panic("it's a load")
+  load.members().map(each => each.name).sorted().join(" ")
+}
+
+const passengers_in_order: List<Text> = ["pea", "crouton", "dumpling", "carrot", "noodle", "leek"]
+
+fn expected_reading_of(typed: [Text]) -> Text {
+  known = passengers_in_order + if typed.size == 1 { ["nobody"] } else { [] }
+  var meant = Set<Text>()
+  for word in typed {
+    fitting = known.filter(name => name.starts_with(word))
+    if fitting.size > 1 { return "\"{word}\" could mean {fitting[0]} or {fitting[1]}." }
+    meant.extend(fitting)
+  }
+
+  if meant.size < typed.size {
+    return "name each passenger once, as in load pea leek, or type load nobody."
+  }
+
+  meant.keys().filter(name => name != "nobody").sorted().join(" ")
+}
+
+test "any load of up to three words is proposed only if each word can mean just one thing" {
+  var words: List<Text> = ["x", "peanut", "ea"]
+  for name in passengers_in_order + ["nobody"] {
+    for size in 1..=name.size { words.push_unique(name[..size]) }
+  }
+
+  for only in words { expect reading_of([only]) == expected_reading_of([only]) }
+  for first in words {
+    for second in words {
+      expect reading_of([first, second]) == expected_reading_of([first, second])
+      for third in words {
+        expect reading_of([first, second, third]) == expected_reading_of([first, second, third])
+      }
+    }
+  }
+}
