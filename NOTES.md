@@ -15,6 +15,7 @@
    and the ending names no holder.
 7. A player who leaves doesn't hold up the others.
 8. The others can't send a player who keeps reading enough to get them cut off.
+9. A short form that could mean two things never becomes a proposal.
 
 ## Other rules that a player would notice
 - Only the rim that the spoon has just left is judged. Passengers in the spoon, or on the rim where it
@@ -46,6 +47,4 @@
 - A connection is closed after 30 minutes without sending anything (a blank line will do), at a line
   of over 256 bytes, when it falls 32 KB behind in reading, or when a write to it has been stuck for a
   minute.
-- A passenger's name can be cut short if only one begins that way, but `nobody` can't. So `load n` and
-  `load no` propose the noodle.
 - Names have 1 to 20 of a-z, 0-9 and -. Upper case is read as lower case, in commands too.

@@ -33,12 +33,17 @@ nothing moves, and it takes two turns. At the end, your crossing is compared wit
 | `look` | see the rims, your conditions and what has been refused |
 | `help`, `leave`, `quit` | read the rules, get up from the bowl, or hang up |
 
+A name in a load can be cut short. When `load` has just one word after it, that may be short for
+`nobody` too, so `load noo` is the noodle and `load nob` is the empty spoon. With more words, only
+passengers count, as in `load p n`. A short form that fits two names, such as `load no` or
+`load pea c`, is refused at no cost in turns. The reply names both, for the first such word.
+
 There are no accounts, passwords or encryption, so anybody who knows a bowl's name can sit at it. If
 your crew wants privacy, pick a name that's hard to guess. Games are kept in memory, and end when the
 server stops.
 
 ## What's proved
-The proofs are about one puzzle, one game or one bowl. They stop short of the connections, and none
+The proofs are about one load, one puzzle, one game or one bowl. They stop short of the connections, and none
 says that the wording is right.
 
 **Puzzles**
@@ -49,6 +54,7 @@ says that the wording is right.
   if it keeps those of every hand.
 
 **Turns**
+- The words of a load are never accepted if one of them could mean two things.
 - A load that breaks a condition, is too large or isn't beside the spoon never sails.
 - A proposal is accepted exactly if it's the captain's, no other is open and the spoon can take it.
   An answer is accepted exactly if it's awaited. So being refused never depends on a condition.

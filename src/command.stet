@@ -15,7 +15,11 @@ pub type Command = join(bowl: Name, name: Name) | play(Action) | leave | help | 
 // What a player can do at a bowl.
 pub type Action = start | look | propose(Group) | answer(is_yes: Bool)
 
-pub type ParseError = unknown_command | bad_name | bad_load
+pub type ParseError =
+  | unknown_command
+  | bad_name
+  | bad_load
+  | ambiguous(word: Text, names: List<Text>)
 
 pub fn parse(line: Str) -> Command {
   lowered = line.lower_ascii().replace(",", " ")
@@ -25,7 +29,6 @@ pub fn parse(line: Str) -> Command {
     ["join", ..] => fail ParseError.bad_name
     ["start"] => :play(:start)
     ["look"] => :play(:look)
-    ["load", "nobody"] => :play(:propose(soup.nobody))
     ["load", ..] => :play(:propose(parse_load(words[1..])))
     ["yes" | "y"] => :play(:answer(true))
     ["no" | "n"] => :play(:answer(false))
@@ -52,13 +55,20 @@ fn parse_load(words: [Str]) -> Group {
     }
   }
 
-  load = Group.of(words.map(parse_passenger))
+  fits_nobody = words is [only] and "nobody".starts_with(only)
+  for word in words {
+    var names: List<Text> = passengers_for(word).map(each => "{each.name}")
+    if fits_nobody { names.push("nobody") }
+    if names.size > 1 { fail ParseError.ambiguous(word, names) }
+  }
+
+  if fits_nobody { return soup.nobody }
+  load = Group.of(words.flat_map(passengers_for))
   if words.is_empty() or load.size() != words.size { fail ParseError.bad_load }
   load
 }
 
-// The start of a name will do, if only one passenger's begins that way.
-fn parse_passenger(word: Str) -> Passenger {
-  [only] = Passenger.all.filter(each => each.name.starts_with(word)) else fail ParseError.bad_load
-  only
+// The start of a name will do.
+fn passengers_for(word: Str) -> List<Passenger> {
+  Passenger.all.filter(each => each.name.starts_with(word))
 }

@@ -19,5 +19,10 @@ test "a load names its passengers, in full or by their first letters" {
   expected = Command.play(:propose(Group.of([:pea, :crouton])))
   expect parse(each("load pea crouton", "load Crouton, pea", "load p cr")) == expected
   expect parse("load nobody") == :play(:propose(soup.nobody))
-  expect parse("load {each("", "c", "pea pea", "peanut", "pea nobody")}") fails :bad_load
+  expect parse("load {each("", "pea pea", "peanut", "pea nobody")}") fails :bad_load
+}
+
+test "the first word that fits two names is reported, whatever else is wrong with the load" {
+  expect parse(each("load c", "load peanut C", "load n, c, c")) fails :ambiguous("c", _)
+  expect parse("load NO,") fails :ambiguous("no", _)
 }

@@ -42,7 +42,8 @@ test "a mistake gets a hint, and the player can go on" {
     gather(["ann"])
     expect send("ann", "join miso anna") == "Sorry: you're already at a bowl.\n"
     expect send("ann", "dance").starts_with("Sorry: that isn't a command.")
-    expect send("ann", "load c").starts_with("Sorry: name each passenger once")
+    expect send("ann", "load x").starts_with("Sorry: name each passenger once")
+    expect send("ann", "load c") == "Sorry: \"c\" could mean crouton or carrot.\n"
     expect send("ann", "") == ""
     expect send("bob", "join miso").contains("Sorry: type join BOWL NAME, each up to 20 of")
     expect send("bob", "leave").ends_with("Sorry: sit down first, with join BOWL NAME.\n")
