@@ -1,6 +1,6 @@
 // These tests run the real main on a simulated network and clock.
 import tasks
-import server/scenarios { checkpoint, close, send_sigterm, wait, write_bytes }
+import server/scenarios { Checkpoint, checkpoint, close, send_sigterm, wait, write_bytes }
 import ./model { Rule, Scene, rules_in }
 
 with scenarios
@@ -403,5 +403,88 @@ test "a short form that fits one name is proposed, and nobody is a name only by 
       ),
     )
     expect send("ann", line).lines().has(reply)
+  })
+}
+
+const quiet_goodbye = "You've been quiet for too long. Goodbye.\n"
+
+fn wait_until(start: Checkpoint, time: Duration) {
+  wait(time - Duration.from_ms(checkpoint().at - start.at))
+}
+
+// Once a close has been read, the next write opens a new connection, which is welcomed.
+fn is_connected(connection: Str) -> Bool {
+  reply = write_bytes(connection, "", 10ms)
+  not reply.is_closed() and not reply.bytes().contains("Welcome")
+}
+
+// Checks that the client is connected just before that time, and told why it isn't just after.
+fn expect_dropped_at(start: Checkpoint, time: Duration, connection: Str) {
+  wait_until(start, time - 5s)
+  expect is_connected(connection)
+  wait_until(start, time + 5s)
+  reply = write_bytes(connection, "", 1s)
+  expect reply.is_closed() and reply.bytes().ends_with(quiet_goodbye)
+}
+
+test "only the player whom a game is waiting for is dropped for silence" {
+  with_server(() => {
+    _ = deal(["ann", "bob", "cy"])
+    start = checkpoint()
+    _ = send("ann", "load pea")
+    _ = send("bob", "yes")
+    wait_until(start, 2m)
+    _ = send("cy", "look")
+    wait_until(start, 31m)
+    expect is_connected("ann") and is_connected("bob") and is_connected("cy")
+
+    expect_dropped_at(start, 32m, "cy")
+    seen = receive("ann")
+    expect seen.starts_with("cy leaves the bowl.\nTheir conditions still hold, and the cook will")
+    expect seen.contains("Turn 2 of") and seen.ends_with("The captain is bob.\n")
+    expect_dropped_at(start, 62m, "bob")
+    expect receive("ann").contains("You're the captain.")
+    expect_dropped_at(start, 92m, "ann")
+  })
+}
+
+test "a wait runs from its start or the player's last byte, whoever else comes and goes" {
+  with_server(() => {
+    _ = deal(["ann", "bob"])
+    start = checkpoint()
+    wait_until(start, 20m)
+    expect send("ann", "load pea").ends_with("Waiting for bob.\n")
+    wait_until(start, 40m)
+    _ = send("eve", "join miso eve\nleave")
+
+    typed = each("", "\n", "ye")
+    wait_until(start, 45m)
+    expect not write_bytes("bob", typed, 1s).is_closed()
+    expect_dropped_at(start, if typed == "" { 50m } else { 75m }, "bob")
+    seen = receive("ann")
+    expect seen.contains("bob leaves the bowl.") and seen.contains("You're the captain.")
+    expect is_connected("ann")
+  })
+}
+
+test "a watcher's 30 minutes run from the end of the game, and a stranger's from connecting" {
+  with_server(() => {
+    names: List<Str> = ["ann", "bob"]
+    shortest = model.solve(deal(names).flat_map(hand => hand)) else panic("it's solvable")
+    start = checkpoint()
+    expect receive("stranger").starts_with("Welcome")
+    expect send("di", "join miso di").contains("You're watching")
+
+    minutes = [9m, 18m, 27m, 36m]
+    for turn, load in shortest {
+      if turn == 3 { expect_dropped_at(start, 30m, "stranger") }
+      if turn < minutes.size { wait_until(start, minutes[turn]) }
+      if turn == shortest.size - 1 { wait_until(start, 45m) }
+      _ = play_turn(names, turn % 2, load)
+    }
+
+    seen = receive("di")
+    expect seen.contains("Everybody is across") and seen.ends_with("To play again, type start.\n")
+    expect_dropped_at(start, 75m, "di")
   })
 }
