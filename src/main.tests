@@ -1,7 +1,9 @@
 // These tests run the real main on a simulated network and clock.
+import random { Rng }
 import tasks
 import server/scenarios { Checkpoint, checkpoint, close, send_sigterm, wait, write_bytes }
 import ./model { Rule, Scene, rules_in }
+import ./referee { Mail, Move, Referee }
 
 with scenarios
 
@@ -486,5 +488,115 @@ test "a watcher's 30 minutes run from the end of the game, and a stranger's from
     seen = receive("di")
     expect seen.contains("Everybody is across") and seen.ends_with("To play again, type start.\n")
     expect_dropped_at(start, 75m, "di")
+  })
+}
+
+// The rule on silence, in whole minutes. The referee says who is at the bowl, and whose move it is.
+type Timekeeper {
+  start: Checkpoint,
+  minute: Int = 0,
+  referee: Referee = Referee {},
+  last_byte: Map<Text, Int> = Map(),  // for each client that's connected
+  wait_start: Map<Text, Int> = Map(),
+  game_end: Map<Text, Int> = Map(),
+}
+
+fn Timekeeper.movers(self) -> List<Text> { @referee.crossing?.movers() else [] }
+
+// The minute at which a client should be dropped, if nothing else happens.
+fn Timekeeper.due(self, name: Str) -> Int? {
+  if @movers().has(name) { return max(@last_byte[name], @wait_start[name]) + 30 }
+  if @referee.crossing is not none and @referee.names.has(name) { return none }
+  max(@last_byte[name], @game_end.get(name) else 0) + 30
+}
+
+fn Timekeeper.record(edit self, name: Str, move: Move, sent: Mail) {
+  awaited = @movers()
+  _ = @referee.expected(name, move, sent)
+  for mover in @movers() {
+    if not awaited.has(mover) { @wait_start[mover] = @minute }
+  }
+
+  if not awaited.is_empty() and @referee.crossing is none {
+    for present in @referee.names { @game_end[present] = @minute }
+  }
+}
+
+// Reads what everybody has been sent, and checks that just these clients have been dropped.
+fn Timekeeper.collect_mail(self, dropped: [Text]) -> Mail {
+  var mail = Mail()
+  for name in @last_byte.keys() {
+    reply = write_bytes(name, "", 10ms)
+    expect reply.is_closed() == dropped.has(name)
+    expect reply.bytes().ends_with(quiet_goodbye) == dropped.has(name)
+    mail[name] = reply.bytes().utf8_lossy()
+  }
+
+  mail
+}
+
+// Lets at least this many minutes pass, up to one in which nobody is due to be dropped.
+fn Timekeeper.pass_time(edit self, minutes: Int) {
+  var end = @minute + minutes
+  while @last_byte.keys().filter_map(name => @due(name)).min() is some(next) and next <= end {
+    dropped = @last_byte.keys().filter(name => @due(name) == next)
+    wait_until(@start, next * 1m - 5s)
+    _ = @collect_mail(dropped: [])
+    wait_until(@start, next * 1m + 5s)
+    sent = @collect_mail(dropped)
+    @minute = next
+    for name in dropped {
+      @record(name, :hang_up, sent)
+      _ = @last_byte.swap_remove(name)
+    }
+
+    end = max(end, next + 1)
+  }
+
+  @minute = end
+  wait_until(@start, end * 1m)
+}
+
+// Has one client type something. Most moves are made in turn, so that some games reach an ending.
+fn Timekeeper.play(edit self, edit rng: Rng) {
+  names: List<Text> = ["ann", "bob", "cy", "di"]
+  is_in_turn = not @movers().is_empty() and rng.chance(0.8)
+  name = rng.choice(if is_in_turn { @movers() } else { names }) else panic("there's somebody")
+  choices: List<(Text, Move?)> = [
+    ("load nobody\n", :load([])),
+    ("no\n", :answer(false)),
+    ("join miso {name}\n", :join),
+    ("join miso {name}\n", :join),
+    ("start\n", :start),
+    ("leave\n", :leave),
+    ("look\n", :look),
+    ("\n", none),
+    (" ", none),
+  ]
+  in_turn = if @referee.crossing?.load is none { 0 } else { 1 }
+  (typed, move) = choices[if is_in_turn { in_turn } else { rng.below(choices.size) }]
+
+  reply = write_bytes(name, typed, 10ms)
+  expect not reply.is_closed()
+  @last_byte[name] = @minute
+  var sent = @collect_mail(dropped: [])
+  sent[name] = reply.bytes().utf8_lossy() + sent[name]
+  if move is some(made) { @record(name, made, sent) }
+}
+
+test "whoever types, waits, comes or goes, each is dropped just when their 30 minutes are up" (
+  seed: Int,
+) {
+  set_time_limit(120s)
+  with_server(() => {
+    var rng = random.new(seed), timekeeper = Timekeeper { start: checkpoint() }
+    pauses = rng.float() / 4.0
+    for _ in 0..100 {
+      timekeeper.pass_time(if rng.chance(pauses) { 1 + rng.below(45) } else { 1 })
+      timekeeper.play(edit rng)
+    }
+
+    timekeeper.pass_time(200)
+    expect timekeeper.last_byte.is_empty()
   })
 }
