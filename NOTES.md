@@ -1,10 +1,5 @@
 # Notes
 
-## Open questions
-- **Should waiting for somebody count as silence?** It does. So if a player walks away on their move,
-  those who wait without typing are dropped too, often just before that player is, and lose their
-  seats. We could count only the time in which it's the player's own move.
-
 ## Rules that must always hold
 1. Every puzzle can be solved within its turn limit.
 2. Each player holds a condition that rules out some otherwise legal crossing.
@@ -16,6 +11,8 @@
 7. A player who leaves doesn't hold up the others.
 8. The others can't send a player who keeps reading enough to get them cut off.
 9. A short form that could mean two things never becomes a proposal.
+10. While a game is under way, nobody at its bowl is dropped for silence unless it's waiting for them.
+11. A silent player holds up a game for 30 minutes at most.
 
 ## Other rules that a player would notice
 - Only the rim that the spoon has just left is judged. Passengers in the spoon, or on the rim where it
@@ -42,9 +39,15 @@
 - A bowl has no password. Anybody who knows its name can take its free places, use up its arrivals or
   start a game.
 - A bowl seats at most 30 arrivals in any minute, and asks the rest to try again.
-- Nobody is hurried, so a player who stays connected but doesn't move holds up their bowl. The others
-  can leave for another.
-- A connection is closed after 30 minutes without sending anything (a blank line will do), at a line
-  of over 256 bytes, when it falls 32 KB behind in reading, or when a write to it has been stuck for a
-  minute.
+- A game waits for a captain who has yet to propose, and for those who have yet to answer. Each is
+  dropped 30 minutes after that wait began or after their last byte, whichever is later. Other people's
+  typing, coming and going doesn't restart a wait.
+- Anybody who isn't at a game under way is dropped 30 minutes after their last byte, or after the end
+  of the last game that they were playing or watching, whichever is later. A game also ends when its
+  crew has gone. One that ends after somebody has left doesn't count for them.
+- Any byte will do, even a blank line. So a player who keeps typing but doesn't move holds up their
+  bowl. The others can leave for another.
+- A connection is also closed at a line of over 256 bytes, when it falls 32 KB behind in reading, or
+  when a write to it has been stuck for a minute. Nothing is read while a write is stuck, and a player
+  whom a game is waiting for gets only what's left of their 30 minutes, if that's less.
 - Names have 1 to 20 of a-z, 0-9 and -. Upper case is read as lower case, in commands too.

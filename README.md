@@ -38,6 +38,10 @@ A name in a load can be cut short. When `load` has just one word after it, that 
 passengers count, as in `load p n`. A short form that fits two names, such as `load no` or
 `load pea c`, is refused at no cost in turns. The reply names both, for the first such word.
 
+If the game has been waiting for you for 30 minutes and you've sent nothing in that time, you're
+dropped, and the others go on. Those who are waiting or watching can stay quiet for as long as the game
+lasts. Outside a game, a connection is closed after 30 quiet minutes.
+
 There are no accounts, passwords or encryption, so anybody who knows a bowl's name can sit at it. If
 your crew wants privacy, pick a name that's hard to guess. Games are kept in memory, and end when the
 server stops.

@@ -15,6 +15,8 @@ const how_to_start = "When everybody is here, type start.\n"
 // without a limit, a stranger could unseat them by coming and going.
 const arrival_limit = WindowLimit { n: 30, per: 1m }
 
+pub const max_silence = 30m  // Players stop to think, and wait for their friends.
+
 // Stands for one connection, and is never used again.
 pub data ClientId { number: Int }
 
@@ -34,8 +36,15 @@ pub type Refusal =
 // belongs to a connection, and nobody can get one by taking the name of a player who left.
 data Player { id: ClientId, name: Name, seat: Seat? = none }
 
-// There's a game only while one is under way.
-pub type Bowl { players: List<Player> = [], game: Game? = none, arrivals: Window = Window.new() }
+pub type Bowl {
+  players: List<Player> = [],
+  game: Game? = none,  // only while one is under way
+  arrivals: Window = Window.new(),
+
+  // When the game began to wait for this proposal or these answers, or else when the last one
+  // ended.
+  wait_began: MonotonicTime = MonotonicTime.distant_past(),
+}
   claim @players.size <= max_players
   claim every at, player in @players {
     every other in @players[..at] { other.id != player.id }
@@ -86,6 +95,17 @@ pub fn Bowl.new() -> Bowl { Bowl {} }
 
 pub fn Bowl.is_empty(self) -> Bool { @players.is_empty() }
 
+pub fn Bowl.is_waiting_for(self, id: ClientId) -> Bool {
+  @game is some(game) and has_move(game, @player(id))
+}
+
+// When this player is to be dropped if they send nothing more. It's none while they wait for
+// others.
+pub fn Bowl.deadline(self, id: ClientId, last_input: MonotonicTime) -> MonotonicTime? {
+  if @game is not none and not @is_waiting_for(id) { return none }
+  max(last_input, @wait_began) + max_silence
+}
+
 pub fn Bowl.join(edit self, id: ClientId, name: Name) -> List<Message> {
   require not @players.any(player => player.id == id)
   claim identical(@game, old @game)
@@ -97,7 +117,7 @@ pub fn Bowl.join(edit self, id: ClientId, name: Name) -> List<Message> {
   to_everyone(@players, "{name} sits down. {@roll_call()}") + @look(@player(id))
 }
 
-pub fn Bowl.leave(edit self, id: ClientId) -> List<Message> {
+pub fn Bowl.leave(edit self, id: ClientId, now: MonotonicTime) -> List<Message> {
   claim every player in @players { player.id != id }
 
   // Unless it ends a vote, the rest of the crew carry on from just where they were.
@@ -111,6 +131,7 @@ pub fn Bowl.leave(edit self, id: ClientId) -> List<Message> {
 
   edit game = @game else return messages
   seat = player.seat else return messages
+  if game.is_waiting_only_for(seat) { @wait_began = now }
   captain = game.captain
   game.leave(seat)
   if game.is_abandoned() {
@@ -130,17 +151,17 @@ pub fn Bowl.leave(edit self, id: ClientId) -> List<Message> {
   }
 }
 
-pub fn Bowl.act(edit self, id: ClientId, action: Action) -> List<Message> {
+pub fn Bowl.act(edit self, id: ClientId, action: Action, now: MonotonicTime) -> List<Message> {
   player = copy @player(id)
   match action {
-    :start => @start(player)
+    :start => @start(player, now)
     :look => [Message { to: id, text: @roll_call() }] + @look(player)
-    :propose(load) => @propose(player, load)
-    :answer(is_yes) => @answer(player, is_yes)
+    :propose(load) => @propose(player, load, now)
+    :answer(is_yes) => @answer(player, is_yes, now)
   }
 }
 
-fn Bowl.start(edit self, starter: Player) -> List<Message> {
+fn Bowl.start(edit self, starter: Player, now: MonotonicTime) -> List<Message> {
   // A seed from the clock or a counter would let a player work out the other hands.
   claim if succeeds { random.new called }
   claim before random.new(seed) {
@@ -152,13 +173,14 @@ fn Bowl.start(edit self, starter: Player) -> List<Message> {
   var rng = random.new(Random.bytes(8).load_le64(0))
   @game = Game.new(puzzle.invent(edit rng, players))
   for seat, edit player in @players { player.seat = seat }
+  @wait_began = now
 
   opening =
     "\n{starter.name} starts a crossing. Get everybody to the far rim before the soup is cold.\n"
   to_everyone(@players, opening) + @players.flat_map(player => @look(player))
 }
 
-fn Bowl.propose(edit self, player: Player, load: Group) -> List<Message> {
+fn Bowl.propose(edit self, player: Player, load: Group, now: MonotonicTime) -> List<Message> {
   // A refusal is free, so it mustn't depend on any condition.
   claim succeeds
     == old (@game is some(game)
@@ -168,6 +190,7 @@ fn Bowl.propose(edit self, player: Player, load: Group) -> List<Message> {
 
   edit game = @game else fail Refusal.no_game
   game.propose(player.seat else fail Refusal.watching, load)
+  @wait_began = now
   messages =
     to_everyone(@players, "\n{player.name} proposes a load.\n{words.proposal(game.position, load)}")
   ending = settle(@players, edit @game)
@@ -180,12 +203,13 @@ fn Bowl.propose(edit self, player: Player, load: Group) -> List<Message> {
 }
 
 // The others hear nothing until every answer is in, so that the timing can't give a no away.
-fn Bowl.answer(edit self, player: Player, is_yes: Bool) -> List<Message> {
+fn Bowl.answer(edit self, player: Player, is_yes: Bool, now: MonotonicTime) -> List<Message> {
   claim succeeds
     == old (@game is some(game) and player.seat is some(seat) and game.is_waiting_for(seat))
 
   edit game = @game else fail Refusal.no_game
   game.answer(player.seat else fail Refusal.watching, is_yes)
+  if game.ballot is some(ballot) and ballot.waiting_for.is_empty() { @wait_began = now }
   [Message { to: player.id, text: "Your answer is in.\n" }] + settle(@players, edit @game)
 }
 

@@ -6,16 +6,18 @@ fn client(number: Int) -> ClientId { ClientId { number } }
 fn bowl_of(players: Int) -> Bowl {
   var bowl = Bowl.new()
   for number in 0..players { _ = bowl.join(client(number), "p{number}") }
-  _ = bowl.act(client(0), :start)
+  _ = bowl.act(client(0), :start, Clock.monotonic())
   bowl
 }
 
 // All that anybody is sent in a turn of four players, if they all look round after each answer.
 fn transcript(take bowl: Bowl, load: Group, objectors: [Int]) -> List<Message> {
-  var messages = bowl.act(client(0), :propose(load))
+  var messages = bowl.act(client(0), :propose(load), Clock.monotonic())
   for voter in 1..4 {
-    messages += bowl.act(client(voter), :answer(not objectors.has(voter)))
-    for looker in 0..4 { messages += bowl.act(client(looker), :look) }
+    messages += bowl.act(client(voter), :answer(not objectors.has(voter)), Clock.monotonic())
+    for looker in 0..4 {
+      messages += bowl.act(client(looker), :look, Clock.monotonic())
+    }
   }
 
   messages
@@ -40,13 +42,13 @@ fn Bowl.is_seated(self, who: Int) -> Bool { @players.any(player => player.id == 
 fn Bowl.take_step(edit self, step: Step) -> List<Message> {
   match step {
     :join(who) if not @is_seated(who) => @join(client(who), "p{who}")
-    :leave(who) if @is_seated(who) => @leave(client(who))
-    :act(who, action) if @is_seated(who) => @act(client(who), action)
+    :leave(who) if @is_seated(who) => @leave(client(who), Clock.monotonic())
+    :act(who, action) if @is_seated(who) => @act(client(who), action, Clock.monotonic())
     :turn(load) => {
       var messages = List<Message>()
       for action in [Action.propose(load), :answer(true)] {
         for player in copy @players {
-          messages += (@act(player.id, action) catch _ { continue })
+          messages += (@act(player.id, action, Clock.monotonic()) catch _ { continue })
         }
       }
 
@@ -77,8 +79,8 @@ test "whoever comes, goes or acts, a player hears only their own hand until the 
 
 test "only those who have to decide are reminded of their hands" {
   var bowl = bowl_of(3)
-  reminded =
-    bowl.act(client(0), :propose(soup.nobody)).filter(message => message.text.contains("secret"))
+  reminded = bowl.act(client(0), :propose(soup.nobody), Clock.monotonic())
+    .filter(message => message.text.contains("secret"))
   expect reminded.map(message => message.to.number) == [1, 2]
 }
 
@@ -103,7 +105,7 @@ fn heard_in_game(take bowl: Bowl, viewer: Seat, seed: Int) -> List<Text> {
       else => :answer(rng.chance(0.9))
     }
 
-    messages = bowl.act(client(actor), action) catch e {
+    messages = bowl.act(client(actor), action, Clock.monotonic()) catch e {
       if actor == viewer { heard.push("{e}") }
       continue
     }

@@ -304,6 +304,9 @@ test "a silent player is dropped after 30 minutes, whatever they're sent, and th
     _ = deal(["ann", "bob"])
     wait(20m)
     expect send("ann", "load pea").ends_with("Waiting for bob.\n")
+    wait(20m)
+    _ = send("eve", "join miso eve\nleave")
+    _ = receive("ann")
     wait(9m)
     expect receive("ann") == ""
     wait(2m)
@@ -488,6 +491,66 @@ test "a watcher's 30 minutes run from the end of the game, and a stranger's from
     seen = receive("di")
     expect seen.contains("Everybody is across") and seen.ends_with("To play again, type start.\n")
     expect_dropped_at(start, 75m, "di")
+  })
+}
+
+test "a silent player whose connection fills up in their last minute doesn't hold up the game" {
+  with_server(() => {
+    _ = deal(["ann", "bob"])
+    start = checkpoint()
+    _ = send("ann", "load pea")
+
+    // It takes some 20 minutes of these visits to fill it.
+    var seen = Text()
+    rounds = each(18..24)
+    for rounds_left in reverse 0..rounds {
+      wait_until(start, 29m + 30s - rounds_left * 61s)
+      _ = send("eve", "join miso {"e".repeat(20)}\nleave\n".repeat(28))
+      seen += receive("ann")
+    }
+
+    wait_until(start, 30m + 5s)
+    expect (seen + receive("ann")).contains("bob leaves the bowl.")
+  })
+}
+
+test "a player whose time runs out just as a game starts isn't dropped from it" {
+  with_server(() => {
+    gather(["ann", "bob", "cy"])
+    start = checkpoint()
+    _ = send("cy", "")
+    for name in ["ann", "bob"] { _ = send(name, "") }
+    wait_until(start, 30m + each(-2..=2) * 1ms)
+    seen = simulate(only: [], () => send("ann", "start") + receive("ann"))
+    expect seen.contains("starts a crossing") and not seen.contains("the cook will answer")
+    expect is_connected("cy") == not seen.starts_with("cy leaves the bowl.")
+  })
+}
+
+test "half a line doesn't get a player dropped while they wait for somebody else" {
+  with_server(() => {
+    _ = deal(["ann", "bob"])
+    _ = write_bytes("bob", "look".pad_end(256) + "\r", 1s)
+    wait(25m)
+    _ = send("ann", "")
+    wait(25m)
+    expect send("bob", "").starts_with("At this bowl: ann, bob.")
+  })
+}
+
+test "however long a line that never ends is, its sender doesn't hold up the game" {
+  with_server(() => {
+    _ = deal(["ann", "bob"])
+    start = checkpoint()
+    size = each(255..260)
+    reply = write_bytes("ann", "x".repeat(size - 1) + each("x", "\r"), 1s)
+    if size > 257 {
+      expect reply.bytes().ends_with("That line is too long. Goodbye.\n")
+    } else {
+      expect_dropped_at(start, 30m, "ann")
+    }
+
+    expect receive("bob").starts_with("ann leaves the bowl.")
   })
 }
 

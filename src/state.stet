@@ -2,7 +2,7 @@
 // change runs on a draft, so if it fails or panics, the state stays as it was.
 import shared_state { SharedState, Table, Tx, Visitor }
 import tasks
-import ./bowl { Bowl, ClientId, Message }
+import ./bowl { Bowl, ClientId, Message, max_silence }
 import ./command { Command, Name }
 import ./words
 
@@ -52,7 +52,7 @@ pub fn State.disconnect(edit self, edit tx: Tx, id: ClientId) {
 pub fn State.run(edit self, edit tx: Tx, id: ClientId, command: Command) {
   messages = match command {
     :join(bowl_name, name) => @join(id, bowl_name, name)
-    :play(action) => @bowls.at_to_edit(@bowl_name_of(id)).act(id, action)
+    :play(action) => @bowls.at_to_edit(@bowl_name_of(id)).act(id, action, Clock.monotonic())
     :leave => @leave(id, @bowl_name_of(id))
     :help => [Message { to: id, text: words.help }]
     :quit => {
@@ -77,7 +77,7 @@ fn State.join(edit self, id: ClientId, bowl_name: Name, name: Name) -> List<Mess
 }
 
 fn State.leave(edit self, id: ClientId, bowl_name: Name) -> List<Message> {
-  messages = @bowls.at_to_edit(bowl_name).leave(id)
+  messages = @bowls.at_to_edit(bowl_name).leave(id, Clock.monotonic())
   if @bowls.at(bowl_name).is_empty() { @bowls.remove(bowl_name) }
   @clients.at_to_edit(id).bowl = none
   messages
@@ -93,6 +93,17 @@ pub fn State.tell(edit self, edit tx: Tx, id: ClientId, text: Str) {
   outbox.is_last = outbox.text.size + text.size > max_outbox_size
   outbox.text.add(if outbox.is_last { "You fell too far behind. Goodbye.\n" } else { text })
   tx.wake_all(output_for(id))
+}
+
+pub fn State.is_waiting_for(self, id: ClientId) -> Bool {
+  @clients.at(id).bowl is some(bowl_name) and @bowls.at(bowl_name).is_waiting_for(id)
+}
+
+// When this client is to be dropped if it sends nothing more. Whenever somebody else changes that,
+// the client is sent a message.
+pub fn State.deadline(self, id: ClientId, last_input: MonotonicTime) -> MonotonicTime? {
+  bowl_name = @clients.at(id).bowl else return last_input + max_silence
+  @bowls.at(bowl_name).deadline(id, last_input)
 }
 
 pub fn State.has_output(self, id: ClientId) -> Bool { not @clients.at(id).outbox.text.is_empty() }

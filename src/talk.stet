@@ -11,7 +11,7 @@ import ./state { Shared }
 const max_line_size = 256
 
 pub const options: listener.Options = listener.Options {
-  idle_timeout: 30m,  // Players stop to think, and wait for their friends.
+  idle_timeout: bowl.max_silence,
   shutdown_timeout: 4s,
   files_per_connection: 0,
   memory_per_connection: 20_480 + 2 * state.max_outbox_size,
@@ -30,20 +30,67 @@ fn disconnect(id: ClientId) {
 pub fn handle_connection(edit connection: listener.Connection) {
   session = Session { id: shared_state.change(Shared, (state, _) => state.connect()) }
   connection.send(welcome)
+
+  // Until the first line there's nothing to push, and this read lets a full listener evict a client
+  // that never says anything. After it, how long a client may be silent is up to its bowl.
+  connection.mark_idle()
+  run_line(session.id, connection.read_line(max_line_size).utf8_lossy())
+  connection.idle_timeout = forever
+  var last_input = Clock.monotonic()
   loop {
     outbox = shared_state.change(Shared, (state, _) => state.take_outbox(session.id))
+    connection.write_timeout = write_timeout(session.id, last_input)
     connection.send(outbox.text)
     if outbox.is_last { return }
 
     connection.mark_idle()  // A shutdown doesn't wait for a connection that is between requests.
+    if not has_line(connection) { wait_for_input(edit connection, session.id, edit last_input) }
+    if not has_line(connection) { continue }
     line = connection.read_line_or(
       max_line_size,
       state.output_for(session.id),
-      () => shared_state.read(Shared, state => state.has_output(session.id)),
+      () => has_output(session.id),
     ) else continue
 
     run_line(session.id, line.utf8_lossy())
   }
+}
+
+fn has_output(id: ClientId) -> Bool { shared_state.read(Shared, state => state.has_output(id)) }
+
+// Whether a line can be read, or refused for its length, without waiting.
+fn has_line(connection: listener.Connection) -> Bool {
+  connection.buffered().has('\n') or connection.buffered_size() > max_line_size + "\r".size
+}
+
+// Waits for any byte or for something to send, and fails if the client is silent for too long.
+fn wait_for_input(
+  edit connection: listener.Connection,
+  id: ClientId,
+  edit last_input: MonotonicTime,
+) {
+  connection.flush()  // This may take a while, so it comes before we work out the time that's left.
+  size_before = connection.buffered_size()
+  event = connection.wait_for_more_input_or(
+    state.output_for(id),
+    time_left(id, last_input),
+    () => has_output(id),
+  )
+  if connection.buffered_size() > size_before { last_input = Clock.monotonic() }
+
+  // A game may have begun just as the time ran out, so ask again.
+  if event is :timed_out and time_left(id, last_input) <= 0s { fail listener.EndReason.idle }
+}
+
+fn time_left(id: ClientId, last_input: MonotonicTime) -> Duration {
+  deadline = shared_state.read(Shared, state => state.deadline(id, last_input)) else return forever
+  deadline - Clock.monotonic()
+}
+
+// A write that gets stuck mustn't let a silent player hold up a game for longer.
+fn write_timeout(id: ClientId, last_input: MonotonicTime) -> Duration? {
+  if not shared_state.read(Shared, state => state.is_waiting_for(id)) { return none }
+  time_left(id, last_input).clamp(0s, options.write_timeout)
 }
 
 // People mistype, so a bad line gets a hint and the connection stays open.

@@ -9,6 +9,7 @@ pub fn who_said_no_is_hidden(
   first: ClientId,
   second: ClientId,
   answers: (Bool, Bool),
+  times: (MonotonicTime, MonotonicTime),
 ) -> ProofOnly<Bool> {
   proved require not (answers.0 and answers.1)
   proved require bowl.game is some(game)
@@ -22,8 +23,8 @@ pub fn who_said_no_is_hidden(
   prove bowl.player(first).seat == seat_of(bowl, first)
     and bowl.player(second).seat == seat_of(bowl, second)
   var real = copy bowl, both = copy bowl
-  real_first = real.act(first, :answer(answers.0))
-  both_first = both.act(first, :answer(false))
+  real_first = real.act(first, :answer(answers.0), times.0)
+  both_first = both.act(first, :answer(false), times.0)
   prove identical(real_first, both_first)
 
   // Between the two answers, the bowls differ only in whether a no has been heard.
@@ -34,8 +35,8 @@ pub fn who_said_no_is_hidden(
     and b.ballot is some(y)
     and x.waiting_for == y.waiting_for
     and x.load == y.load
-  real_second = real.act(second, :answer(answers.1))
-  both_second = both.act(second, :answer(false))
+  real_second = real.act(second, :answer(answers.1), times.1)
+  both_second = both.act(second, :answer(false), times.1)
   prove identical(real, both)
   proof_only(
     identical(real_first, both_first)
