@@ -75,6 +75,13 @@ says that the wording is right.
 - Leaving costs no turn, and a proposal or an answer that was given stands. The server says no for an
   absent player exactly if the load breaks a condition in their hand.
 
+**Silence**
+- While a game is under way, its bowl sets a deadline for just the players whom it's waiting for. That's
+  30 minutes after their last byte or the start of the wait, whichever is later. With no game, everybody
+  has one, which counts from their last byte or the end of the last game.
+- Nobody else's move, arrival or departure restarts a player's wait. One that makes the game wait for
+  them, or ends the game, gives them the full 30 minutes.
+
 **Secrets**
 - If two players answer one after the other and either says no, everybody is sent the same as if both
   had, and the bowl is left the same.
@@ -103,6 +110,8 @@ this, and that no puzzle skips it. Likewise it throws away a puzzle that takes o
   reason for a refusal or the choice of shortest crossing. Whole games are played with the other hands
   dealt two ways, and whole turns with different players saying no. How long a reply takes isn't
   checked.
+- That a connection notes each byte, and is closed at its deadline and no sooner. Clients type, wait,
+  come and go at random, and a plain timekeeper says the minute at which each should be dropped.
 - Connections: that one which ends, falls silent or stops reading frees its seat, many players at
   once, and shutdown. Also the limit on how fast players arrive at a bowl, and that the others can't
   send a player who keeps reading enough to get them cut off.

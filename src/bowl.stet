@@ -91,6 +91,26 @@ spec fn has_same_progress(before: Game, after: Game) -> Bool {
     and after.ballot?.load == before.ballot?.load
 }
 
+// A captain who has yet to propose, or somebody who has yet to answer.
+spec fn is_awaited(game: Game?, seat: Seat?) -> Bool {
+  game is some(open)
+    and seat is some(own)
+    and if open.ballot is some(ballot) { ballot.waiting_for.has(own) } else { own == open.captain }
+}
+
+// What one seat's move or departure does to the others' time. It doesn't restart a wait, and a new
+// wait or the end of the game gives them their time in full.
+spec fn keeps_time(before: Bowl, after: Bowl, mover: Seat?, now: MonotonicTime) -> Bool {
+  (if before.game is not none and after.game is none { after.wait_began == now })
+    and every seat: Seat {
+      if seat != mover and is_awaited(before.game, seat) {
+        is_awaited(after.game, seat) and after.wait_began == before.wait_began
+      } else if seat != mover and is_awaited(after.game, seat) {
+        after.wait_began == now
+      }
+    }
+}
+
 pub fn Bowl.new() -> Bowl { Bowl {} }
 
 pub fn Bowl.is_empty(self) -> Bool { @players.is_empty() }
@@ -102,13 +122,16 @@ pub fn Bowl.is_waiting_for(self, id: ClientId) -> Bool {
 // When this player is to be dropped if they send nothing more. It's none while they wait for
 // others.
 pub fn Bowl.deadline(self, id: ClientId, last_input: MonotonicTime) -> MonotonicTime? {
+  claim (result is none) == (@game is not none and not is_awaited(@game, @player(id).seat))
+  claim if result is some(time) { time == max(last_input, @wait_began) + 30m }
+
   if @game is not none and not @is_waiting_for(id) { return none }
   max(last_input, @wait_began) + max_silence
 }
 
 pub fn Bowl.join(edit self, id: ClientId, name: Name) -> List<Message> {
   require not @players.any(player => player.id == id)
-  claim identical(@game, old @game)
+  claim identical(@game, old @game) and @wait_began == old @wait_began
 
   if @players.any(player => player.name == name) { fail Refusal.name_taken }
   if @players.size >= max_players { fail Refusal.bowl_full }
@@ -119,6 +142,7 @@ pub fn Bowl.join(edit self, id: ClientId, name: Name) -> List<Message> {
 
 pub fn Bowl.leave(edit self, id: ClientId, now: MonotonicTime) -> List<Message> {
   claim every player in @players { player.id != id }
+  claim keeps_time(old self, self, old @player(id).seat, now)
 
   // Unless it ends a vote, the rest of the crew carry on from just where they were.
   claim if old @game is some(before) and has_crew_to_move(@players, before) {
@@ -152,6 +176,9 @@ pub fn Bowl.leave(edit self, id: ClientId, now: MonotonicTime) -> List<Message> 
 }
 
 pub fn Bowl.act(edit self, id: ClientId, action: Action, now: MonotonicTime) -> List<Message> {
+  claim keeps_time(old self, self, old @player(id).seat, now)
+  claim if action is :start and succeeds { @wait_began == now }
+
   player = copy @player(id)
   match action {
     :start => @start(player, now)
@@ -226,6 +253,14 @@ fn settle(players: [Player], edit current: Game?) -> List<Message> {
 
   claim if old current is some(before) and has_crew_to_move(players, before) {
     current is some(after) and has_same_progress(before, after)
+  }
+
+  // While anybody who is here has yet to answer, the game goes on waiting for just those.
+  claim if old current is some(before)
+      and any seat: Seat { before.is_waiting_for(seat) and not before.absent.has(seat) } {
+    current is some(after) and after.ballot is not none and every seat: Seat {
+      after.is_waiting_for(seat) == (before.is_waiting_for(seat) and not before.absent.has(seat))
+    }
   }
 
   edit game = current else panic("a game is under way")

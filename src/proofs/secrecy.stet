@@ -29,6 +29,7 @@ pub fn who_said_no_is_hidden(
 
   // Between the two answers, the bowls differ only in whether a no has been heard.
   prove identical(real.players, bowl.players) and identical(both.players, bowl.players)
+  prove real.wait_began == both.wait_began and identical(real.arrivals, both.arrivals)
   prove real.game is some(a)
     and both.game is some(b)
     and a.ballot is some(x)
