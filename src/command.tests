@@ -15,6 +15,17 @@ test "anything else isn't a command" {
   expect parse(each("", "dance", "leave now")) fails :unknown_command
 }
 
+test "every spelling of an answer means what it says" {
+  yes = each("y", "Y", "yes", "yeS", "yEs", "yES", "Yes", "YeS", "YEs", "YES", " y ", "yes,")
+  expect parse(yes) == :play(:answer(true))
+  no = each("n", "N", "no", "nO", "No", "NO", " n ", "no,")
+  expect parse(no) == :play(:answer(false))
+}
+
+test "nothing else is taken for an answer" {
+  expect parse(each("ye", "nope", "nobody", "yes no", "no yes", "y n")) fails :unknown_command
+}
+
 test "a load names its passengers, in full or by their first letters" {
   expected = Command.play(:propose(Group.of([:pea, :crouton])))
   expect parse(each("load pea crouton", "load Crouton, pea", "load p cr")) == expected

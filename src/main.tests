@@ -252,6 +252,20 @@ test "a load that breaks a condition spills, and only its holder hears which" {
   })
 }
 
+test "however it's spelled, a no stops a safe load and a yes lets it sail" {
+  with_server(() => {
+    names: List<Str> = ["ann", "bob"]
+    shortest = model.solve(deal(names).flat_map(hand => hand)) else panic("it's solvable")
+    (answer, sails) =
+      each(("n", false), ("N", false), ("no", false), ("y", true), ("Y", true), ("yes", true))
+    for seen in play_turn(names, 0, shortest[0], answer) {
+      expect seen.contains("The spoon sails") == sails
+      expect seen.contains("Somebody said no") == not sails
+      expect seen.contains("far         (nobody)") == not sails
+    }
+  })
+}
+
 test "the soup goes cold when the turns run out" {
   with_server(() => {
     names: List<Str> = ["ann", "bob"]
