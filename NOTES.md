@@ -38,7 +38,8 @@
 - A player who joins during a game takes one of the five places, and watches until the next game.
 - A bowl has no password. Anybody who knows its name can take its free places, use up its arrivals or
   start a game.
-- A bowl seats at most 30 arrivals in any minute, and asks the rest to try again.
+- A bowl seats at most 30 arrivals in any minute, and asks the rest to try again. A bowl that empties
+  is gone, so the next to join under its name begins a new count.
 - A game waits for a captain who has yet to propose, and for those who have yet to answer. Each is
   dropped 30 minutes after that wait began or after their last byte, whichever is later. Other people's
   typing, coming and going doesn't restart a wait.

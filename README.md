@@ -74,6 +74,7 @@ says that the wording is right.
   from where they were, unless a vote has nobody left to wait for and so ends.
 - Leaving costs no turn, and a proposal or an answer that was given stands. The server says no for an
   absent player exactly if the load breaks a condition in their hand.
+- No move or departure changes a bowl's count of recent arrivals. The limit itself is only tested.
 
 **Silence**
 - While a game is under way, its bowl sets a deadline for just the players whom it's waiting for. That's

@@ -143,6 +143,7 @@ pub fn Bowl.join(edit self, id: ClientId, name: Name) -> List<Message> {
 pub fn Bowl.leave(edit self, id: ClientId, now: MonotonicTime) -> List<Message> {
   claim every player in @players { player.id != id }
   claim keeps_time(old self, self, old @player(id).seat, now)
+  claim identical(@arrivals, old @arrivals)
 
   // Unless it ends a vote, the rest of the crew carry on from just where they were.
   claim if old @game is some(before) and has_crew_to_move(@players, before) {
@@ -177,6 +178,7 @@ pub fn Bowl.leave(edit self, id: ClientId, now: MonotonicTime) -> List<Message> 
 
 pub fn Bowl.act(edit self, id: ClientId, action: Action, now: MonotonicTime) -> List<Message> {
   claim keeps_time(old self, self, old @player(id).seat, now)
+  claim identical(@arrivals, old @arrivals)
   claim if action is :start and succeeds { @wait_began == now }
 
   player = copy @player(id)

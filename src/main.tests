@@ -384,6 +384,15 @@ test "a bowl seats 30 arrivals in a minute, and those who are turned away don't 
   })
 }
 
+test "starting a game doesn't make room for a 31st arrival" {
+  with_server(() => {
+    gather(["ann", "bob"])
+    expect send("eve", "join miso eve\nleave\n".repeat(28)).count("eve sits down") == 28
+    expect send("ann", "start").contains("ann starts a crossing.")
+    expect send("cy", "join miso cy").contains("Sorry: too many have come and gone at that bowl.")
+  })
+}
+
 test "a full crew can get up and sit down again five times in a minute" {
   with_server(() => {
     names: List<Str> = ["ann", "bob", "cy", "di", "ed"]
