@@ -94,6 +94,31 @@ test "a web page can't play through its visitor's browser" {
   })
 }
 
+fn serve_two_at_most() -> u8 {
+  with Shared = state.new() {
+    _ = listener.serve(
+      "127.0.0.1",
+      8090,
+      listener.Options { ..talk.options, max_connections: 2 },
+      _ => {},
+      connection => talk.handle_connection(edit connection),
+      talk.send_goodbye,
+    )
+  }
+
+  0
+}
+
+test "a full server makes room by evicting a client that has never said anything" {
+  scenarios.run(serve_two_at_most, () => {
+    gather(["ann"])
+    _ = receive("lurker")
+    wait(6s)
+    expect send("bob", "join miso bob").contains("bob sits down.")
+    expect write_bytes("lurker", "", 1s).is_closed() and is_connected("ann")
+  })
+}
+
 test "a shutdown says goodbye, and doesn't wait for idle players" {
   with_server(() => {
     gather(["ann"])
