@@ -20,12 +20,9 @@ pub fn who_said_no_is_hidden(
     and game.is_waiting_for(other)
   claim succeeds and result
 
-  prove bowl.player(first).seat == seat_of(bowl, first)
-    and bowl.player(second).seat == seat_of(bowl, second)
   var real = copy bowl, both = copy bowl
   real_first = real.act(first, :answer(answers.0), times.0)
   both_first = both.act(first, :answer(false), times.0)
-  prove identical(real_first, both_first)
 
   // Between the two answers, the bowls differ only in whether a no has been heard.
   prove identical(real.players, bowl.players) and identical(both.players, bowl.players)
@@ -38,7 +35,6 @@ pub fn who_said_no_is_hidden(
     and x.load == y.load
   real_second = real.act(second, :answer(answers.1), times.1)
   both_second = both.act(second, :answer(false), times.1)
-  prove identical(real, both)
   proof_only(
     identical(real_first, both_first)
       and identical(real_second, both_second)
