@@ -26,7 +26,8 @@
 - The shortest crossing always takes more than the five trips that it would with no conditions.
 - Each game gets a new puzzle, drawn at random.
 - The first captain is whoever has sat at the bowl longest.
-- A load that breaks a condition spills if everybody says yes. That costs two turns, and a no costs one.
+- A load that breaks a condition spills if everybody says yes. That costs two turns, and a no costs
+  one.
 - A crew that lands on its last turn wins. A spill on the last turn costs just that turn.
 - A mistyped command, or a load that the spoon can't take, costs no turn. An answer can't be changed.
 - Players hear only whether anybody said no, and not how many did.
@@ -41,8 +42,8 @@
 - A bowl seats at most 30 arrivals in any minute, and asks the rest to try again. A bowl that empties
   is gone, so the next to join under its name begins a new count.
 - A game waits for a captain who has yet to propose, and for those who have yet to answer. Each is
-  dropped 30 minutes after that wait began or after their last byte, whichever is later. Other people's
-  typing, coming and going doesn't restart a wait.
+  dropped 30 minutes after that wait began or after their last byte, whichever is later. Other
+  people's typing, coming and going doesn't restart a wait.
 - Anybody who isn't at a game under way is dropped 30 minutes after their last byte, or after the end
   of the last game that they were playing or watching, whichever is later. A game also ends when its
   crew has gone. One that ends after somebody has left doesn't count for them.

@@ -39,16 +39,16 @@ passengers count, as in `load p n`. A short form that fits two names, such as `l
 `load pea c`, is refused at no cost in turns. The reply names both, for the first such word.
 
 If the game has been waiting for you for 30 minutes and you've sent nothing in that time, you're
-dropped, and the others go on. Those who are waiting or watching can stay quiet for as long as the game
-lasts. Outside a game, a connection is closed after 30 quiet minutes.
+dropped, and the others go on. Those who are waiting or watching can stay quiet for as long as the
+game lasts. Outside a game, a connection is closed after 30 quiet minutes.
 
 There are no accounts, passwords or encryption, so anybody who knows a bowl's name can sit at it. If
 your crew wants privacy, pick a name that's hard to guess. Games are kept in memory, and end when the
 server stops.
 
 ## What's proved
-The proofs are about one load, one puzzle, one game or one bowl. They stop short of the connections, and none
-says that the wording is right.
+The proofs are about one load, one puzzle, one game or one bowl. They stop short of the connections,
+and none says that the wording is right.
 
 **Puzzles**
 - Every puzzle can be won. A crew that stays, follows its shortest crossing and answers truthfully
@@ -77,9 +77,9 @@ says that the wording is right.
 - No move or departure changes a bowl's count of recent arrivals. The limit itself is only tested.
 
 **Silence**
-- While a game is under way, its bowl sets a deadline for just the players whom it's waiting for. That's
-  30 minutes after their last byte or the start of the wait, whichever is later. With no game, everybody
-  has one, which counts from their last byte or the end of the last game.
+- While a game is under way, its bowl sets a deadline for just the players whom it's waiting for.
+  That's 30 minutes after their last byte or the start of the wait, whichever is later. With no
+  game, everybody has one, which counts from their last byte or the end of the last game.
 - Nobody else's move, arrival or departure restarts a player's wait. One that makes the game wait for
   them, or ends the game, gives them the full 30 minutes.
 

@@ -101,7 +101,9 @@ spec fn is_awaited(game: Game?, seat: Seat?) -> Bool {
 // What one seat's move or departure does to the others' time. It doesn't restart a wait, and a new
 // wait or the end of the game gives them their time in full.
 spec fn keeps_time(before: Bowl, after: Bowl, mover: Seat?, now: MonotonicTime) -> Bool {
-  (if before.game is not none and after.game is none { after.wait_began == now })
+  (if after.game is none {
+    after.wait_began == if before.game is none { before.wait_began } else { now }
+  })
     and every seat: Seat {
       if seat != mover and is_awaited(before.game, seat) {
         is_awaited(after.game, seat) and after.wait_began == before.wait_began
