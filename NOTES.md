@@ -13,6 +13,10 @@
 9. A short form that could mean two things never becomes a proposal.
 10. While a game is under way, nobody at its bowl is dropped for silence unless it's waiting for them.
 11. A silent player holds up a game for 30 minutes at most.
+12. During a game, only a seat's own key gives another connection that seat or its conditions, and
+    nobody is shown another's key.
+13. A seat never has two connections, and never answers a proposal twice.
+14. Nobody who joins can take a kept seat's name or place.
 
 ## Other rules that a player would notice
 - Only the rim that the spoon has just left is judged. Passengers in the spoon, or on the rim where it
@@ -35,18 +39,41 @@
 - After a spill, each player is told privately which of their own conditions it broke.
 - The end of a game shows all the conditions, even to a crew of two.
 - When a player leaves or hangs up, their conditions still hold, and the server answers truthfully for
-  them. They're skipped as captain, and can't get the seat back. The last player may finish alone.
+  them. They're skipped as captain while they're away. The last player may finish alone.
+- Each of the crew gets a key as a game starts, and `look` repeats it. It's 12 random characters of a-z
+  and 0-9, and tells nothing about the puzzle or another key. It works until the game ends, or its
+  player types `leave` or `quit`.
+- If a crew member's connection ends in any other way, their seat is kept until the game ends. It's
+  listed as away, takes one of the five places, and nobody can join under its name.
+- `back BOWL KEY` gives a connection that seat, with its name, conditions and place in the order. It
+  costs no turn and restarts nobody else's wait. The cook's answers stand, and a captaincy that has
+  passed on isn't returned.
+- If the seat still has a connection, that one is closed, and nothing more that it sends counts. This
+  is no departure, so a move that was awaited is awaited from the new connection.
+- A seat can be taken back five times in any minute, and each game counts afresh. Returns aren't
+  arrivals, and neither limit affects the other.
+- `back` is refused first for not having two words after it, then for coming from somebody who is at a
+  bowl, then for a wrong key, and last for coming too often. A word that couldn't be a key or a bowl's
+  name is just a wrong key. A refusal changes nothing, and nobody else hears of it.
+- If a bowl's last connection goes while a seat is kept, even its own, the game is paused for 10
+  minutes, and nobody can join. After that the bowl is gone. At most 1,000 games are paused at once,
+  and any further one ends. So does a game at which only watchers remain.
+- Whoever comes back first to a paused game is sent just what they would have been if they had come
+  back before the last connection went: the game as it stood, and then that departure and what came of
+  it. If that connection was their own, there's no departure.
+- `look` lists who was left behind by the loads that sailed, and then by those that were refused. Each
+  list has a group once, oldest first.
 - A player who joins during a game takes one of the five places, and watches until the next game.
 - A bowl has no password. Anybody who knows its name can take its free places, use up its arrivals or
   start a game.
 - A bowl seats at most 30 arrivals in any minute, and asks the rest to try again. A bowl that empties
-  is gone, so the next to join under its name begins a new count.
+  is gone unless its game is paused, so the next to join under its name begins a new count.
 - A game waits for a captain who has yet to propose, and for those who have yet to answer. Each is
   dropped 30 minutes after that wait began or after their last byte, whichever is later. Other
   people's typing, coming and going doesn't restart a wait.
 - Anybody who isn't at a game under way is dropped 30 minutes after their last byte, or after the end
-  of the last game that they were playing or watching, whichever is later. A game also ends when its
-  crew has gone. One that ends after somebody has left doesn't count for them.
+  of the last game that they were playing or watching, whichever is later. A game that its crew
+  abandons has ended for its watchers. One that ends after somebody has left doesn't count for them.
 - Any byte will do, even a blank line. So a player who keeps typing but doesn't move holds up their
   bowl. The others can leave for another.
 - A connection is also closed at a line of over 256 bytes, when it falls 32 KB behind in reading, or
