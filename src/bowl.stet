@@ -289,7 +289,7 @@ fn report_for(game: Game, report: Report, player: Player) -> Text {
 
 fn Bowl.look(self, player: Player) -> List<Message> {
   game = @game else return [Message { to: player.id, text: how_to_start }]
-  var text = words.board(game) + words.refusals(game)
+  var text = words.board(game) + words.history(game)
   if game.ballot is some(ballot) { text.add(words.proposal(game.position, ballot.load)) }
   [Message { to: player.id, text: text + secrets(game, player) + prompt(@players, game, player) }]
 }

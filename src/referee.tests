@@ -17,6 +17,7 @@ pub data Crossing {
   captain: Int = 0,
   turns: Int = 0,
   trips: Int = 0,
+  left_safely: List<List<Text>> = [],
   refused: List<List<Text>> = [],
   load: List<Text>? = none,
   answers: Map<Int, Bool> = Map(),
@@ -135,6 +136,7 @@ fn Referee.try_to_end_turn(edit self, edit mail: Mail, sent: Mail) -> Bool {
     @announce(edit mail, "Everybody said yes. The spoon sails with {phrase(load)} aboard.\n")
     crossing.scene = crossing.scene.after(load)
     crossing.trips += 1
+    crossing.left_safely.push_unique(left)
   } else if is_agreed {
     @announce(
       edit mail,
@@ -183,6 +185,8 @@ fn Referee.roll_call(self) -> Text { "At this bowl: {@names.join(", ")}.\n" }
 fn Referee.view(self, name: Str) -> Text {
   crossing = @crossing else return hint
   var text = crossing.board()
+  if crossing.trips > 0 { text += "Loads that sailed left behind:\n" }
+  for left in crossing.left_safely { text += "  {column(left)}\n" }
   if not crossing.refused.is_empty() { text += "Refused loads would have left behind:\n" }
   for left in crossing.refused { text += "  {column(left)}\n" }
   text + crossing.proposal() + crossing.hand(name) + crossing.prompt(name)

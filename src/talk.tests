@@ -132,6 +132,7 @@ test "a long evening goes just as the referee says, and has every kind of turn a
     "gone cold",
     "The crew has gone",
     "you overlooked",
+    "Loads that sailed",
     "cook will answer",
     "You're watching",
     "bowl is full",

@@ -60,10 +60,25 @@ fn rim_line(game: Game, rim: Rim) -> Text {
 }
 
 // The crew's shared memory, from which they can work out each other's conditions.
-pub fn refusals(game: Game) -> Text {
-  if game.refused.is_empty() { return "" }
-  lines = game.refused.map(left => "  {roster(left)}\n")
-  "Refused loads would have left behind:\n{lines.join("")}"
+pub fn history(game: Game) -> Text {
+  group_list("Loads that sailed left behind:", left_behind_by(game.sailed))
+    + group_list("Refused loads would have left behind:", game.refused)
+}
+
+fn left_behind_by(loads: [Group]) -> List<Group> {
+  var position = soup.start, groups = List<Group>()
+  for load in loads {
+    position = position.after(load)
+    groups.push_unique(position.left)
+  }
+
+  groups
+}
+
+fn group_list(heading: Str, groups: [Group]) -> Text {
+  if groups.is_empty() { return "" }
+  lines = groups.map(group => "  {roster(group)}\n")
+  "{heading}\n{lines.join("")}"
 }
 
 pub fn proposal(position: Position, load: Group) -> Text {

@@ -40,6 +40,24 @@ test "the spoon is drawn on its own rim, and a proposal names who would stay on 
     == ["The spoon would carry the leek to the near rim.", "That would leave the dumpling behind."]
 }
 
+test "the history has each group once, oldest first, and what sailed before what was refused" {
+  var game = new_game()
+  expect history(game) == ""
+
+  load = Group.of([:dumpling, :leek])
+  play(edit game, Group.of([:pea]), is_yes: false)
+  for _ in 0..3 { play(edit game, load) }
+  play(edit game, nobody)
+  expect history(game).lines() == [
+    "Loads that sailed left behind:",
+    "  pea crouton carrot noodle",
+    "  (nobody)",
+    "  dumpling leek",
+    "Refused loads would have left behind:",
+    "  crouton dumpling carrot noodle leek",
+  ]
+}
+
 test "a no and a spill count as turns but not as trips, when a crossing is compared" {
   var game = new_game()
   shortest = copy game.puzzle.shortest
