@@ -6,6 +6,7 @@ import rate_limit { Window, WindowLimit }
 import ./command { Action, Name }
 import ./game { Game, Report, Seat }
 import ./puzzle { PlayerCount, max_players }
+import ./seat_key { SeatKey }
 import ./soup { Group }
 import ./words
 
@@ -34,9 +35,10 @@ pub type Refusal =
 
 // Seats are given out as a game starts. A player who comes later has none, and watches. So a hand
 // belongs to a connection, and nobody can get one by taking the name of a player who left.
-data Player { id: ClientId, name: Name, seat: Seat? = none }
+data Player { id: ClientId, name: Name, seat: Seat? = none, key: SeatKey? = none }
 
 pub type Bowl {
+  name: Name,
   players: List<Player> = [],
   game: Game? = none,  // only while one is under way
   arrivals: Window = Window.new(),
@@ -113,7 +115,7 @@ spec fn keeps_time(before: Bowl, after: Bowl, mover: Seat?, now: MonotonicTime) 
     }
 }
 
-pub fn Bowl.new() -> Bowl { Bowl {} }
+pub fn Bowl.new(name: Name) -> Bowl { Bowl { name } }
 
 pub fn Bowl.is_empty(self) -> Bool { @players.is_empty() }
 
@@ -203,7 +205,11 @@ fn Bowl.start(edit self, starter: Player, now: MonotonicTime) -> List<Message> {
   players = PlayerCount.of(@players.size) else fail Refusal.too_few_players
   var rng = random.new(Random.bytes(8).load_le64(0))
   @game = Game.new(puzzle.invent(edit rng, players))
-  for seat, edit player in @players { player.seat = seat }
+  for seat, edit player in @players {
+    player.seat = seat
+    player.key = seat_key.draw()
+  }
+
   @wait_began = now
 
   opening =
@@ -291,7 +297,12 @@ fn Bowl.look(self, player: Player) -> List<Message> {
   game = @game else return [Message { to: player.id, text: how_to_start }]
   var text = words.board(game) + words.history(game)
   if game.ballot is some(ballot) { text.add(words.proposal(game.position, ballot.load)) }
-  [Message { to: player.id, text: text + secrets(game, player) + prompt(@players, game, player) }]
+  text.add(secrets(game, player))
+  if player.key is some(key) {
+    text.add("If you're cut off, connect again and type: back {@name} {key.word()}\n")
+  }
+
+  [Message { to: player.id, text: text + prompt(@players, game, player) }]
 }
 
 // Players who have to decide something are reminded of their hands.

@@ -4,7 +4,7 @@ fn client(number: Int) -> ClientId { ClientId { number } }
 
 // A game has just begun, and each client's number is its seat.
 fn bowl_of(players: Int) -> Bowl {
-  var bowl = Bowl.new()
+  var bowl = Bowl.new("miso")
   for number in 0..players { _ = bowl.join(client(number), "p{number}") }
   _ = bowl.act(client(0), :start, Clock.monotonic())
   bowl
@@ -91,7 +91,7 @@ fn redealt(bowl: Bowl, viewer: Seat) -> Bowl {
   others = dealt.conditions.filter(condition => not hand.has(condition)).reversed()
   conditions = others[..viewer * hand.size] + hand + others[viewer * hand.size..]
   other = puzzle.Puzzle.of(dealt.players, conditions) else panic("the deal doesn't matter")
-  Bowl { players: bowl.players, game: Game.new(other) }
+  Bowl { name: bowl.name, players: bowl.players, game: Game.new(other) }
 }
 
 // All that one player is sent or refused, in a whole game in which everybody acts at random.

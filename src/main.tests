@@ -3,7 +3,7 @@ import random { Rng }
 import tasks
 import server/scenarios { Checkpoint, checkpoint, close, send_sigterm, wait, write_bytes }
 import ./model { Rule, Scene, rules_in }
-import ./referee { Mail, Move, Referee }
+import ./referee { Mail, Move, Referee, key_in }
 
 with scenarios
 
@@ -194,7 +194,7 @@ test "a latecomer watches, even under the name of a player who left" {
       .ends_with("You're the captain. Type load and one or two passengers, or load nobody.\n")
 
     seen = send("eve", "join miso ann") + send("eve", "look")
-    expect rules_in(seen).is_empty()
+    expect rules_in(seen).is_empty() and key_in(seen) is none
     expect seen.ends_with("You're watching until the next crossing.\nThe captain is bob.\n")
     expect send("eve", each("load pea", "no"))
       == "Sorry: you're watching until the next crossing.\n"
@@ -606,7 +606,7 @@ test "however long a line that never ends is, its sender doesn't hold up the gam
 type Timekeeper {
   start: Checkpoint,
   minute: Int = 0,
-  referee: Referee = Referee {},
+  referee: Referee = Referee { bowl: "miso" },
   last_byte: Map<Text, Int> = Map(),  // for each client that's connected
   wait_start: Map<Text, Int> = Map(),
   game_end: Map<Text, Int> = Map(),

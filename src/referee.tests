@@ -11,6 +11,7 @@ pub type Mail = Map<Text, Text>
 pub data Crossing {
   crew: List<Text>,  // who was dealt each hand
   hands: List<List<Rule>>,
+  keys: List<Text>,
   shortest: List<List<Text>>,
   has_left: List<Bool>,
   scene: Scene = Scene {},
@@ -23,12 +24,18 @@ pub data Crossing {
   answers: Map<Int, Bool> = Map(),
 }
 
-pub data Referee { names: List<Text> = [], crossing: Crossing? = none }
+pub data Referee { bowl: Text, names: List<Text> = [], crossing: Crossing? = none }
 
 const hint = "When everybody is here, type start.\n"
 
-// `sent` is read only for what's up to the server: the hands, and which shortest crossing it
-// prints.
+// The key at the end of the first line that offers one.
+pub fn key_in(text: Str) -> Text? {
+  line = try text.lines().first_where(line => line.starts_with("If you're cut off"))
+  line.cut_last(' ').1
+}
+
+// `sent` is read only for what's up to the server: the hands, the keys, and which shortest crossing
+// it prints.
 pub fn Referee.expected(edit self, name: Str, move: Move, sent: Mail) -> Mail {
   var mail = Mail()
   if @refusal(name, move) is some(reason) {
@@ -98,7 +105,10 @@ fn Referee.start(edit self, edit mail: Mail, starter: Str, sent: Mail) {
   hands = @names.map(name => model.rules_in(sent.get(name) else panic("everybody is shown a hand")))
   expect hands.all(hand => hand.size == if hands.size == 2 { 3 } else { 2 })
   shortest = model.solve(hands.flat_map(hand => hand)) else panic("every puzzle can be solved")
-  @crossing = Crossing { crew: @names, hands, shortest, has_left: @names.map(_ => false) }
+  keys = @names.map(name => key_in(sent[name]) else panic("everybody is shown a key"))
+  expect Set.of(keys).size == keys.size
+  expect keys.all(key => key.size == 12 and key.bytes.all(byte => byte is 'a'..='z' | '0'..='9'))
+  @crossing = Crossing { crew: @names, hands, keys, shortest, has_left: @names.map(_ => false) }
   @announce(
     edit mail,
     "\n{starter} starts a crossing. Get everybody to the far rim before the soup is cold.\n",
@@ -189,7 +199,12 @@ fn Referee.view(self, name: Str) -> Text {
   for left in crossing.left_safely { text += "  {column(left)}\n" }
   if not crossing.refused.is_empty() { text += "Refused loads would have left behind:\n" }
   for left in crossing.refused { text += "  {column(left)}\n" }
-  text + crossing.proposal() + crossing.hand(name) + crossing.prompt(name)
+  text += crossing.proposal() + crossing.hand(name)
+  if crossing.seat_of(name) is some(seat) {
+    text += "If you're cut off, connect again and type: back {@bowl} {crossing.keys[seat]}\n"
+  }
+
+  text + crossing.prompt(name)
 }
 
 fn Crossing.seats(self) -> List<Int> { List.filled_by(@crew.size, seat => seat) }

@@ -71,7 +71,7 @@ fn State.bowl_name_of(self, id: ClientId) -> Name {
 
 fn State.join(edit self, id: ClientId, bowl_name: Name, name: Name) -> List<Message> {
   if @clients.at(id).bowl is not none { fail Refusal.already_seated }
-  messages = @bowls.get_or_insert(bowl_name, Bowl.new()).join(id, name)
+  messages = @bowls.get_or_insert(bowl_name, Bowl.new(bowl_name)).join(id, name)
   @clients.at_to_edit(id).bowl = bowl_name
   messages
 }

@@ -13,16 +13,17 @@ type Mood = steady | contrary | restless
 
 // `plan` is a way on from where the passengers are, last load first.
 type Party {
-  bowl: Text,
   ids: List<ClientId>,
-  referee: Referee = Referee {},
+  referee: Referee,
   plan: List<List<Text>> = [],
   mood: Mood = :steady,
 }
 
 fn connect() -> ClientId { shared_state.change(Shared, (state, _) => state.connect()) }
 
-fn Party.new(bowl: Str) -> Party { Party { bowl, ids: names.map(_ => connect()) } }
+fn Party.new(bowl: Str) -> Party {
+  Party { ids: names.map(_ => connect()), referee: Referee { bowl } }
+}
 
 fn Party.take_outbox(self, at: Int) -> state.Outbox {
   shared_state.change(Shared, (state, _) => state.take_outbox(@ids[at]))
@@ -42,7 +43,7 @@ fn Party.collect_mail(self) -> Mail {
 fn Party.make(edit self, name: Str, move: Move) {
   edit id = @ids[names.find(name) else panic("it's one of the names")]
   match move {
-    :join => run_line(id, "join {@bowl} {name}")
+    :join => run_line(id, "join {@referee.bowl} {name}")
     :leave => run_line(id, "leave")
     :start => run_line(id, "start")
     :look => run_line(id, "look")

@@ -48,7 +48,7 @@ spec fn seat_of(bowl: Bowl, id: ClientId) -> Seat? {
 
 // What a player is shown is the same in any two games that look alike to them.
 pub proof fn look_hides_other_hands(a: Bowl, b: Bowl, viewer: Player) {
-  require identical(a.players, b.players)
+  require a.name == b.name and identical(a.players, b.players)
   require a.game is some(one) and b.game is some(other) and look_alike(one, other, viewer)
   require a.game?.sailed == b.game?.sailed
   claim a.look(viewer) == b.look(viewer)
