@@ -28,13 +28,17 @@ pub type Refusal =
   | name_taken
   | bowl_full
   | bowl_busy
+  | wrong_key
   | too_few_players
   | game_under_way
   | no_game
   | watching
 
-// Seats are given out as a game starts. A player who comes later has none, and watches. So a hand
-// belongs to a connection, and nobody can get one by taking the name of a player who left.
+// `replaced` is the connection that the seat had until now.
+pub data Return { messages: List<Message>, replaced: ClientId }
+
+// Seats and keys are given out as a game starts. A player who comes later has neither, and watches.
+// So nobody can get a hand by taking the name of a player who left.
 data Player { id: ClientId, name: Name, seat: Seat? = none, key: SeatKey? = none }
 
 pub type Bowl {
@@ -144,6 +148,16 @@ pub fn Bowl.join(edit self, id: ClientId, name: Name) -> List<Message> {
   to_everyone(@players, "{name} sits down. {@roll_call()}") + @look(@player(id))
 }
 
+pub fn Bowl.come_back(edit self, id: ClientId, key: SeatKey) -> Return {
+  require not @players.any(player => player.id == id)
+
+  if @game is none { fail Refusal.wrong_key }
+  edit player = @players.first_where(each => each.key == key) else fail Refusal.wrong_key
+  replaced = replace(edit player.id, id)
+  news = "{player.name} is back.\n"
+  Return { messages: to_everyone(@players, news) + @look_round(@player(id)), replaced }
+}
+
 pub fn Bowl.leave(edit self, id: ClientId, now: MonotonicTime) -> List<Message> {
   claim every player in @players { player.id != id }
   claim keeps_time(old self, self, old @player(id).seat, now)
@@ -188,7 +202,7 @@ pub fn Bowl.act(edit self, id: ClientId, action: Action, now: MonotonicTime) -> 
   player = copy @player(id)
   match action {
     :start => @start(player, now)
-    :look => [Message { to: id, text: @roll_call() }] + @look(player)
+    :look => @look_round(player)
     :propose(load) => @propose(player, load, now)
     :answer(is_yes) => @answer(player, is_yes, now)
   }
@@ -291,6 +305,10 @@ fn report_for(game: Game, report: Report, player: Player) -> Text {
   }
 
   words.report(report)
+}
+
+fn Bowl.look_round(self, player: Player) -> List<Message> {
+  [Message { to: player.id, text: @roll_call() }] + @look(player)
 }
 
 fn Bowl.look(self, player: Player) -> List<Message> {

@@ -10,7 +10,14 @@ fn is_name(word: Str) -> Bool {
   1 <= word.size <= max_name_size and word.bytes.all(byte => byte is 'a'..='z' | '0'..='9' | '-')
 }
 
-pub type Command = join(bowl: Name, name: Name) | play(Action) | leave | help | quit
+// The words after `back` aren't checked here, since any that are wrong get the same reply.
+pub type Command =
+  | join(bowl: Name, name: Name)
+  | back(bowl: Text, key: Text)
+  | play(Action)
+  | leave
+  | help
+  | quit
 
 // What a player can do at a bowl.
 pub type Action = start | look | propose(Group) | answer(is_yes: Bool)
@@ -18,6 +25,7 @@ pub type Action = start | look | propose(Group) | answer(is_yes: Bool)
 pub type ParseError =
   | unknown_command
   | bad_name
+  | bad_back
   | bad_load
   | ambiguous(word: Text, names: List<Text>)
 
@@ -27,6 +35,8 @@ pub fn parse(line: Str) -> Command {
   match words {
     ["join", bowl, name] => :join(parse_name(bowl), parse_name(name))
     ["join", ..] => fail ParseError.bad_name
+    ["back", bowl, key] => :back(bowl, key)
+    ["back", ..] => fail ParseError.bad_back
     ["start"] => :play(:start)
     ["look"] => :play(:look)
     ["load", ..] => :play(:propose(parse_load(words[1..])))

@@ -11,6 +11,12 @@ test "a name is a short word that can't disturb a terminal" {
   expect parse("join {bad} ann") fails :bad_name
 }
 
+test "back takes any two words, in either case" {
+  expect parse("BACK Miso 0A1B2C3D4E5F") == :back("miso", "0a1b2c3d4e5f")
+  expect parse("back zoë ?") == :back("zoë", "?")
+  expect parse(each("back", "back miso", "back miso 0a1b2c 3d4e5f")) fails :bad_back
+}
+
 test "anything else isn't a command" {
   expect parse(each("", "dance", "leave now")) fails :unknown_command
 }

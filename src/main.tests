@@ -602,6 +602,90 @@ test "however long a line that never ends is, its sender doesn't hold up the gam
   })
 }
 
+const no_such_seat = "Sorry: no seat there has that key.\n"
+const taken_back = "Your seat was taken back from another connection. Goodbye.\n"
+
+// Starts a game, and returns each player's key and a load that breaks no condition.
+fn deal_keys(names: [Str]) -> (Map<Text, Text>, List<Text>) {
+  gather(names)
+  openings = [send(names[0], "start")] + names[1..].map(receive)
+  var keys = Map<Text, Text>()
+  for seat, opening in openings {
+    expect opening.count("If you're cut off, connect again and type: back miso ") == 1
+    keys[names[seat]] = key_in(opening) else panic("it's there")
+  }
+
+  shortest =
+    model.solve(openings.flat_map(opening => rules_in(opening))) else panic("it's solvable")
+  (keys, shortest[0])
+}
+
+// Opens a connection, and returns the reply to its first line.
+fn send_first(connection: Str, line: Str) -> Text {
+  expect receive(connection).starts_with("Welcome")
+  send(connection, line)
+}
+
+fn come_back(connection: Str, key: Str) -> Text { send_first(connection, "back miso {key}") }
+
+test "a seat is taken back from a connection that's still open, and its move is still awaited" {
+  with_server(() => {
+    (keys, _) = deal_keys(["ann", "bob"])
+    _ = send("ann", "load pea")
+    view = receive("bob") + send("bob", "look")
+
+    seen = come_back("bob2", keys["bob"])
+    expect view.ends_with(seen.strip_prefix("bob is back.\n") else panic("he's told first"))
+    expect seen.contains("At this bowl: ann, bob.")
+      and seen.ends_with("May it sail? Type yes or no.\n")
+    last = write_bytes("bob", "", 1s)
+    expect last.is_closed() and last.bytes().utf8_lossy() == taken_back
+    expect receive("ann") == "bob is back.\n"
+
+    ending = send("bob2", "no")
+    expect ending.contains("Somebody said no.") and ending.contains("Turn 2 of")
+  })
+}
+
+test "connections that all take a seat back and answer at once leave it with one, and one answer" {
+  with_server(() => {
+    (keys, load) = deal_keys(["ann", "bob", "cy"])
+    _ = send("ann", load_command(load))
+    lines = List.filled_by(4, i => if i == 0 { "yes" } else { "back miso {keys["bob"]}\nyes" })
+    connections: List<Text> = ["bob", "bob2", "bob3", "bob4"]
+    replies = simulate(only: [], () => tasks.map_index(4, i => send(connections[i], lines[i])))
+    expect replies.count(reply => reply.contains("Your answer is in.")) == 1
+    expect replies.count(reply => reply.ends_with(taken_back)) == 3
+    expect receive("ann") == "bob is back.\n".repeat(3)
+    expect send("cy", "yes").contains("The spoon sails")
+  })
+}
+
+test "a wrong key or a slip after back is refused, and nobody else hears of it" {
+  with_server(() => {
+    (keys, _) = deal_keys(["ann", "bob"])
+    key = keys["bob"]
+    _ = send("other", "join borscht bob")
+    expect send_first("eve", "back miso") == "Sorry: type back BOWL KEY.\n"
+    for words in [
+      "miso x",
+      "stew {key}",
+      "borscht {key}",
+      "mi$o {key}",
+      "miso 0{key}",
+      "miso {"0".repeat(12)}",
+    ] {
+      expect send("eve", "back {words}") == no_such_seat
+      expect send("ann", "back {words}") == "Sorry: you're already at a bowl.\n"
+    }
+
+    expect send("ann", "back miso {key}") == "Sorry: you're already at a bowl.\n"
+    expect send("ann", "back miso {key} now") == "Sorry: type back BOWL KEY.\n"
+    expect receive("bob") == "" and receive("other") == ""
+    expect send("eve", "help").contains("back BOWL KEY")
+  })
+}
+
 // The rule on silence, in whole minutes. The referee says who is at the bowl, and whose move it is.
 type Timekeeper {
   start: Checkpoint,

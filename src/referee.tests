@@ -3,7 +3,8 @@
 // code with the server.
 import ./model { Rule, Scene }
 
-pub type Move = join | leave | hang_up | start | look | load(List<Text>) | answer(Bool)
+// To come back is to open a new connection, and type back with the last key that one was shown.
+pub type Move = join | leave | hang_up | come_back | start | look | load(List<Text>) | answer(Bool)
 
 // What each player is sent for one move, by name. Those who are sent nothing are left out.
 pub type Mail = Map<Text, Text>
@@ -50,6 +51,10 @@ pub fn Referee.expected(edit self, name: Str, move: Move, sent: Mail) -> Mail {
       mail[name] += @view(name)
     }
     :leave | :hang_up => @leave(edit mail, name, sent)
+    :come_back => {
+      @announce(edit mail, "{name} is back.\n")
+      mail[name] += @roll_call() + @view(name)
+    }
     :start => @start(edit mail, name, sent)
     :look => mail[name] = @roll_call() + @view(name)
     :load(load) => {
@@ -76,6 +81,10 @@ fn Referee.refusal(self, name: Str, move: Move) -> Text? {
   if move is :join {
     if @names.has(name) { return "you're already at a bowl" }
     return if @names.size == 5 { "that bowl is full" } else { none }
+  }
+
+  if move is :come_back {
+    return if @crossing?.seat_of(name) is none { "no seat there has that key" } else { none }
   }
 
   if not @names.has(name) { return "sit down first, with join BOWL NAME" }

@@ -2,8 +2,9 @@
 // change runs on a draft, so if it fails or panics, the state stays as it was.
 import shared_state { SharedState, Table, Tx, Visitor }
 import tasks
-import ./bowl { Bowl, ClientId, Message, max_silence }
+import ./bowl { Bowl, ClientId, Message, Return, max_silence }
 import ./command { Command, Name }
+import ./seat_key
 import ./words
 
 pub const max_outbox_size = 32 << 10  // A client that falls further behind is disconnected.
@@ -50,14 +51,17 @@ pub fn State.disconnect(edit self, edit tx: Tx, id: ClientId) {
 }
 
 pub fn State.run(edit self, edit tx: Tx, id: ClientId, command: Command) {
+  // A line may have been on its way in just as its sender's seat was taken back.
+  if @clients.at(id).outbox.is_last { return }
+
   messages = match command {
     :join(bowl_name, name) => @join(id, bowl_name, name)
+    :back(bowl_word, key_word) => @come_back(edit tx, id, bowl_word, key_word)
     :play(action) => @bowls.at_to_edit(@bowl_name_of(id)).act(id, action, Clock.monotonic())
     :leave => @leave(id, @bowl_name_of(id))
     :help => [Message { to: id, text: words.help }]
     :quit => {
-      @tell(edit tx, id, "Goodbye.\n")
-      @clients.at_to_edit(id).outbox.is_last = true
+      @dismiss(edit tx, id, "Goodbye.\n")
       return
     }
   }
@@ -73,6 +77,24 @@ fn State.join(edit self, id: ClientId, bowl_name: Name, name: Name) -> List<Mess
   if @clients.at(id).bowl is not none { fail Refusal.already_seated }
   messages = @bowls.get_or_insert(bowl_name, Bowl.new(bowl_name)).join(id, name)
   @clients.at_to_edit(id).bowl = bowl_name
+  messages
+}
+
+fn State.come_back(
+  edit self,
+  edit tx: Tx,
+  id: ClientId,
+  bowl_word: Str,
+  key_word: Str,
+) -> List<Message> {
+  if @clients.at(id).bowl is not none { fail Refusal.already_seated }
+  bowl_name = Name.of(bowl_word) else fail bowl.Refusal.wrong_key
+  key = seat_key.parse(key_word) else fail bowl.Refusal.wrong_key
+  edit wanted = @bowls.get_to_edit(bowl_name) else fail bowl.Refusal.wrong_key
+  Return { messages, replaced } = wanted.come_back(id, key)
+  @clients.at_to_edit(id).bowl = bowl_name
+  @clients.at_to_edit(replaced).bowl = none
+  @dismiss(edit tx, replaced, "Your seat was taken back from another connection. Goodbye.\n")
   messages
 }
 
@@ -93,6 +115,11 @@ pub fn State.tell(edit self, edit tx: Tx, id: ClientId, text: Str) {
   outbox.is_last = outbox.text.size + text.size > max_outbox_size
   outbox.text.add(if outbox.is_last { "You fell too far behind. Goodbye.\n" } else { text })
   tx.wake_all(output_for(id))
+}
+
+fn State.dismiss(edit self, edit tx: Tx, id: ClientId, goodbye: Str) {
+  @tell(edit tx, id, goodbye)
+  @clients.at_to_edit(id).outbox.is_last = true
 }
 
 pub fn State.is_waiting_for(self, id: ClientId) -> Bool {

@@ -112,6 +112,7 @@ fn explain_parse_error(error: ParseError) -> Text {
   match error {
     :unknown_command => "that isn't a command. Type help to see them."
     :bad_name => "type join BOWL NAME, each up to {max_name_size} of a-z, 0-9 and -."
+    :bad_back => "type back BOWL KEY."
     :bad_load => "name each passenger once, as in load pea leek, or type load nobody."
     :ambiguous(word, names) => "\"{word}\" could mean {names.join(" or ")}."
   }
@@ -126,6 +127,7 @@ table explain_bowl_refusal(refusal: bowl.Refusal) -> Text {
   :name_taken      => "somebody at that bowl has that name."
   :bowl_full       => "that bowl is full."
   :bowl_busy       => "too many have come and gone at that bowl. Try again in a minute."
+  :wrong_key       => "no seat there has that key."
   :too_few_players => "wait for a friend to join this bowl."
   :game_under_way  => "a crossing is already under way."
   :no_game         => "no crossing is under way."

@@ -1,7 +1,7 @@
 // Types lines at two bowls, and compares all that anybody is sent with what a plain referee says.
 import random { Rng }
 import ./model
-import ./referee { Crossing, Mail, Move, Referee }
+import ./referee { Crossing, Mail, Move, Referee, key_in }
 
 with Shared = state.new()
 
@@ -15,6 +15,7 @@ type Mood = steady | contrary | restless
 type Party {
   ids: List<ClientId>,
   referee: Referee,
+  keys: Map<Text, Text> = Map(),  // the last that each player was shown
   plan: List<List<Text>> = [],
   mood: Mood = :steady,
 }
@@ -25,11 +26,17 @@ fn Party.new(bowl: Str) -> Party {
   Party { ids: names.map(_ => connect()), referee: Referee { bowl } }
 }
 
-fn Party.take_outbox(self, at: Int) -> state.Outbox {
-  shared_state.change(Shared, (state, _) => state.take_outbox(@ids[at]))
+fn take_outbox(id: ClientId) -> state.Outbox {
+  shared_state.change(Shared, (state, _) => state.take_outbox(id))
 }
 
-fn Party.collect_mail(self) -> Mail {
+fn Party.take_outbox(edit self, at: Int) -> state.Outbox {
+  outbox = take_outbox(@ids[at])
+  if key_in(outbox.text) is some(key) { @keys[names[at]] = key }
+  outbox
+}
+
+fn Party.collect_mail(edit self) -> Mail {
   var mail = Mail()
   for at in 0..@ids.size {
     text = @take_outbox(at).text
@@ -53,7 +60,20 @@ fn Party.make(edit self, name: Str, move: Move) {
       disconnect(id)
       id = connect()
     }
+    :come_back => id = come_back(id, "back {@referee.bowl} {@keys.get(name) else "x"}")
   }
+}
+
+// Types the line on a new connection, and returns the one that the player goes on with. That's the
+// old one if they're refused, and then the refusal is passed on to it.
+fn come_back(old_id: ClientId, line: Str) -> ClientId {
+  new_id = connect()
+  run_line(new_id, line)
+  reply = take_outbox(new_id).text
+  (kept, dropped) = if reply.starts_with("Sorry") { (old_id, new_id) } else { (new_id, old_id) }
+  disconnect(dropped)
+  shared_state.change(Shared, (state, tx) => state.tell(edit tx, kept, reply))
+  kept
 }
 
 // Makes a move on the server and before the referee, and returns what was sent.
@@ -85,6 +105,7 @@ fn Party.choose(self, edit rng: Rng) -> (Text, Move) {
       :join,
       :join,
       :leave,
+      :come_back,
       :start,
       :look,
       :load(passengers),
@@ -97,7 +118,8 @@ fn Party.choose(self, edit rng: Rng) -> (Text, Move) {
   match rng.below(50) {
     0 => (anybody, if rng.chance(0.5) { :leave } else { :hang_up })
     1 => (anybody, if rng.chance(0.5) { :join } else { :start })
-    2..=4 => (anybody, :look)
+    2 => (anybody, :come_back)
+    3..=4 => (anybody, :look)
     5..=6 => (anybody, :load(passengers))
     7..=8 => (anybody, :answer(rng.chance(0.5)))
     9..=16 if @mood is :restless => (mover, :leave)
@@ -135,6 +157,8 @@ test "a long evening goes just as the referee says, and has every kind of turn a
     "you overlooked",
     "Loads that sailed",
     "cook will answer",
+    "is back",
+    "no seat there",
     "You're watching",
     "bowl is full",
   ] {

@@ -13,6 +13,7 @@ pub const help = """
     load pea leek    as captain, propose a load (or: load p l, load nobody)
     yes, no          answer a proposal (or: y, n)
     look             see the rims, your conditions and what has been refused
+    back BOWL KEY    take your seat back, if you were cut off
     leave            get up from the bowl
     quit             hang up
 
