@@ -15,6 +15,7 @@ const how_to_start = "When everybody is here, type start.\n"
 // Everybody is told of each arrival, and a player who falls behind in reading loses their seat. So
 // without a limit, a stranger could unseat them by coming and going.
 const arrival_limit = WindowLimit { n: 30, per: 1m }
+const return_limit = WindowLimit { n: 5, per: 1m }  // for each seat, and for the same reason
 
 pub const max_silence = 30m  // Players stop to think, and wait for their friends.
 
@@ -29,6 +30,7 @@ pub type Refusal =
   | bowl_full
   | bowl_busy
   | wrong_key
+  | back_too_often
   | too_few_players
   | game_under_way
   | no_game
@@ -39,7 +41,13 @@ pub data Return { messages: List<Message>, replaced: ClientId }
 
 // Seats and keys are given out as a game starts. A player who comes later has neither, and watches.
 // So nobody can get a hand by taking the name of a player who left.
-data Player { id: ClientId, name: Name, seat: Seat? = none, key: SeatKey? = none }
+data Player {
+  id: ClientId,
+  name: Name,
+  seat: Seat? = none,
+  key: SeatKey? = none,
+  returns: Window = Window.new(),
+}
 
 pub type Bowl {
   name: Name,
@@ -148,11 +156,12 @@ pub fn Bowl.join(edit self, id: ClientId, name: Name) -> List<Message> {
   to_everyone(@players, "{name} sits down. {@roll_call()}") + @look(@player(id))
 }
 
-pub fn Bowl.come_back(edit self, id: ClientId, key: SeatKey) -> Return {
+pub fn Bowl.come_back(edit self, id: ClientId, key: SeatKey, now: MonotonicTime) -> Return {
   require not @players.any(player => player.id == id)
 
   if @game is none { fail Refusal.wrong_key }
   edit player = @players.first_where(each => each.key == key) else fail Refusal.wrong_key
+  if player.returns.try_take(return_limit, now) is :wait(_) { fail Refusal.back_too_often }
   replaced = replace(edit player.id, id)
   news = "{player.name} is back.\n"
   Return { messages: to_everyone(@players, news) + @look_round(@player(id)), replaced }
@@ -222,6 +231,7 @@ fn Bowl.start(edit self, starter: Player, now: MonotonicTime) -> List<Message> {
   for seat, edit player in @players {
     player.seat = seat
     player.key = seat_key.draw()
+    player.returns = Window.new()
   }
 
   @wait_began = now

@@ -686,6 +686,39 @@ test "a wrong key or a slip after back is refused, and nobody else hears of it" 
   })
 }
 
+test "a seat is taken back five times in a minute, however many have arrived or been refused" {
+  with_server(() => {
+    too_often = "Sorry: you've come back too often. Try again in a minute.\n"
+    (keys, _) = deal_keys(["ann", "bob"])
+    expect send("eve", "join miso eve\nleave\n".repeat(28)).count("eve sits down") == 28
+    start = checkpoint()
+    for i in 1..=5 {
+      expect come_back("bob{i}", keys["bob"]).starts_with("bob is back.")
+    }
+
+    _ = receive("ann")
+
+    expect come_back("bob6", keys["bob"]) == too_often
+    expect receive("ann") == "" and send("bob5", "look").starts_with("At this bowl: ann, bob.")
+    expect come_back("ann2", keys["ann"]).starts_with("ann is back.")
+    wait_until(start, 55s)
+    expect send("bob6", "back miso {keys["bob"]}\n".repeat(10)) == too_often.repeat(10)
+    wait_until(start, 61s)
+    expect send("bob6", "back miso {keys["bob"]}").starts_with("bob is back.")
+  })
+}
+
+test "returns don't use up a bowl's arrivals" {
+  with_server(() => {
+    (keys, _) = deal_keys(["ann", "bob"])
+    for i in 1..=5 {
+      expect come_back("bob{i}", keys["bob"]).starts_with("bob is back.")
+    }
+
+    expect send("eve", "join miso eve\nleave\n".repeat(29)).count("eve sits down") == 28
+  })
+}
+
 // The rule on silence, in whole minutes. The referee says who is at the bowl, and whose move it is.
 type Timekeeper {
   start: Checkpoint,

@@ -23,9 +23,15 @@ pub data Crossing {
   refused: List<List<Text>> = [],
   load: List<Text>? = none,
   answers: Map<Int, Bool> = Map(),
+  returns: List<(Text, Duration)> = [],  // who came back, and when
 }
 
-pub data Referee { bowl: Text, names: List<Text> = [], crossing: Crossing? = none }
+pub data Referee {
+  bowl: Text,
+  names: List<Text> = [],
+  crossing: Crossing? = none,
+  now: Duration = 0s,
+}
 
 const hint = "When everybody is here, type start.\n"
 
@@ -52,6 +58,8 @@ pub fn Referee.expected(edit self, name: Str, move: Move, sent: Mail) -> Mail {
     }
     :leave | :hang_up => @leave(edit mail, name, sent)
     :come_back => {
+      edit crossing = @crossing else panic("it wasn't refused")
+      crossing.returns.push((name, @now))
       @announce(edit mail, "{name} is back.\n")
       mail[name] += @roll_call() + @view(name)
     }
@@ -84,7 +92,9 @@ fn Referee.refusal(self, name: Str, move: Move) -> Text? {
   }
 
   if move is :come_back {
-    return if @crossing?.seat_of(name) is none { "no seat there has that key" } else { none }
+    if @crossing?.seat_of(name) is none { return "no seat there has that key" }
+    recent = @crossing?.returns.count(((who, time)) => who == name and @now - time < 1m)
+    return if recent == 5 { "you've come back too often. Try again in a minute" } else { none }
   }
 
   if not @names.has(name) { return "sit down first, with join BOWL NAME" }

@@ -91,7 +91,7 @@ fn State.come_back(
   bowl_name = Name.of(bowl_word) else fail bowl.Refusal.wrong_key
   key = seat_key.parse(key_word) else fail bowl.Refusal.wrong_key
   edit wanted = @bowls.get_to_edit(bowl_name) else fail bowl.Refusal.wrong_key
-  Return { messages, replaced } = wanted.come_back(id, key)
+  Return { messages, replaced } = wanted.come_back(id, key, Clock.monotonic())
   @clients.at_to_edit(id).bowl = bowl_name
   @clients.at_to_edit(replaced).bowl = none
   @dismiss(edit tx, replaced, "Your seat was taken back from another connection. Goodbye.\n")

@@ -128,6 +128,7 @@ table explain_bowl_refusal(refusal: bowl.Refusal) -> Text {
   :bowl_full       => "that bowl is full."
   :bowl_busy       => "too many have come and gone at that bowl. Try again in a minute."
   :wrong_key       => "no seat there has that key."
+  :back_too_often  => "you've come back too often. Try again in a minute."
   :too_few_players => "wait for a friend to join this bowl."
   :game_under_way  => "a crossing is already under way."
   :no_game         => "no crossing is under way."

@@ -8,8 +8,9 @@ with Shared = state.new()
 // One more than a bowl can seat. Both bowls use the same names.
 const names: List<Text> = ["ann", "bob", "cy", "di", "ed", "flo"]
 
-// A contrary crew lets the soup go cold, and a restless one walks out on its watchers.
-type Mood = steady | contrary | restless
+// A contrary crew lets the soup go cold, a restless one walks out on its watchers, and a flaky one
+// has a bad network.
+type Mood = steady | contrary | restless | flaky
 
 // `plan` is a way on from where the passengers are, last load first.
 type Party {
@@ -124,6 +125,7 @@ fn Party.choose(self, edit rng: Rng) -> (Text, Move) {
     7..=8 => (anybody, :answer(rng.chance(0.5)))
     9..=16 if @mood is :restless => (mover, :leave)
     17..=20 if @mood is :restless => (anybody, :join)
+    25..=40 if @mood is :flaky => (if rng.chance(0.5) { mover } else { anybody }, :come_back)
     _ if crossing.load is not none =>
       (mover, :answer(rng.chance(if @mood is :contrary { 0.5 } else { 0.95 })))
     9..=24 => (mover, :load(passengers))
@@ -135,9 +137,13 @@ fn Party.choose(self, edit rng: Rng) -> (Text, Move) {
 fn play_at_random(seed: Int, moves: Int) -> Text {
   var rng = random.new(seed), parties = [Party("miso"), Party("borscht")], all_sent = Text()
   for _ in 0..moves {
-    _ = tasks.sleep(3s)  // The referee has no clock, so stay under the limit on arrivals.
+    _ = tasks.sleep(3s)  // The referee doesn't count arrivals, so stay under their limit.
+    for edit party in parties { party.referee.now += 3s }
     at = rng.below(2)
-    if parties[at].referee.crossing is none { parties[at].mood = Mood.all[rng.below(3)] }
+    if parties[at].referee.crossing is none {
+      parties[at].mood = Mood.all[rng.below(Mood.all.size)]
+    }
+
     (name, move) = parties[at].choose(edit rng)
     for _, text in parties[at].play(name, move) { all_sent += text }
     expect parties[1 - at].collect_mail().is_empty()
