@@ -27,6 +27,7 @@ pub data Message { to: ClientId, text: Text }
 
 pub type Refusal =
   | name_taken
+  | seat_kept
   | bowl_full
   | bowl_busy
   | wrong_key
@@ -36,13 +37,16 @@ pub type Refusal =
   | no_game
   | watching
 
-// `replaced` is the connection that the seat had until now.
-pub data Return { messages: List<Message>, replaced: ClientId }
+// A player goes for good by typing leave or quit, and is cut off by anything else.
+pub type Departure = for_good | cut_off
+
+// `replaced` is the connection that the seat had until now, if it had one.
+pub data Return { messages: List<Message>, replaced: ClientId? }
 
 // Seats and keys are given out as a game starts. A player who comes later has neither, and watches.
 // So nobody can get a hand by taking the name of a player who left.
 data Player {
-  id: ClientId,
+  id: ClientId?,  // none while their seat is being kept
   name: Name,
   seat: Seat? = none,
   key: SeatKey? = none,
@@ -149,25 +153,35 @@ pub fn Bowl.join(edit self, id: ClientId, name: Name) -> List<Message> {
   require not @players.any(player => player.id == id)
   claim identical(@game, old @game) and @wait_began == old @wait_began
 
-  if @players.any(player => player.name == name) { fail Refusal.name_taken }
+  if @players.first_where(player => player.name == name) is some(namesake) {
+    fail if namesake.id is none { Refusal.seat_kept } else { Refusal.name_taken }
+  }
+
   if @players.size >= max_players { fail Refusal.bowl_full }
   if @arrivals.try_take(arrival_limit, Clock.monotonic()) is :wait(_) { fail Refusal.bowl_busy }
   @players.push(Player { id, name })
-  to_everyone(@players, "{name} sits down. {@roll_call()}") + @look(@player(id))
+  to_everyone(@players, "{name} sits down. {@roll_call()}")
+    + [Message { to: id, text: @look(@player(id)) }]
 }
 
 pub fn Bowl.come_back(edit self, id: ClientId, key: SeatKey, now: MonotonicTime) -> Return {
   require not @players.any(player => player.id == id)
 
-  if @game is none { fail Refusal.wrong_key }
+  edit game = @game else fail Refusal.wrong_key
   edit player = @players.first_where(each => each.key == key) else fail Refusal.wrong_key
   if player.returns.try_take(return_limit, now) is :wait(_) { fail Refusal.back_too_often }
   replaced = replace(edit player.id, id)
+  game.come_back(player.seat else panic("a key comes with a seat"))
   news = "{player.name} is back.\n"
-  Return { messages: to_everyone(@players, news) + @look_round(@player(id)), replaced }
+  Return { messages: to_everyone(@players, news) + @look_round(id), replaced }
 }
 
-pub fn Bowl.leave(edit self, id: ClientId, now: MonotonicTime) -> List<Message> {
+pub fn Bowl.leave(
+  edit self,
+  id: ClientId,
+  departure: Departure,
+  now: MonotonicTime,
+) -> List<Message> {
   claim every player in @players { player.id != id }
   claim keeps_time(old self, self, old @player(id).seat, now)
   claim identical(@arrivals, old @arrivals)
@@ -178,8 +192,11 @@ pub fn Bowl.leave(edit self, id: ClientId, now: MonotonicTime) -> List<Message> 
   }
 
   player = copy @player(id)
-  var messages = to_everyone(@players, "{player.name} leaves the bowl.\n")
-  @players.retain(each => each.id != id)
+  is_kept = departure is :cut_off and player.key is not none
+  news = if is_kept { "is cut off" } else { "leaves the bowl" }
+  var messages = to_everyone(@players, "{player.name} {news}.\n")
+  at = @players.find_where(each => each.id == id) else panic("the player is at this bowl")
+  if is_kept { @players[at].id = none } else { _ = @players.remove(at) }
 
   edit game = @game else return messages
   seat = player.seat else return messages
@@ -187,7 +204,7 @@ pub fn Bowl.leave(edit self, id: ClientId, now: MonotonicTime) -> List<Message> 
   captain = game.captain
   game.leave(seat)
   if game.is_abandoned() {
-    @game = none
+    end_game(edit @players, edit @game)
     return messages + to_everyone(@players, "The crew has gone. {how_to_start}")
   }
 
@@ -199,7 +216,7 @@ pub fn Bowl.leave(edit self, id: ClientId, now: MonotonicTime) -> List<Message> 
   if has_new_captain {
     messages + prompt_everyone(@players, game)
   } else {
-    messages + settle(@players, edit @game)
+    messages + settle(edit @players, edit @game)
   }
 }
 
@@ -211,7 +228,7 @@ pub fn Bowl.act(edit self, id: ClientId, action: Action, now: MonotonicTime) -> 
   player = copy @player(id)
   match action {
     :start => @start(player, now)
-    :look => @look_round(player)
+    :look => @look_round(id)
     :propose(load) => @propose(player, load, now)
     :answer(is_yes) => @answer(player, is_yes, now)
   }
@@ -231,14 +248,13 @@ fn Bowl.start(edit self, starter: Player, now: MonotonicTime) -> List<Message> {
   for seat, edit player in @players {
     player.seat = seat
     player.key = seat_key.draw()
-    player.returns = Window.new()
   }
 
   @wait_began = now
 
   opening =
     "\n{starter.name} starts a crossing. Get everybody to the far rim before the soup is cold.\n"
-  to_everyone(@players, opening) + @players.flat_map(player => @look(player))
+  to_everyone(@players, opening) + to_each(@players, player => @look(player))
 }
 
 fn Bowl.propose(edit self, player: Player, load: Group, now: MonotonicTime) -> List<Message> {
@@ -254,7 +270,7 @@ fn Bowl.propose(edit self, player: Player, load: Group, now: MonotonicTime) -> L
   @wait_began = now
   messages =
     to_everyone(@players, "\n{player.name} proposes a load.\n{words.proposal(game.position, load)}")
-  ending = settle(@players, edit @game)
+  ending = settle(edit @players, edit @game)
   messages
     + if ending.is_empty() and @game is some(open) {
       prompt_everyone(@players, open)
@@ -271,11 +287,11 @@ fn Bowl.answer(edit self, player: Player, is_yes: Bool, now: MonotonicTime) -> L
   edit game = @game else fail Refusal.no_game
   game.answer(player.seat else fail Refusal.watching, is_yes)
   if game.ballot is some(ballot) and ballot.waiting_for.is_empty() { @wait_began = now }
-  [Message { to: player.id, text: "Your answer is in.\n" }] + settle(@players, edit @game)
+  to_everyone([player], "Your answer is in.\n") + settle(edit @players, edit @game)
 }
 
 // If the turn is over, says what came of it and what's next. Otherwise there are no messages.
-fn settle(players: [Player], edit current: Game?) -> List<Message> {
+fn settle(edit players: List<Player>, edit current: Game?) -> List<Message> {
   proved require current is some(game)
     and are_seated(players, game)
     and game.outcome() is none
@@ -299,14 +315,20 @@ fn settle(players: [Player], edit current: Game?) -> List<Message> {
 
   edit game = current else panic("a game is under way")
   report = game.settle() else return []
-  messages =
-    players.map(player => Message { to: player.id, text: report_for(game, report, player) })
+  messages = to_each(players, player => report_for(game, report, player))
   outcome = game.outcome()
     else return messages + to_everyone(players, words.board(game)) + prompt_everyone(players, game)
 
   ending = "{words.ending(game, outcome)}\nTo play again, type start.\n"
-  current = none
+  end_game(edit players, edit current)
   messages + to_everyone(players, ending)
+}
+
+// Seats and keys last only as long as their game.
+fn end_game(edit players: List<Player>, edit current: Game?) {
+  current = none
+  players.retain(player => player.id is not none)
+  for edit player in players { player = Player { id: player.id, name: player.name } }
 }
 
 fn report_for(game: Game, report: Report, player: Player) -> Text {
@@ -317,12 +339,12 @@ fn report_for(game: Game, report: Report, player: Player) -> Text {
   words.report(report)
 }
 
-fn Bowl.look_round(self, player: Player) -> List<Message> {
-  [Message { to: player.id, text: @roll_call() }] + @look(player)
+fn Bowl.look_round(self, id: ClientId) -> List<Message> {
+  [Message { to: id, text: @roll_call() + @look(@player(id)) }]
 }
 
-fn Bowl.look(self, player: Player) -> List<Message> {
-  game = @game else return [Message { to: player.id, text: how_to_start }]
+fn Bowl.look(self, player: Player) -> Text {
+  game = @game else return how_to_start
   var text = words.board(game) + words.history(game)
   if game.ballot is some(ballot) { text.add(words.proposal(game.position, ballot.load)) }
   text.add(secrets(game, player))
@@ -330,14 +352,14 @@ fn Bowl.look(self, player: Player) -> List<Message> {
     text.add("If you're cut off, connect again and type: back {@name} {key.word()}\n")
   }
 
-  [Message { to: player.id, text: text + prompt(@players, game, player) }]
+  text + prompt(@players, game, player)
 }
 
 // Players who have to decide something are reminded of their hands.
 fn prompt_everyone(players: [Player], game: Game) -> List<Message> {
-  players.map(player => {
+  to_each(players, player => {
     reminder = if has_move(game, player) { secrets(game, player) } else { "" }
-    Message { to: player.id, text: reminder + prompt(players, game, player) }
+    reminder + prompt(players, game, player)
   })
 }
 
@@ -363,7 +385,8 @@ fn prompt(players: [Player], game: Game, player: Player) -> Text {
 }
 
 fn Bowl.roll_call(self) -> Text {
-  "At this bowl: {@players.map(player => player.name).join(", ")}.\n"
+  names = @players.map(player => "{player.name}{if player.id is none { " (away)" } else { "" }}")
+  "At this bowl: {names.join(", ")}.\n"
 }
 
 fn Bowl.player(self, id: ClientId) -> read Player {
@@ -374,6 +397,9 @@ fn name_in(players: [Player], seat: Seat) -> Str {
   (players.first_where(player => player.seat == seat) else panic("the seat's player is here")).name
 }
 
-fn to_everyone(players: [Player], text: Str) -> List<Message> {
-  players.map(player => Message { to: player.id, text })
+fn to_everyone(players: [Player], text: Str) -> List<Message> { to_each(players, _ => text) }
+
+// Those who are away are sent nothing.
+fn to_each(players: [Player], text_for: fn(Player) -> Text) -> List<Message> {
+  players.filter_map(player => Message { to: try player.id, text: text_for(player) })
 }

@@ -35,20 +35,29 @@ test "nobody can tell who said no, or how many did" {
 type Who = Int where 0 <= it < 6
 
 // `turn` has the captain propose, and then all who are asked say yes, so that games get somewhere.
-type Step = join(Who) | leave(Who) | act(Who, Action) | turn(Group)
+type Step =
+  | join(Who)
+  | leave(Who, Departure)
+  | come_back(Who, place: Who)
+  | act(Who, Action)
+  | turn(Group)
 
 fn Bowl.is_seated(self, who: Int) -> Bool { @players.any(player => player.id == client(who)) }
 
 fn Bowl.take_step(edit self, step: Step) -> List<Message> {
   match step {
     :join(who) if not @is_seated(who) => @join(client(who), "p{who}")
-    :leave(who) if @is_seated(who) => @leave(client(who), Clock.monotonic())
+    :leave(who, departure) if @is_seated(who) => @leave(client(who), departure, Clock.monotonic())
+    :come_back(who, place) if not @is_seated(who) and @players.get(place)?.key is some(key) =>
+      @come_back(client(who), key, Clock.monotonic()).messages
     :act(who, action) if @is_seated(who) => @act(client(who), action, Clock.monotonic())
     :turn(load) => {
       var messages = List<Message>()
       for action in [Action.propose(load), :answer(true)] {
         for player in copy @players {
-          messages += (@act(player.id, action, Clock.monotonic()) catch _ { continue })
+          messages += (@act(player.id else continue, action, Clock.monotonic()) catch _ {
+            continue
+          })
         }
       }
 
@@ -58,7 +67,7 @@ fn Bowl.take_step(edit self, step: Step) -> List<Message> {
   }
 }
 
-test "whoever comes, goes or acts, a player hears only their own hand until the end" (
+test "whoever comes, goes or acts, a player hears only their own hand and key until the end" (
   steps: List<Step>,
 ) {
   var bowl = bowl_of(3)
@@ -66,6 +75,12 @@ test "whoever comes, goes or acts, a player hears only their own hand until the 
     messages = bowl.take_step(step) catch _ { continue }
     game = bowl.game else continue
     for message in messages {
+      for player in bowl.players {
+        if player.id != message.to and player.key is some(key) {
+          expect not message.text.contains(key.word())
+        }
+      }
+
       seat = bowl.players.first_where(player => player.id == message.to)?.seat
       own = if seat is some(it) { rules_in(words.hand(game.puzzle.hand(it))) } else { [] }
       expect rules_in(message.text).all(rule => own.has(rule))

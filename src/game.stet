@@ -145,6 +145,13 @@ pub fn Game.leave(edit self, seat: Seat) {
   @absent.push_unique(seat)
 }
 
+// From now on they answer for themselves, and take their turn as captain. Nothing is undone.
+pub fn Game.come_back(edit self, seat: Seat) {
+  require not @is_abandoned()
+
+  @absent.retain(each => each != seat)
+}
+
 pub fn Game.is_abandoned(self) -> Bool {
   claim result == every seat in 0..@puzzle.players { @absent.has(seat) }
 

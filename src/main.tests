@@ -189,7 +189,7 @@ test "a game needs two players, and starts once though they all ask at once" {
 test "a latecomer watches, even under the name of a player who left" {
   with_server(() => {
     _ = deal(["ann", "bob"])
-    close("ann")
+    _ = send("ann", "quit")
     expect receive("bob")
       .ends_with("You're the captain. Type load and one or two passengers, or load nobody.\n")
 
@@ -200,7 +200,7 @@ test "a latecomer watches, even under the name of a player who left" {
       == "Sorry: you're watching until the next crossing.\n"
 
     close("bob")
-    expect receive("eve") == "bob leaves the bowl.\nThe crew has gone. {hint}"
+    expect receive("eve") == "bob is cut off.\nThe crew has gone. {hint}"
   })
 }
 
@@ -350,7 +350,7 @@ test "a silent player is dropped after 30 minutes, whatever they're sent, and th
     expect receive("ann") == ""
     wait(2m)
     seen = receive("ann")
-    expect seen.starts_with("bob leaves the bowl.") and seen.contains("You're the captain.")
+    expect seen.starts_with("bob is cut off.") and seen.contains("You're the captain.")
   })
 }
 
@@ -365,10 +365,10 @@ test "a player who stops reading is dropped, and the turn goes on" {
       _ = send("eve", "join miso {"e".repeat(20)}\nleave\n".repeat(28))
       wait(1m)
       seen += receive("ann")
-      if seen.contains("bob leaves the bowl.") { break }
+      if seen.contains("bob is cut off.") { break }
     }
 
-    expect seen.contains("bob leaves the bowl.") and not seen.contains("too far behind")
+    expect seen.contains("bob is cut off.") and not seen.contains("too far behind")
     expect seen.ends_with(
       "You're the captain. Type load and one or two passengers, or load nobody.\n"
     )
@@ -493,7 +493,7 @@ test "only the player whom a game is waiting for is dropped for silence" {
 
     expect_dropped_at(start, 32m, "cy")
     seen = receive("ann")
-    expect seen.starts_with("cy leaves the bowl.\nTheir conditions still hold, and the cook will")
+    expect seen.starts_with("cy is cut off.\nTheir conditions still hold, and the cook will")
     expect seen.contains("Turn 2 of") and seen.ends_with("The captain is bob.\n")
     expect_dropped_at(start, 62m, "bob")
     expect receive("ann").contains("You're the captain.")
@@ -515,7 +515,7 @@ test "a wait runs from its start or the player's last byte, whoever else comes a
     expect not write_bytes("bob", typed, 1s).is_closed()
     expect_dropped_at(start, if typed == "" { 50m } else { 75m }, "bob")
     seen = receive("ann")
-    expect seen.contains("bob leaves the bowl.") and seen.contains("You're the captain.")
+    expect seen.contains("bob is cut off.") and seen.contains("You're the captain.")
     expect is_connected("ann")
   })
 }
@@ -558,7 +558,7 @@ test "a silent player whose connection fills up in their last minute doesn't hol
     }
 
     wait_until(start, 30m + 5s)
-    expect (seen + receive("ann")).contains("bob leaves the bowl.")
+    expect (seen + receive("ann")).contains("bob is cut off.")
   })
 }
 
@@ -598,7 +598,7 @@ test "however long a line that never ends is, its sender doesn't hold up the gam
       expect_dropped_at(start, 30m, "ann")
     }
 
-    expect receive("bob").starts_with("ann leaves the bowl.")
+    expect receive("bob").starts_with("ann is cut off.")
   })
 }
 
@@ -716,6 +716,83 @@ test "returns don't use up a bowl's arrivals" {
     }
 
     expect send("eve", "join miso eve\nleave\n".repeat(29)).count("eve sits down") == 28
+  })
+}
+
+const cook_answers = "Their conditions still hold, and the cook will answer for them.\n"
+
+test "a player who hangs up is listed as away, and comes back to their hand and their place" {
+  with_server(() => {
+    (keys, load) = deal_keys(["ann", "bob", "cy"])
+    expect Set.of(keys.values()).size == 3
+    view = send("bob", "look")
+    expect view.contains("Turn 1 of") and key_in(view) == keys["bob"]
+    close("bob")
+    for name in ["ann", "cy"] { expect receive(name) == "bob is cut off.\n{cook_answers}" }
+    expect send("ann", "look").starts_with("At this bowl: ann, bob (away), cy.\n")
+
+    // It's his very first line, which the listener mustn't take for HTTP.
+    expect send_first("bob", "back miso {keys["bob"]}".upper_ascii()) == "bob is back.\n{view}"
+    for name in ["ann", "cy"] { expect receive(name) == "bob is back.\n" }
+    seen = play_turn(["ann", "bob", "cy"], 0, load)[1]
+    expect seen.contains("May it sail?") and seen.contains("You're the captain.")
+  })
+}
+
+test "coming back undoes neither the cook's answer nor the passing of the captaincy" {
+  with_server(() => {
+    (keys, load) = deal_keys(["ann", "bob", "cy"])
+    _ = send("ann", load_command(load))
+    close("bob")
+    expect come_back("bob", keys["bob"]).ends_with("Waiting for cy.\n")
+    expect send("bob", "no") == "Sorry: nobody is waiting for an answer from you.\n"
+    expect send("cy", "yes").contains("The spoon sails")
+    expect receive("bob").contains("You're the captain.")
+
+    close("bob")
+    seen = come_back("bob", keys["bob"])
+    expect seen.contains("Turn 2 of") and seen.ends_with("The captain is cy.\n")
+    near = seen.lines().first_where(line => line.starts_with("  near")) else panic("it's shown")
+    left = near.trim_prefix("  near").trim()
+    expect seen.contains("Loads that sailed left behind:\n  {left}\nYour secret conditions:")
+  })
+}
+
+test "a kept seat holds its name and place until the game ends, and quit gives a seat up" {
+  with_server(() => {
+    (keys, _) = deal_keys(["ann", "bob", "cy", "di", "eve"])
+    close("bob")
+    expect send_first("new", "join miso bob")
+      == "Sorry: that seat is being kept. If it's yours, type back BOWL KEY.\n"
+    expect send_first("fay", "join miso fay") == "Sorry: that bowl is full.\n"
+    expect send("cy", each("quit", "leave")).starts_with("bob is cut off.")
+    expect come_back("cy2", keys["cy"]) == no_such_seat
+
+    seen = send("fay", "join miso fay") + send("fay", "look")
+    expect seen.starts_with("fay sits down. At this bowl: ann, bob (away), di, eve, fay.\n")
+    expect seen.contains("You're watching") and key_in(seen) is none
+
+    var turn = 0
+    while not play_turn(["ann", "di", "eve"], turn % 3, [], "no")[0].contains("gone cold") {
+      turn += 1
+    }
+
+    expect send("ann", "look") == "At this bowl: ann, di, eve, fay.\n{hint}"
+    for _, key in keys { expect send("new", "back miso {key}") == no_such_seat }
+    expect send("new", "join miso bob").starts_with("bob sits down.")
+    expect send("ann", "start").contains("ann starts a crossing.")
+    for _, key in keys { expect send("cy2", "back miso {key}") == no_such_seat }
+  })
+}
+
+test "watchers aren't kept waiting for a crew that has been cut off" {
+  with_server(() => {
+    (keys, _) = deal_keys(["ann", "bob"])
+    _ = send("di", "join miso di")
+    for name in ["ann", "bob"] { close(name) }
+    expect receive("di").ends_with("bob is cut off.\nThe crew has gone. {hint}")
+    expect send("di", "look") == "At this bowl: di.\n{hint}"
+    for name, key in keys { expect come_back(name, key) == no_such_seat }
   })
 }
 

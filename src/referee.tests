@@ -4,7 +4,16 @@
 import ./model { Rule, Scene }
 
 // To come back is to open a new connection, and type back with the last key that one was shown.
-pub type Move = join | leave | hang_up | come_back | start | look | load(List<Text>) | answer(Bool)
+pub type Move =
+  | join
+  | leave
+  | quit
+  | hang_up
+  | come_back
+  | start
+  | look
+  | load(List<Text>)
+  | answer(Bool)
 
 // What each player is sent for one move, by name. Those who are sent nothing are left out.
 pub type Mail = Map<Text, Text>
@@ -28,7 +37,8 @@ pub data Crossing {
 
 pub data Referee {
   bowl: Text,
-  names: List<Text> = [],
+  names: List<Text> = [],  // those who are connected
+  roll: List<Text> = [],   // those, and the ones whose seats are being kept
   crossing: Crossing? = none,
   now: Duration = 0s,
 }
@@ -46,20 +56,24 @@ pub fn key_in(text: Str) -> Text? {
 pub fn Referee.expected(edit self, name: Str, move: Move, sent: Mail) -> Mail {
   var mail = Mail()
   if @refusal(name, move) is some(reason) {
-    if move is not :hang_up { mail[name] = "Sorry: {reason}.\n" }
+    if move is not :hang_up | :quit { mail[name] = "Sorry: {reason}.\n" }
     return mail
   }
 
   match move {
     :join => {
       @names.push(name)
+      @roll.push(name)
       @announce(edit mail, "{name} sits down. {@roll_call()}")
       mail[name] += @view(name)
     }
-    :leave | :hang_up => @leave(edit mail, name, sent)
+    :leave | :quit | :hang_up => @leave(edit mail, name, move is :hang_up, sent)
     :come_back => {
       edit crossing = @crossing else panic("it wasn't refused")
       crossing.returns.push((name, @now))
+      seat = crossing.crew.find(name) else panic("it wasn't refused")
+      crossing.has_left[seat] = false
+      @names = @roll.filter(each => each == name or @names.has(each))
       @announce(edit mail, "{name} is back.\n")
       mail[name] += @roll_call() + @view(name)
     }
@@ -81,24 +95,31 @@ pub fn Referee.expected(edit self, name: Str, move: Move, sent: Mail) -> Mail {
     }
   }
 
-  if move is :hang_up { _ = mail.swap_remove(name) }
+  if move is :hang_up | :quit { _ = mail.swap_remove(name) }
   mail
 }
 
 fn Referee.refusal(self, name: Str, move: Move) -> Text? {
   if move is :join {
     if @names.has(name) { return "you're already at a bowl" }
-    return if @names.size == 5 { "that bowl is full" } else { none }
+    if @roll.has(name) {
+      return "that seat is being kept. If it's yours, type back BOWL KEY"
+    }
+
+    return if @roll.size == 5 { "that bowl is full" } else { none }
   }
 
   if move is :come_back {
-    if @crossing?.seat_of(name) is none { return "no seat there has that key" }
+    if @crossing?.seat_of(name) is none and not @is_away(name) {
+      return "no seat there has that key"
+    }
+
     recent = @crossing?.returns.count(((who, time)) => who == name and @now - time < 1m)
     return if recent == 5 { "you've come back too often. Try again in a minute" } else { none }
   }
 
   if not @names.has(name) { return "sit down first, with join BOWL NAME" }
-  if move is :leave | :hang_up | :look { return none }
+  if move is :leave | :quit | :hang_up | :look { return none }
   if move is :start {
     if @crossing is not none { return "a crossing is already under way" }
     return if @names.size == 1 { "wait for a friend to join this bowl" } else { none }
@@ -135,14 +156,20 @@ fn Referee.start(edit self, edit mail: Mail, starter: Str, sent: Mail) {
   for name in @names { mail[name] += @view(name) }
 }
 
-fn Referee.leave(edit self, edit mail: Mail, name: Str, sent: Mail) {
-  @announce(edit mail, "{name} leaves the bowl.\n")
+fn Referee.leave(edit self, edit mail: Mail, name: Str, is_cut_off: Bool, sent: Mail) {
+  if is_cut_off and @crossing?.seat_of(name) is not none {
+    @announce(edit mail, "{name} is cut off.\n")
+  } else {
+    @announce(edit mail, "{name} leaves the bowl.\n")
+    @roll.retain(each => each != name)
+  }
+
   @names.retain(each => each != name)
   edit crossing = @crossing else return
   seat = crossing.seat_of(name) else return
   crossing.has_left[seat] = true
   if not crossing.has_left.has(false) {
-    @crossing = none
+    @end_crossing()
     return @announce(edit mail, "The crew has gone. {hint}")
   }
 
@@ -155,11 +182,20 @@ fn Referee.leave(edit self, edit mail: Mail, name: Str, sent: Mail) {
 fn Referee.try_to_end_turn(edit self, edit mail: Mail, sent: Mail) -> Bool {
   var crossing = @crossing else return false
   load = copy crossing.load else return false
-  if not crossing.awaited().is_empty() { return false }
-
   left = crossing.scene.left_by(load)
   broken = crossing.hands.map(hand => hand.filter(rule => rule.is_broken_by(left)))
-  is_agreed = crossing.seats().all(seat => crossing.answers.get(seat) else broken[seat].is_empty())
+  for seat in crossing.seats() {
+    if crossing.has_left[seat] and not crossing.answers.has(seat) {
+      crossing.answers[seat] = broken[seat].is_empty()  // The cook answers at once.
+    }
+  }
+
+  if not crossing.awaited().is_empty() {
+    @crossing = crossing
+    return false
+  }
+
+  is_agreed = crossing.seats().all(seat => crossing.answers[seat])
   crossing.turns += 1
   if is_agreed and broken.all(rules => rules.is_empty()) {
     @announce(edit mail, "Everybody said yes. The spoon sails with {phrase(load)} aboard.\n")
@@ -187,7 +223,7 @@ fn Referee.try_to_end_turn(edit self, edit mail: Mail, sent: Mail) -> Bool {
   crossing.pass_captaincy()
   if crossing.scene.near.is_empty() or crossing.turns == crossing.limit() {
     @announce(edit mail, crossing.ending(sent.get(@names[0]) else panic("everybody is told")))
-    @crossing = none
+    @end_crossing()
   } else {
     @announce(edit mail, crossing.board())
     @crossing = crossing
@@ -196,6 +232,13 @@ fn Referee.try_to_end_turn(edit self, edit mail: Mail, sent: Mail) -> Bool {
 
   true
 }
+
+fn Referee.end_crossing(edit self) {
+  @crossing = none
+  @roll = @names
+}
+
+pub fn Referee.is_away(self, name: Str) -> Bool { @roll.has(name) and not @names.has(name) }
 
 fn Referee.announce(self, edit mail: Mail, text: Str) {
   for name in @names { mail.get_or_insert(name, "").add(text) }
@@ -209,7 +252,9 @@ fn Referee.prompt_all(self, edit mail: Mail) {
   }
 }
 
-fn Referee.roll_call(self) -> Text { "At this bowl: {@names.join(", ")}.\n" }
+fn Referee.roll_call(self) -> Text {
+  "At this bowl: {@roll.map(name => if @is_away(name) { "{name} (away)" } else { name }).join(", ")}.\n"
+}
 
 fn Referee.view(self, name: Str) -> Text {
   crossing = @crossing else return hint

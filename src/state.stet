@@ -2,7 +2,7 @@
 // change runs on a draft, so if it fails or panics, the state stays as it was.
 import shared_state { SharedState, Table, Tx, Visitor }
 import tasks
-import ./bowl { Bowl, ClientId, Message, Return, max_silence }
+import ./bowl { Bowl, ClientId, Departure, Message, Return, max_silence }
 import ./command { Command, Name }
 import ./seat_key
 import ./words
@@ -46,7 +46,10 @@ pub fn State.connect(edit self) -> ClientId {
 
 // It's safe to call this twice, as a cleanup may.
 pub fn State.disconnect(edit self, edit tx: Tx, id: ClientId) {
-  if @clients.get(id)?.bowl is some(bowl_name) { @deliver(edit tx, @leave(id, bowl_name)) }
+  if @clients.get(id)?.bowl is some(bowl_name) {
+    @deliver(edit tx, @leave(id, bowl_name, :cut_off))
+  }
+
   @clients.remove(id)
 }
 
@@ -58,11 +61,11 @@ pub fn State.run(edit self, edit tx: Tx, id: ClientId, command: Command) {
     :join(bowl_name, name) => @join(id, bowl_name, name)
     :back(bowl_word, key_word) => @come_back(edit tx, id, bowl_word, key_word)
     :play(action) => @bowls.at_to_edit(@bowl_name_of(id)).act(id, action, Clock.monotonic())
-    :leave => @leave(id, @bowl_name_of(id))
+    :leave => @leave(id, @bowl_name_of(id), :for_good)
     :help => [Message { to: id, text: words.help }]
     :quit => {
       @dismiss(edit tx, id, "Goodbye.\n")
-      return
+      @leave(id, @clients.at(id).bowl else return, :for_good)
     }
   }
 
@@ -93,13 +96,16 @@ fn State.come_back(
   edit wanted = @bowls.get_to_edit(bowl_name) else fail bowl.Refusal.wrong_key
   Return { messages, replaced } = wanted.come_back(id, key, Clock.monotonic())
   @clients.at_to_edit(id).bowl = bowl_name
-  @clients.at_to_edit(replaced).bowl = none
-  @dismiss(edit tx, replaced, "Your seat was taken back from another connection. Goodbye.\n")
+  if replaced is some(earlier) {
+    @clients.at_to_edit(earlier).bowl = none
+    @dismiss(edit tx, earlier, "Your seat was taken back from another connection. Goodbye.\n")
+  }
+
   messages
 }
 
-fn State.leave(edit self, id: ClientId, bowl_name: Name) -> List<Message> {
-  messages = @bowls.at_to_edit(bowl_name).leave(id, Clock.monotonic())
+fn State.leave(edit self, id: ClientId, bowl_name: Name, departure: Departure) -> List<Message> {
+  messages = @bowls.at_to_edit(bowl_name).leave(id, departure, Clock.monotonic())
   if @bowls.at(bowl_name).is_empty() { @bowls.remove(bowl_name) }
   @clients.at_to_edit(id).bowl = none
   messages

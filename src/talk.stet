@@ -20,7 +20,7 @@ pub const options: listener.Options = listener.Options {
 
 const welcome = "Welcome to Ferry Across the Soup. Type join BOWL NAME to sit down, or help.\n"
 
-// However the connection ends, its Session is dropped, and that frees the player's place.
+// However the connection ends, its Session is dropped, and that takes the player from their bowl.
 unique type Session { id: ClientId } cleanup disconnect(id)
 
 fn disconnect(id: ClientId) {
@@ -125,6 +125,7 @@ table explain_state_refusal(refusal: state.Refusal) -> Text {
 
 table explain_bowl_refusal(refusal: bowl.Refusal) -> Text {
   :name_taken      => "somebody at that bowl has that name."
+  :seat_kept       => "that seat is being kept. If it's yours, type back BOWL KEY."
   :bowl_full       => "that bowl is full."
   :bowl_busy       => "too many have come and gone at that bowl. Try again in a minute."
   :wrong_key       => "no seat there has that key."

@@ -57,7 +57,8 @@ fn Party.make(edit self, name: Str, move: Move) {
     :look => run_line(id, "look")
     :load(load) => run_line(id, "load {if load.is_empty() { "nobody" } else { load.join(" ") }}")
     :answer(is_yes) => run_line(id, if is_yes { "yes" } else { "no" })
-    :hang_up => {
+    :hang_up | :quit => {
+      if move is :quit { run_line(id, "quit") }
       disconnect(id)
       id = connect()
     }
@@ -117,7 +118,7 @@ fn Party.choose(self, edit rng: Rng) -> (Text, Move) {
 
   mover = rng.choice(crossing.movers()) else panic("it's somebody's move")
   match rng.below(50) {
-    0 => (anybody, if rng.chance(0.5) { :leave } else { :hang_up })
+    0 => (anybody, [Move.leave, :quit, :hang_up][rng.below(3)])
     1 => (anybody, if rng.chance(0.5) { :join } else { :start })
     2 => (anybody, :come_back)
     3..=4 => (anybody, :look)
@@ -125,7 +126,8 @@ fn Party.choose(self, edit rng: Rng) -> (Text, Move) {
     7..=8 => (anybody, :answer(rng.chance(0.5)))
     9..=16 if @mood is :restless => (mover, :leave)
     17..=20 if @mood is :restless => (anybody, :join)
-    25..=40 if @mood is :flaky => (if rng.chance(0.5) { mover } else { anybody }, :come_back)
+    25..=30 if @mood is :flaky => (if rng.chance(0.5) { mover } else { anybody }, :hang_up)
+    31..=42 if @mood is :flaky => (anybody, :come_back)
     _ if crossing.load is not none =>
       (mover, :answer(rng.chance(if @mood is :contrary { 0.5 } else { 0.95 })))
     9..=24 => (mover, :load(passengers))
@@ -163,6 +165,9 @@ test "a long evening goes just as the referee says, and has every kind of turn a
     "you overlooked",
     "Loads that sailed",
     "cook will answer",
+    "is cut off",
+    "(away)",
+    "seat is being kept",
     "is back",
     "no seat there",
     "You're watching",
