@@ -18,6 +18,7 @@ const arrival_limit = WindowLimit { n: 30, per: 1m }
 const return_limit = WindowLimit { n: 5, per: 1m }  // for each seat, and for the same reason
 
 pub const max_silence = 30m  // Players stop to think, and wait for their friends.
+const max_pause = 10m
 
 // Stands for one connection, and is never used again.
 pub data ClientId { number: Int }
@@ -28,6 +29,7 @@ pub data Message { to: ClientId, text: Text }
 pub type Refusal =
   | name_taken
   | seat_kept
+  | bowl_kept
   | bowl_full
   | bowl_busy
   | wrong_key
@@ -53,10 +55,15 @@ data Player {
   returns: Window = Window.new(),
 }
 
+// The last connection has gone. The game learns of that only when somebody comes back, so that they
+// find it as if they had come just before. `place` is that connection's, among the players.
+data Pause { place: Int, ends: MonotonicTime }
+
 pub type Bowl {
   name: Name,
   players: List<Player> = [],
   game: Game? = none,  // only while one is under way
+  pause: Pause? = none,
   arrivals: Window = Window.new(),
 
   // When the game began to wait for this proposal or these answers, or else when the last one
@@ -135,6 +142,12 @@ pub fn Bowl.new(name: Name) -> Bowl { Bowl { name } }
 
 pub fn Bowl.is_empty(self) -> Bool { @players.is_empty() }
 
+pub fn Bowl.is_paused(self) -> Bool { @pause is not none }
+
+pub fn Bowl.has_expired(self, now: MonotonicTime) -> Bool {
+  @pause is some(pause) and now >= pause.ends
+}
+
 pub fn Bowl.is_waiting_for(self, id: ClientId) -> Bool {
   @game is some(game) and has_move(game, @player(id))
 }
@@ -153,6 +166,7 @@ pub fn Bowl.join(edit self, id: ClientId, name: Name) -> List<Message> {
   require not @players.any(player => player.id == id)
   claim identical(@game, old @game) and @wait_began == old @wait_began
 
+  if @is_paused() { fail Refusal.bowl_kept }
   if @players.first_where(player => player.name == name) is some(namesake) {
     fail if namesake.id is none { Refusal.seat_kept } else { Refusal.name_taken }
   }
@@ -160,20 +174,31 @@ pub fn Bowl.join(edit self, id: ClientId, name: Name) -> List<Message> {
   if @players.size >= max_players { fail Refusal.bowl_full }
   if @arrivals.try_take(arrival_limit, Clock.monotonic()) is :wait(_) { fail Refusal.bowl_busy }
   @players.push(Player { id, name })
-  to_everyone(@players, "{name} sits down. {@roll_call()}")
-    + [Message { to: id, text: @look(@player(id)) }]
+  to_everyone(@players, "{name} sits down. {roll_call(@players, @game)}")
+    + [Message { to: id, text: look(@name, @players, @game, @player(id)) }]
 }
 
 pub fn Bowl.come_back(edit self, id: ClientId, key: SeatKey, now: MonotonicTime) -> Return {
   require not @players.any(player => player.id == id)
 
   edit game = @game else fail Refusal.wrong_key
-  edit player = @players.first_where(each => each.key == key) else fail Refusal.wrong_key
+  place = @players.find_where(each => each.key == key) else fail Refusal.wrong_key
+  edit player = @players[place]
   if player.returns.try_take(return_limit, now) is :wait(_) { fail Refusal.back_too_often }
   replaced = replace(edit player.id, id)
   game.come_back(player.seat else panic("a key comes with a seat"))
-  news = "{player.name} is back.\n"
-  Return { messages: to_everyone(@players, news) + @look_round(id), replaced }
+
+  var messages = to_everyone(@players, "{@players[place].name} is back.\n")
+  messages.push(Message {
+    to: id,
+    text: roll_call(@players, @game) + look(@name, @players, @game, @players[place]),
+  })
+
+  if @pause.take() is some(pause) and pause.place != place {
+    messages += see_off(edit @players, edit @game, edit @wait_began, pause.place, now)
+  }
+
+  Return { messages, replaced }
 }
 
 pub fn Bowl.leave(
@@ -191,33 +216,54 @@ pub fn Bowl.leave(
     @game is some(after) and has_same_progress(before, after)
   }
 
-  player = copy @player(id)
-  is_kept = departure is :cut_off and player.key is not none
-  news = if is_kept { "is cut off" } else { "leaves the bowl" }
-  var messages = to_everyone(@players, "{player.name} {news}.\n")
-  at = @players.find_where(each => each.id == id) else panic("the player is at this bowl")
-  if is_kept { @players[at].id = none } else { _ = @players.remove(at) }
+  place = @players.find_where(player => player.id == id) else panic("the player is at this bowl")
+  if departure is :for_good { @players[place].key = none }
+  is_last = @players.all(player => player.id is none or player.id == id)
+  if is_last and @players.any(player => player.key is not none) {
+    @players[place].id = none
+    @pause = Pause { place, ends: now + max_pause }
+    return [Message { to: id, text: departure_news(@players[place]) }]
+  }
 
-  edit game = @game else return messages
+  see_off(edit @players, edit @game, edit @wait_began, place, now)
+}
+
+// Tells the others that this player has gone, and plays on. Their seat is kept if it has a key.
+fn see_off(
+  edit players: List<Player>,
+  edit current: Game?,
+  edit wait_began: MonotonicTime,
+  place: Int,
+  now: MonotonicTime,
+) -> List<Message> {
+  player = copy players[place]
+  var messages = to_everyone(players, departure_news(player))
+  if player.key is none { _ = players.remove(place) } else { players[place].id = none }
+
+  edit game = current else return messages
   seat = player.seat else return messages
-  if game.is_waiting_only_for(seat) { @wait_began = now }
+  if game.is_waiting_only_for(seat) { wait_began = now }
   captain = game.captain
   game.leave(seat)
   if game.is_abandoned() {
-    end_game(edit @players, edit @game)
-    return messages + to_everyone(@players, "The crew has gone. {how_to_start}")
+    end_game(edit players, edit current)
+    return messages + to_everyone(players, "The crew has gone. {how_to_start}")
   }
 
   has_new_captain = game.captain != captain
   messages += to_everyone(
-    @players,
+    players,
     "Their conditions still hold, and the cook will answer for them.\n",
   )
   if has_new_captain {
-    messages + prompt_everyone(@players, game)
+    messages + prompt_everyone(players, game)
   } else {
-    messages + settle(edit @players, edit @game)
+    messages + settle(edit players, edit current)
   }
+}
+
+fn departure_news(player: Player) -> Text {
+  "{player.name} {if player.key is none { "leaves the bowl" } else { "is cut off" }}.\n"
 }
 
 pub fn Bowl.act(edit self, id: ClientId, action: Action, now: MonotonicTime) -> List<Message> {
@@ -228,7 +274,9 @@ pub fn Bowl.act(edit self, id: ClientId, action: Action, now: MonotonicTime) -> 
   player = copy @player(id)
   match action {
     :start => @start(player, now)
-    :look => @look_round(id)
+    :look => [
+      Message { to: id, text: roll_call(@players, @game) + look(@name, @players, @game, player) },
+    ]
     :propose(load) => @propose(player, load, now)
     :answer(is_yes) => @answer(player, is_yes, now)
   }
@@ -254,7 +302,7 @@ fn Bowl.start(edit self, starter: Player, now: MonotonicTime) -> List<Message> {
 
   opening =
     "\n{starter.name} starts a crossing. Get everybody to the far rim before the soup is cold.\n"
-  to_everyone(@players, opening) + to_each(@players, player => @look(player))
+  to_everyone(@players, opening) + to_each(@players, player => look(@name, @players, @game, player))
 }
 
 fn Bowl.propose(edit self, player: Player, load: Group, now: MonotonicTime) -> List<Message> {
@@ -339,20 +387,16 @@ fn report_for(game: Game, report: Report, player: Player) -> Text {
   words.report(report)
 }
 
-fn Bowl.look_round(self, id: ClientId) -> List<Message> {
-  [Message { to: id, text: @roll_call() + @look(@player(id)) }]
-}
-
-fn Bowl.look(self, player: Player) -> Text {
-  game = @game else return how_to_start
+fn look(bowl_name: Name, players: [Player], current: Game?, player: Player) -> Text {
+  game = current else return how_to_start
   var text = words.board(game) + words.history(game)
   if game.ballot is some(ballot) { text.add(words.proposal(game.position, ballot.load)) }
   text.add(secrets(game, player))
   if player.key is some(key) {
-    text.add("If you're cut off, connect again and type: back {@name} {key.word()}\n")
+    text.add("If you're cut off, connect again and type: back {bowl_name} {key.word()}\n")
   }
 
-  text + prompt(@players, game, player)
+  text + prompt(players, game, player)
 }
 
 // Players who have to decide something are reminded of their hands.
@@ -384,8 +428,12 @@ fn prompt(players: [Player], game: Game, player: Player) -> Text {
   }
 }
 
-fn Bowl.roll_call(self) -> Text {
-  names = @players.map(player => "{player.name}{if player.id is none { " (away)" } else { "" }}")
+fn roll_call(players: [Player], current: Game?) -> Text {
+  names = players.map(player => {
+    is_away = current is some(game) and player.seat is some(seat) and game.absent.has(seat)
+    "{player.name}{if is_away { " (away)" } else { "" }}"
+  })
+
   "At this bowl: {names.join(", ")}.\n"
 }
 

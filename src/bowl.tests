@@ -1,4 +1,5 @@
 import ./model { rules_in }
+import ./referee { key_in }
 
 fn client(number: Int) -> ClientId { ClientId { number } }
 
@@ -74,6 +75,13 @@ test "whoever comes, goes or acts, a player hears only their own hand and key un
   for step in steps {
     messages = bowl.take_step(step) catch _ { continue }
     game = bowl.game else continue
+    if bowl.is_paused() {
+      expect messages.all(
+        message => rules_in(message.text).is_empty() and key_in(message.text) is none
+      )
+      continue
+    }
+
     for message in messages {
       for player in bowl.players {
         if player.id != message.to and player.key is some(key) {

@@ -796,6 +796,122 @@ test "watchers aren't kept waiting for a crew that has been cut off" {
   })
 }
 
+const bowl_kept =
+  "Sorry: that bowl is being kept for its crew. If you're one of them, type back BOWL KEY.\n"
+
+// Ann proposes a safe load and hangs up, and then bob hangs up. This returns five minutes later.
+fn pause_in_a_vote() -> (Map<Text, Text>, Checkpoint) {
+  (keys, load) = deal_keys(["ann", "bob"])
+  _ = send("ann", load_command(load))
+  close("ann")
+  expect receive("bob").ends_with("ann is cut off.\n{cook_answers}")
+  start = checkpoint()
+  close("bob")
+  wait_until(start, 5m)
+  expect send_first("di", "join miso di") == bowl_kept and send("di", "join miso bob") == bowl_kept
+  (keys, start)
+}
+
+test "the last to be cut off comes back to a paused game just as they left it" {
+  with_server(() => {
+    (keys, start) = pause_in_a_vote()
+    wait_until(start, each(9m, 10m - 2s))
+    seen = come_back("bob", keys["bob"])
+    expect seen.starts_with("bob is back.\nAt this bowl: ann (away), bob.\n\nTurn 1 of")
+    expect seen.ends_with("May it sail? Type yes or no.\n")
+
+    wait_until(start, 20m)
+    expect send("di", "join miso di").contains("You're watching")
+    expect send("bob", "no").contains("Somebody said no.")
+  })
+}
+
+test "anybody else who comes back to a paused game sees the last connection go" {
+  with_server(() => {
+    (keys, start) = pause_in_a_vote()
+    wait_until(start, 9m)
+    seen = come_back("ann", keys["ann"])
+    expect seen.starts_with("ann is back.\nAt this bowl: ann, bob.\n\nTurn 1 of")
+    expect seen.contains(
+      "Waiting for bob.\nbob is cut off.\n{cook_answers}Everybody said yes. The spoon sails"
+    )
+    view = send("ann", "look")
+    expect view.starts_with("At this bowl: ann, bob (away).\n\nTurn 2 of")
+    expect seen.contains("You're the captain.") and view.contains("You're the captain.")
+  })
+}
+
+test "a paused game is gone after 10 minutes" {
+  with_server(() => {
+    (keys, start) = pause_in_a_vote()
+    wait_until(start, 10m)
+    if each(false, true) {
+      for _, key in keys { expect send("di", "back miso {key}") == no_such_seat }
+    }
+
+    expect send("di", "join miso di") == "di sits down. At this bowl: di.\n{hint}"
+    for name, key in keys { expect come_back(name, key) == no_such_seat }
+  })
+}
+
+test "the last player's leaving pauses a game for a friend, but ends their own key" {
+  with_server(() => {
+    (keys, _) = deal_keys(["ann", "bob"])
+    close("bob")
+    _ = receive("ann")
+    expect send("ann", "leave") == "ann leaves the bowl.\n"
+    expect send("ann", "back miso {keys["ann"]}") == no_such_seat
+    expect send("ann", "join miso ann") == bowl_kept
+
+    // They may share a terminal.
+    seen = send("ann", "back miso {keys["bob"]}")
+    expect seen.starts_with("bob is back.")
+      and seen.contains("ann leaves the bowl.\n{cook_answers}")
+    expect key_in(seen) == keys["bob"] and seen.contains("You're the captain.")
+    expect send("ann", "look").starts_with("At this bowl: bob.\n")
+    expect send("ann", "leave\njoin miso ann").ends_with("At this bowl: ann.\n{hint}")
+  })
+}
+
+test "players who are dropped for silence come back, and restart nobody else's wait" {
+  with_server(() => {
+    (keys, _) = deal_keys(["ann", "bob"])
+    start = checkpoint()
+    expect_dropped_at(start, 30m, "ann")
+    wait_until(start, 40m)
+    expect come_back("ann", keys["ann"]).ends_with("The captain is bob.\n")
+    expect_dropped_at(start, 60m, "bob")
+    expect receive("ann").contains("You're the captain.")
+    expect_dropped_at(start, 90m, "ann")
+
+    wait_until(start, 99m)
+    expect come_back("bob", keys["bob"]).contains("You're the captain.")
+    view = send("bob", "look")
+    expect view.contains("Turn 1 of") and view.contains("You're the captain.")
+    expect_dropped_at(start, 129m, "bob")
+  })
+}
+
+test "a crew whose network fails and mends all at once gets its game back" {
+  with_server(() => {
+    names: List<Str> = ["ann", "bob", "cy", "di", "ed"]
+    (keys, _) = deal_keys(names)
+    _ = simulate(only: [], () => tasks.map(names, name => {
+      close(name)
+      send(name, "back miso {keys[name]}")
+    }))
+
+    for name in names { _ = receive(name) }
+    views = names.map(name => send(name, "look"))
+    for seat, view in views {
+      expect view.starts_with("At this bowl: ann, bob, cy, di, ed.\n\nTurn 1 of")
+      expect key_in(view) == keys[names[seat]]
+    }
+
+    expect views.count(view => view.contains("You're the captain.")) == 1
+  })
+}
+
 // The rule on silence, in whole minutes. The referee says who is at the bowl, and whose move it is.
 type Timekeeper {
   start: Checkpoint,
@@ -806,7 +922,9 @@ type Timekeeper {
   game_end: Map<Text, Int> = Map(),
 }
 
-fn Timekeeper.movers(self) -> List<Text> { @referee.crossing?.movers() else [] }
+fn Timekeeper.movers(self) -> List<Text> {
+  if @referee.pause is none { @referee.crossing?.movers() else [] } else { [] }
+}
 
 // The minute at which a client should be dropped, if nothing else happens.
 fn Timekeeper.due(self, name: Str) -> Int? {
@@ -817,6 +935,7 @@ fn Timekeeper.due(self, name: Str) -> Int? {
 
 fn Timekeeper.record(edit self, name: Str, move: Move, sent: Mail) {
   awaited = @movers()
+  @referee.now = @minute * 1m
   _ = @referee.expected(name, move, sent)
   for mover in @movers() {
     if not awaited.has(mover) { @wait_start[mover] = @minute }
@@ -856,6 +975,11 @@ fn Timekeeper.pass_time(edit self, minutes: Int) {
     }
 
     end = max(end, next + 1)
+  }
+
+  // A pause ends some time within its last minute.
+  if @referee.pause is some(pause) and end * 1m == pause.since + 10m {
+    return @pass_time(end + 1 - @minute)
   }
 
   @minute = end

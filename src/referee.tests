@@ -35,11 +35,15 @@ pub data Crossing {
   returns: List<(Text, Duration)> = [],  // who came back, and when
 }
 
+// The last player's departure, which is played out if somebody else comes back in time.
+pub data Pause { name: Text, is_cut_off: Bool, since: Duration }
+
 pub data Referee {
   bowl: Text,
   names: List<Text> = [],  // those who are connected
   roll: List<Text> = [],   // those, and the ones whose seats are being kept
   crossing: Crossing? = none,
+  pause: Pause? = none,
   now: Duration = 0s,
 }
 
@@ -54,6 +58,11 @@ pub fn key_in(text: Str) -> Text? {
 // `sent` is read only for what's up to the server: the hands, the keys, and which shortest crossing
 // it prints.
 pub fn Referee.expected(edit self, name: Str, move: Move, sent: Mail) -> Mail {
+  if @pause is some(pause) and @now - pause.since >= 10m {
+    @pause = none
+    @end_crossing()
+  }
+
   var mail = Mail()
   if @refusal(name, move) is some(reason) {
     if move is not :hang_up | :quit { mail[name] = "Sorry: {reason}.\n" }
@@ -68,15 +77,7 @@ pub fn Referee.expected(edit self, name: Str, move: Move, sent: Mail) -> Mail {
       mail[name] += @view(name)
     }
     :leave | :quit | :hang_up => @leave(edit mail, name, move is :hang_up, sent)
-    :come_back => {
-      edit crossing = @crossing else panic("it wasn't refused")
-      crossing.returns.push((name, @now))
-      seat = crossing.crew.find(name) else panic("it wasn't refused")
-      crossing.has_left[seat] = false
-      @names = @roll.filter(each => each == name or @names.has(each))
-      @announce(edit mail, "{name} is back.\n")
-      mail[name] += @roll_call() + @view(name)
-    }
+    :come_back => @come_back(edit mail, name, sent)
     :start => @start(edit mail, name, sent)
     :look => mail[name] = @roll_call() + @view(name)
     :load(load) => {
@@ -101,6 +102,10 @@ pub fn Referee.expected(edit self, name: Str, move: Move, sent: Mail) -> Mail {
 
 fn Referee.refusal(self, name: Str, move: Move) -> Text? {
   if move is :join {
+    if @pause is not none {
+      return "that bowl is being kept for its crew. If you're one of them, type back BOWL KEY"
+    }
+
     if @names.has(name) { return "you're already at a bowl" }
     if @roll.has(name) {
       return "that seat is being kept. If it's yours, type back BOWL KEY"
@@ -110,6 +115,7 @@ fn Referee.refusal(self, name: Str, move: Move) -> Text? {
   }
 
   if move is :come_back {
+    if @pause?.name == name and @pause?.is_cut_off == false { return "no seat there has that key" }
     if @crossing?.seat_of(name) is none and not @is_away(name) {
       return "no seat there has that key"
     }
@@ -156,8 +162,30 @@ fn Referee.start(edit self, edit mail: Mail, starter: Str, sent: Mail) {
   for name in @names { mail[name] += @view(name) }
 }
 
+fn Referee.come_back(edit self, edit mail: Mail, name: Str, sent: Mail) {
+  edit crossing = @crossing else panic("it wasn't refused")
+  crossing.returns.push((name, @now))
+  crossing.has_left[crossing.crew.find(name) else panic("it wasn't refused")] = false
+  pause = @pause.take()
+  @names = @roll.filter(each => each == name or @names.has(each) or pause?.name == each)
+  @announce(edit mail, "{name} is back.\n")
+  mail[name] += @roll_call() + @view(name)
+  if pause is some(last) and last.name != name {
+    @leave(edit mail, last.name, last.is_cut_off, sent)
+    _ = mail.swap_remove(last.name)
+  }
+}
+
 fn Referee.leave(edit self, edit mail: Mail, name: Str, is_cut_off: Bool, sent: Mail) {
-  if is_cut_off and @crossing?.seat_of(name) is not none {
+  is_kept = is_cut_off and @crossing?.seat_of(name) is not none
+  if @names.size == 1 and (is_kept or @roll.size > 1) {
+    @announce(edit mail, "{name} leaves the bowl.\n")
+    @names = []
+    @pause = Pause { name, is_cut_off, since: @now }
+    return
+  }
+
+  if is_kept {
     @announce(edit mail, "{name} is cut off.\n")
   } else {
     @announce(edit mail, "{name} leaves the bowl.\n")

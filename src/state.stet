@@ -1,6 +1,6 @@
 // The state that all connections share: the bowls, and what each client has yet to be sent. A
 // change runs on a draft, so if it fails or panics, the state stays as it was.
-import shared_state { SharedState, Table, Tx, Visitor }
+import shared_state { KeyQueue, SharedState, Table, Tx, Visitor }
 import tasks
 import ./bowl { Bowl, ClientId, Departure, Message, Return, max_silence }
 import ./command { Command, Name }
@@ -8,6 +8,7 @@ import ./seat_key
 import ./words
 
 pub const max_outbox_size = 32 << 10  // A client that falls further behind is disconnected.
+const max_paused_games = 1000
 const output_added = tasks.Notify.new()
 
 pub shared port Shared = SharedState<State>
@@ -17,11 +18,12 @@ pub data Outbox { text: Text = "", is_last: Bool = false }
 
 data Client { outbox: Outbox = Outbox {}, bowl: Name? = none }
 
-// A bowl lasts only while a client sits at it, so the listener's limit on connections bounds both
-// tables.
+// A bowl lasts only while a client sits at it or its game is paused, so the limits on connections
+// and on paused games bound both tables.
 pub type State {
   clients: Table<ClientId, Client> = Table(),
   bowls: Table<Name, Bowl> = Table(),
+  paused: KeyQueue<Name> = KeyQueue(),  // oldest first, which is the order in which they expire
   connections_so_far: Int = 0,
 }
 
@@ -30,6 +32,7 @@ pub type Refusal = already_seated | not_seated
 fn State.visit_tables(edit self, edit visitor: Visitor) {
   @clients.visit(edit visitor)
   @bowls.visit(edit visitor)
+  @paused.visit(edit visitor)
 }
 
 pub fn new() -> SharedState<State> { shared_state.new(State {}, State.visit_tables) }
@@ -78,6 +81,7 @@ fn State.bowl_name_of(self, id: ClientId) -> Name {
 
 fn State.join(edit self, id: ClientId, bowl_name: Name, name: Name) -> List<Message> {
   if @clients.at(id).bowl is not none { fail Refusal.already_seated }
+  @forget_expired_bowls()
   messages = @bowls.get_or_insert(bowl_name, Bowl.new(bowl_name)).join(id, name)
   @clients.at_to_edit(id).bowl = bowl_name
   messages
@@ -93,8 +97,10 @@ fn State.come_back(
   if @clients.at(id).bowl is not none { fail Refusal.already_seated }
   bowl_name = Name.of(bowl_word) else fail bowl.Refusal.wrong_key
   key = seat_key.parse(key_word) else fail bowl.Refusal.wrong_key
+  @forget_expired_bowls()
   edit wanted = @bowls.get_to_edit(bowl_name) else fail bowl.Refusal.wrong_key
   Return { messages, replaced } = wanted.come_back(id, key, Clock.monotonic())
+  @paused.remove(bowl_name)
   @clients.at_to_edit(id).bowl = bowl_name
   if replaced is some(earlier) {
     @clients.at_to_edit(earlier).bowl = none
@@ -106,9 +112,27 @@ fn State.come_back(
 
 fn State.leave(edit self, id: ClientId, bowl_name: Name, departure: Departure) -> List<Message> {
   messages = @bowls.at_to_edit(bowl_name).leave(id, departure, Clock.monotonic())
-  if @bowls.at(bowl_name).is_empty() { @bowls.remove(bowl_name) }
+  if @bowls.at(bowl_name).is_paused() {
+    @forget_expired_bowls()
+    if @paused.size() < max_paused_games {
+      @paused.push_back(bowl_name)
+    } else {
+      @bowls.remove(bowl_name)
+    }
+  } else if @bowls.at(bowl_name).is_empty() {
+    @bowls.remove(bowl_name)
+  }
+
   @clients.at_to_edit(id).bowl = none
   messages
+}
+
+// Nobody is at a paused bowl to see it expire, so this waits until somebody could tell.
+fn State.forget_expired_bowls(edit self) {
+  while @paused.first() is some(oldest) and @bowls.at(oldest).has_expired(Clock.monotonic()) {
+    @paused.remove(oldest)
+    @bowls.remove(oldest)
+  }
 }
 
 fn State.deliver(edit self, edit tx: Tx, messages: [Message]) {

@@ -44,3 +44,37 @@ test "nothing counts that a connection sends once its seat has been taken back" 
   state.disconnect(edit tx, first)
   expect not state.has_output(ann) and not state.has_output(second) and state.is_waiting_for(second)
 }
+
+// Starts a game whose players both hang up, and returns the command that brings one of them back.
+fn State.cut_off_crew(edit self, edit tx: Tx, bowl_name: Name) -> Command {
+  (ann, bob) = (@connect(), @connect())
+  @run(edit tx, ann, :join(bowl_name, "ann"))
+  @run(edit tx, bob, :join(bowl_name, "bob"))
+  @run(edit tx, ann, :play(:start))
+  key = key_in(@take_outbox(ann).text) else panic("ann is shown a key")
+  for id in [ann, bob] { @disconnect(edit tx, id) }
+  :back(bowl_name, key)
+}
+
+test "1,000 games are paused at once, and one that resumes or expires makes room for another" {
+  set_time_limit(120s)
+  var state = State {}, tx = Tx.for_test()
+  returns = List.filled_by(1001, number => state.cut_off_crew(edit tx, "b{number}"))
+  expect state.run(edit tx, state.connect(), returns[1000]) fails :wrong_key
+  state.run(edit tx, state.connect(), :join("b1000", "di"))
+
+  _ = tasks.sleep(5m)
+  state.run(edit tx, state.connect(), returns[999])
+  kept = state.cut_off_crew(edit tx, "kept")
+  ended = state.cut_off_crew(edit tx, "ended")
+  expect state.run(edit tx, state.connect(), ended) fails :wrong_key
+
+  // No join or return comes between the expiry and this pause.
+  last = state.connect()
+  state.run(edit tx, last, returns[0])
+  _ = state.cut_off_crew(edit tx, "filler")
+  _ = tasks.sleep(5m)
+  state.disconnect(edit tx, last)
+  expect state.bowls.keys().sorted() == ["b0", "b1000", "b999", "filler", "kept"]
+  for command in [returns[0], kept] { state.run(edit tx, state.connect(), command) }
+}

@@ -126,6 +126,7 @@ table explain_state_refusal(refusal: state.Refusal) -> Text {
 table explain_bowl_refusal(refusal: bowl.Refusal) -> Text {
   :name_taken      => "somebody at that bowl has that name."
   :seat_kept       => "that seat is being kept. If it's yours, type back BOWL KEY."
+  :bowl_kept       => "that bowl is being kept for its crew. If you're one of them, type back BOWL KEY."
   :bowl_full       => "that bowl is full."
   :bowl_busy       => "too many have come and gone at that bowl. Try again in a minute."
   :wrong_key       => "no seat there has that key."

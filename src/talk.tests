@@ -116,6 +116,10 @@ fn Party.choose(self, edit rng: Rng) -> (Text, Move) {
     return (anybody, moves[rng.below(moves.size)])
   }
 
+  if @referee.pause is not none and rng.chance(0.5) {
+    return (anybody, if rng.chance(0.7) { :come_back } else { :join })
+  }
+
   mover = rng.choice(crossing.movers()) else panic("it's somebody's move")
   match rng.below(50) {
     0 => (anybody, [Move.leave, :quit, :hang_up][rng.below(3)])
@@ -168,6 +172,7 @@ test "a long evening goes just as the referee says, and has every kind of turn a
     "is cut off",
     "(away)",
     "seat is being kept",
+    "bowl is being kept",
     "is back",
     "no seat there",
     "You're watching",

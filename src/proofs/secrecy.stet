@@ -51,7 +51,7 @@ pub proof fn look_hides_other_hands(a: Bowl, b: Bowl, viewer: Player) {
   require a.name == b.name and identical(a.players, b.players)
   require a.game is some(one) and b.game is some(other) and look_alike(one, other, viewer)
   require a.game?.sailed == b.game?.sailed
-  claim a.look(viewer) == b.look(viewer)
+  claim look(a.name, a.players, a.game, viewer) == look(b.name, b.players, b.game, viewer)
 }
 
 pub proof fn turn_hides_other_hands(a: Game, b: Game, viewer: Player, report: Report) {
