@@ -920,6 +920,7 @@ type Timekeeper {
   last_byte: Map<Text, Int> = Map(),  // for each client that's connected
   wait_start: Map<Text, Int> = Map(),
   game_end: Map<Text, Int> = Map(),
+  keys: Map<Text, Text> = Map(),  // the last that each player was shown
 }
 
 fn Timekeeper.movers(self) -> List<Text> {
@@ -937,6 +938,10 @@ fn Timekeeper.record(edit self, name: Str, move: Move, sent: Mail) {
   awaited = @movers()
   @referee.now = @minute * 1m
   _ = @referee.expected(name, move, sent)
+  for player, text in sent {
+    if key_in(text) is some(key) { @keys[player] = key }
+  }
+
   for mover in @movers() {
     if not awaited.has(mover) { @wait_start[mover] = @minute }
   }
@@ -1003,7 +1008,13 @@ fn Timekeeper.play(edit self, edit rng: Rng) {
     (" ", none),
   ]
   in_turn = if @referee.crossing?.load is none { 0 } else { 1 }
-  (typed, move) = choices[if is_in_turn { in_turn } else { rng.below(choices.size) }]
+  (typed, move) = if not @referee.names.has(name)
+      and @keys.get(name) is some(key)
+      and rng.chance(0.5) {
+    ("back miso {key}\n", some(Move.come_back))
+  } else {
+    choices[if is_in_turn { in_turn } else { rng.below(choices.size) }]
+  }
 
   reply = write_bytes(name, typed, 10ms)
   expect not reply.is_closed()
@@ -1011,6 +1022,9 @@ fn Timekeeper.play(edit self, edit rng: Rng) {
   var sent = @collect_mail(dropped: [])
   sent[name] = reply.bytes().utf8_lossy() + sent[name]
   if move is some(made) { @record(name, made, sent) }
+  if move is some(:come_back) {
+    expect sent[name].contains("is back.") == @referee.names.has(name)
+  }
 }
 
 test "whoever types, waits, comes or goes, each is dropped just when their 30 minutes are up" (

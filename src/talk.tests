@@ -198,7 +198,7 @@ test "whatever the others do, a player who reads once a minute is never cut off"
 
   // Those who stay get through a game, which those who come and go would abandon.
   plays: List<Move> = [:start, :look, :load(["pea"]), :answer(true), :answer(false)]
-  visits: List<Move> = [:join, :join, :leave, :hang_up]
+  visits: List<Move> = [:join, :join, :leave, :hang_up, :come_back, :come_back]
   stayers = rng.below(4)
   for _ in 0..2 {
     for _ in 0..5000 {
@@ -211,6 +211,50 @@ test "whatever the others do, a player who reads once a minute is never cut off"
     expect not party.take_outbox(0).is_last
     _ = tasks.sleep(1m)
   }
+}
+
+// Each of the four is cut off and comes back as often as they may, just as they become captain.
+fn Party.use_up_returns(edit self) {
+  for round in 0..20 {
+    at = 1 + round % 4
+    _ = @take_outbox(at)
+    @make(names[at], :hang_up)
+    @make(names[at], :come_back)
+  }
+}
+
+fn Party.join_with_long_name(self, at: Int) {
+  run_line(@ids[at], "join {@referee.bowl} {names[at].pad_end(20, 'x')}")
+}
+
+// Ann watches a whole game, and is then dealt into the next, which can't go on without her.
+test "four players who say all that they can in a minute don't get a fifth cut off" {
+  var party = Party("m".repeat(20))
+  for at in 1..5 { party.join_with_long_name(at) }
+  party.make("bob", :start)
+  party.join_with_long_name(0)
+  _ = tasks.sleep(1m)
+  _ = party.take_outbox(0)
+
+  party.use_up_returns()
+  for turn in 0..50 {
+    party.make(names[1 + turn % 4], :load(["crouton", "dumpling"]))
+    for at in 1..5 {
+      party.make(names[at], :answer(false))
+      _ = party.take_outbox(at)
+    }
+  }
+
+  for _ in 0..30 {
+    party.make("ed", :leave)
+    party.join_with_long_name(4)
+  }
+
+  party.make("bob", :start)
+  party.use_up_returns()
+  outbox = party.take_outbox(0)
+  expect not outbox.is_last
+  expect outbox.text.contains("gone cold") and outbox.text.count("is back.") == 40
 }
 
 // The names of the passengers that a load proposes, or else the reason that its captain is given.
