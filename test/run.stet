@@ -8,6 +8,7 @@ import unix
 
 const bowl_count = 100
 const crew_size = 5
+const max_paused_games = 1000
 
 fn main() {
   program = Env.get("PROGRAM") else panic("PROGRAM isn't set")
@@ -19,6 +20,17 @@ fn main() {
 
   _ = tasks.map_index(bowl_count, number => play_until_cold(port, number))
 
+  // The games above have all ended, so none of them is paused.
+  returns = tasks.map_index(
+    max_paused_games + 20,
+    max_tasks: 20,
+    number => cut_off_crew(port, bowl_count + number),
+  )
+  _ = tasks.sleep(1s)  // Nobody is left to say when the server has noticed the last hang-up.
+  if returns.count(line => can_come_back(port, line)) != max_paused_games {
+    panic("a wrong number of games was paused")
+  }
+
   // On Windows, :term is a kill.
   stopped = exec.stop(server, :term, 10s)
   if stopped is not :exited(0) and Process.system() is not :windows {
@@ -26,8 +38,7 @@ fn main() {
   }
 }
 
-// Plays the longest game that there is, in which every load is voted down.
-fn play_until_cold(port: net.Port, bowl: Int) {
+fn start_game(port: net.Port, bowl: Int) -> List<net.Conn> {
   var crew = List<net.Conn>()
   for seat in 0..crew_size {
     crew.push(net.connect("127.0.0.1", port))
@@ -38,6 +49,12 @@ fn play_until_cold(port: net.Port, bowl: Int) {
   }
 
   crew[0].add("start\n".bytes)
+  crew
+}
+
+// Plays the longest game that there is, in which every load is voted down.
+fn play_until_cold(port: net.Port, bowl: Int) {
+  crew = start_game(port, bowl)
   _ = read_until(crew[0], ["You're the captain."])
   for turn in 0..100 {
     captain = turn % crew_size
@@ -56,6 +73,21 @@ fn play_until_cold(port: net.Port, bowl: Int) {
   }
 
   panic("the soup never went cold")
+}
+
+// Starts a game and drops all its connections. Returns the line that brings its captain back.
+fn cut_off_crew(port: net.Port, bowl: Int) -> Text {
+  crew = start_game(port, bowl)
+  opening = read_until(crew[0], ["You're the captain."])
+  offer = opening.cut_text("connect again and type: ").1 else panic("no key was shown")
+  offer.cut('\n').0
+}
+
+fn can_come_back(port: net.Port, line: Str) -> Bool {
+  player = net.connect("127.0.0.1", port)
+  player.add("{line}\n".bytes)
+  seen = read_until(player, ["Your secret conditions:", "no seat there has that key"])
+  seen.contains("is back.")
 }
 
 fn read_until(player: net.Conn, endings: [Str]) -> Text {
