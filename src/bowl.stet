@@ -70,26 +70,58 @@ pub type Bowl {
   // ended.
   wait_began: MonotonicTime = MonotonicTime.distant_past(),
 }
-  claim @players.size <= max_players
-  claim every at, player in @players {
-    every other in @players[..at] { other.id != player.id }
+  // A kept seat has its place and its name like any other.
+  claim @players.size <= max_players and are_distinct(@players)
+
+  // A game always waits for somebody. Unless it's paused, that's only for players who are here.
+  claim if @game is some(game) { are_seated(@players, game) and awaits_a_move(game) }
+  claim if @pause is some(pause) {
+    @game is not none
+      and is_on_the_way_out(@players, @game, pause.place)
+      and @players[pause.place].seat is not none
+      and every player in @players { player.id is none }
+  } else {
+    every player in @players { is_in_order(player, @game) }
   }
 
-  // A game always waits for somebody, and only for players who are at the bowl.
-  claim if @game is some(game) { are_seated(@players, game) and awaits_a_move(game) }
+spec fn are_distinct(players: [Player]) -> Bool {
+  every at, player in players {
+    every other in players[..at] {
+      other.name != player.name and (other.id is none or other.id != player.id)
+    }
+  }
+}
 
-// The seats that aren't empty are taken by one player each.
+// No seat has two players, and one has none only if the cook is answering for it.
 spec fn are_seated(players: [Player], game: Game) -> Bool {
   every seat in 0..game.puzzle.players {
     game.absent.has(seat) or any player in players { player.seat == seat }
   }
     and every at, player in players {
       if player.seat is some(seat) {
-        0 <= seat < game.puzzle.players
-          and not game.absent.has(seat)
-          and every other in players[..at] { other.seat != seat }
+        0 <= seat < game.puzzle.players and every other in players[..at] { other.seat != seat }
       }
     }
+}
+
+// Only the crew of a game under way have keys, and only those whom the cook answers for have no
+// connection.
+spec fn is_in_order(player: Player, current: Game?) -> Bool {
+  (player.key is none) == (player.seat is none)
+    and (current is not none or player.seat is none)
+    and (player.id is none) == is_absent(player, current)
+}
+
+// The game still counts on this player, who may have lost their connection or their key.
+spec fn is_on_the_way_out(players: [Player], current: Game?, place: Int) -> Bool {
+  0 <= place < players.size
+    and not is_absent(players[place], current)
+    and (players[place].key is none or (players[place].seat is not none and current is not none))
+    and every at, player in players { at == place or is_in_order(player, current) }
+}
+
+spec fn is_absent(player: Player, current: Game?) -> Bool {
+  current is some(game) and player.seat is some(seat) and game.absent.has(seat)
 }
 
 spec fn awaits_a_move(game: Game) -> Bool {
@@ -102,10 +134,12 @@ spec fn awaits_a_move(game: Game) -> Bool {
     }
 }
 
-// Whether any of these players is in the crew and, if there's a vote, has yet to answer.
-spec fn has_crew_to_move(players: [Player], game: Game) -> Bool {
-  any player in players {
-    player.seat is some(seat) and (game.ballot is none or game.is_waiting_for(seat))
+// Whether any of the crew but the mover is here and, if there's a vote, has yet to answer.
+spec fn has_crew_to_move(game: Game, mover: Seat?) -> Bool {
+  any seat in 0..game.puzzle.players {
+    seat != mover
+      and not game.absent.has(seat)
+      and (game.ballot is none or game.is_waiting_for(seat))
   }
 }
 
@@ -123,9 +157,13 @@ spec fn is_awaited(game: Game?, seat: Seat?) -> Bool {
     and if open.ballot is some(ballot) { ballot.waiting_for.has(own) } else { own == open.captain }
 }
 
+spec data Wait { game: Game?, wait_began: MonotonicTime }
+
+spec fn Bowl.wait(self) -> Wait { Wait { game: @game, wait_began: @wait_began } }
+
 // What one seat's move or departure does to the others' time. It doesn't restart a wait, and a new
 // wait or the end of the game gives them their time in full.
-spec fn keeps_time(before: Bowl, after: Bowl, mover: Seat?, now: MonotonicTime) -> Bool {
+spec fn keeps_time(before: Wait, after: Wait, mover: Seat?, now: MonotonicTime) -> Bool {
   (if after.game is none {
     after.wait_began == if before.game is none { before.wait_began } else { now }
   })
@@ -208,11 +246,11 @@ pub fn Bowl.leave(
   now: MonotonicTime,
 ) -> List<Message> {
   claim every player in @players { player.id != id }
-  claim keeps_time(old self, self, old @player(id).seat, now)
+  claim keeps_time(old @wait(), @wait(), old @player(id).seat, now)
   claim identical(@arrivals, old @arrivals)
 
   // Unless it ends a vote, the rest of the crew carry on from just where they were.
-  claim if old @game is some(before) and has_crew_to_move(@players, before) {
+  claim if old @game is some(before) and has_crew_to_move(before, old @player(id).seat) {
     @game is some(after) and has_same_progress(before, after)
   }
 
@@ -236,6 +274,23 @@ fn see_off(
   place: Int,
   now: MonotonicTime,
 ) -> List<Message> {
+  proved require are_distinct(players) and is_on_the_way_out(players, current, place)
+  proved require if current is some(game) { are_seated(players, game) and awaits_a_move(game) }
+  spec leaver = (old players)[place]
+  claim players.size <= old players.size and are_distinct(players)
+  claim every player in players { is_in_order(player, current) }
+  claim if current is some(game) { are_seated(players, game) and awaits_a_move(game) }
+  claim every player in players { player.id is none or player.id != leaver.id }
+  claim keeps_time(
+    old Wait { game: current, wait_began },
+    Wait { game: current, wait_began },
+    leaver.seat,
+    now,
+  )
+  claim if old current is some(before) and has_crew_to_move(before, leaver.seat) {
+    current is some(after) and has_same_progress(before, after)
+  }
+
   player = copy players[place]
   var messages = to_everyone(players, departure_news(player))
   if player.key is none { _ = players.remove(place) } else { players[place].id = none }
@@ -267,7 +322,7 @@ fn departure_news(player: Player) -> Text {
 }
 
 pub fn Bowl.act(edit self, id: ClientId, action: Action, now: MonotonicTime) -> List<Message> {
-  claim keeps_time(old self, self, old @player(id).seat, now)
+  claim keeps_time(old @wait(), @wait(), old @player(id).seat, now)
   claim identical(@arrivals, old @arrivals)
   claim if action is :start and succeeds { @wait_began == now }
 
@@ -306,6 +361,8 @@ fn Bowl.start(edit self, starter: Player, now: MonotonicTime) -> List<Message> {
 }
 
 fn Bowl.propose(edit self, player: Player, load: Group, now: MonotonicTime) -> List<Message> {
+  proved require @pause is none
+
   // A refusal is free, so it mustn't depend on any condition.
   claim succeeds
     == old (@game is some(game)
@@ -329,6 +386,7 @@ fn Bowl.propose(edit self, player: Player, load: Group, now: MonotonicTime) -> L
 
 // The others hear nothing until every answer is in, so that the timing can't give a no away.
 fn Bowl.answer(edit self, player: Player, is_yes: Bool, now: MonotonicTime) -> List<Message> {
+  proved require @pause is none
   claim succeeds
     == old (@game is some(game) and player.seat is some(seat) and game.is_waiting_for(seat))
 
@@ -344,12 +402,22 @@ fn settle(edit players: List<Player>, edit current: Game?) -> List<Message> {
     and are_seated(players, game)
     and game.outcome() is none
     and not game.is_abandoned()
-  claim if current is some(game) { are_seated(players, game) and awaits_a_move(game) }
+  proved require are_distinct(players) and every player in players { is_in_order(player, current) }
+  claim players.size <= old players.size and are_distinct(players)
+  claim every player in players {
+    is_in_order(player, current)
+      and any before in old players { before.id == player.id and before.name == player.name }
+  }
+
+  claim if current is some(game) {
+    identical(players, old players) and are_seated(players, game) and awaits_a_move(game)
+  }
+
   claim if old current is some(game) and awaits_a_move(game) {
     result.is_empty() and identical(current, old current)
   }
 
-  claim if old current is some(before) and has_crew_to_move(players, before) {
+  claim if old current is some(before) and has_crew_to_move(before, none) {
     current is some(after) and has_same_progress(before, after)
   }
 
@@ -374,6 +442,13 @@ fn settle(edit players: List<Player>, edit current: Game?) -> List<Message> {
 
 // Seats and keys last only as long as their game.
 fn end_game(edit players: List<Player>, edit current: Game?) {
+  proved require are_distinct(players)
+  claim current is none and players.size <= old players.size and are_distinct(players)
+  claim every player in players {
+    is_in_order(player, none)
+      and any before in old players { before.id == player.id and before.name == player.name }
+  }
+
   current = none
   players.retain(player => player.id is not none)
   for edit player in players { player = Player { id: player.id, name: player.name } }

@@ -147,7 +147,11 @@ pub fn Game.leave(edit self, seat: Seat) {
 
 // From now on they answer for themselves, and take their turn as captain. Nothing is undone.
 pub fn Game.come_back(edit self, seat: Seat) {
-  require not @is_abandoned()
+  proved require not @is_abandoned()
+  claim identical(self, Game { ..old self, absent: @absent })
+  claim every other: Seat {
+    @absent.has(other) == (other != seat and (old @absent).has(other))
+  }
 
   @absent.retain(each => each != seat)
 }

@@ -61,10 +61,12 @@ pub proof fn turn_hides_other_hands(a: Game, b: Game, viewer: Player, report: Re
 }
 
 pub proof fn prompts_hide_other_hands(players: [Player], a: Game, b: Game, at: Int) {
-  require 0 <= at < players.size and look_alike(a, b, players[at])
+  require 0 <= at < players.size and look_alike(a, b, players[at]) and are_distinct(players)
   claim if prompt_everyone(players, a) returns these {
     if prompt_everyone(players, b) returns those {
-      these[at].to == players[at].id and these[at] == those[at]
+      every one in these {
+        if one.to == players[at].id { those.has(one) }
+      }
     }
   }
 }
