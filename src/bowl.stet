@@ -124,6 +124,18 @@ spec fn is_absent(player: Player, current: Game?) -> Bool {
   current is some(game) and player.seat is some(seat) and game.absent.has(seat)
 }
 
+spec fn is_same_seat(a: Player, b: Player) -> Bool {
+  a.name == b.name and a.seat == b.seat and a.key == b.key
+}
+
+spec fn keeps_connection(player: Player, after: [Player]) -> Bool {
+  player.id is none or any same in after { same.id == player.id and same.name == player.name }
+}
+
+spec fn has_same_seats(a: [Player], b: [Player]) -> Bool {
+  a.size == b.size and every at, player in a { is_same_seat(player, b[at]) }
+}
+
 spec fn awaits_a_move(game: Game) -> Bool {
   game.outcome() is none
     and if game.ballot is some(ballot) {
@@ -204,6 +216,13 @@ pub fn Bowl.join(edit self, id: ClientId, name: Name) -> List<Message> {
   require not @players.any(player => player.id == id)
   claim identical(@game, old @game) and @wait_began == old @wait_began
 
+  // A newcomer gets no seat or key, and displaces nobody.
+  claim identical(
+    @players,
+    if succeeds { old @players + [Player { id, name }] } else { old @players },
+  )
+  claim @pause == old @pause and if @is_paused() { fails }
+
   if @is_paused() { fail Refusal.bowl_kept }
   if @players.first_where(player => player.name == name) is some(namesake) {
     fail if namesake.id is none { Refusal.seat_kept } else { Refusal.name_taken }
@@ -218,6 +237,53 @@ pub fn Bowl.join(edit self, id: ClientId, name: Name) -> List<Message> {
 
 pub fn Bowl.come_back(edit self, id: ClientId, key: SeatKey, now: MonotonicTime) -> Return {
   require not @players.any(player => player.id == id)
+  claim identical(@arrivals, old @arrivals)
+
+  // A key that a seat has is refused only for coming too often, and any other is always refused.
+  claim if any player in old @players { player.key == key } {
+    succeeds or fails Refusal.back_too_often
+  } else {
+    fails Refusal.wrong_key
+  }
+
+  claim if fails {
+    identical(@wait(), old @wait())
+      and @pause == old @pause
+      and has_same_seats(old @players, @players)
+      and every at, player in @players { player.id == (old @players)[at].id }
+  }
+
+  // The connection becomes the player who has that key, in place of any that they had.
+  claim if succeeds {
+    @pause is none and any owner in old @players {
+      owner.key == key and result.replaced == owner.id and any player in @players {
+        player.id == id
+          and player.name == owner.name
+          and (@game is none or is_same_seat(owner, player))
+      }
+    }
+  }
+
+  claim if succeeds and result.replaced is some(earlier) {
+    every player in @players { player.id != earlier }
+  }
+
+  claim every other in old @players { other.key == key or keeps_connection(other, @players) }
+
+  // Unless somebody else's departure was waiting, all that changes in the game is who is absent. So
+  // no turn is spent, no answer is asked for again, and no captaincy or wait is affected.
+  claim if old (@pause is none
+      or every at, player in @players { player.key != key or at == @pause?.place }) {
+    has_same_seats(old @players, @players)
+      and @wait_began == old @wait_began
+      and if old @game is some(before) {
+        @game is some(after)
+          and has_same_progress(before, after)
+          and after.ballot == before.ballot
+          and after.captain == before.captain
+          and after.refused == before.refused
+      }
+  }
 
   edit game = @game else fail Refusal.wrong_key
   place = @players.find_where(each => each.key == key) else fail Refusal.wrong_key
@@ -252,6 +318,30 @@ pub fn Bowl.leave(
   // Unless it ends a vote, the rest of the crew carry on from just where they were.
   claim if old @game is some(before) and has_crew_to_move(before, old @player(id).seat) {
     @game is some(after) and has_same_progress(before, after)
+  }
+
+  // A game is paused, just as it stands, exactly if this is its last connection and a seat is kept.
+  claim @is_paused()
+    == old (every player in @players { player.id is none or player.id == id }
+      and any player in @players {
+        player.seat is not none and (player.id != id or departure is :cut_off)
+      })
+
+  claim if @pause is some(pause) {
+    pause.ends == now + 10m
+      and identical(@wait(), old @wait())
+      and (old @players)[pause.place].id == id
+  }
+
+  claim every other in old @players { other.id == id or keeps_connection(other, @players) }
+
+  // While the game lasts, every seat keeps its name and key, unless its player has left for good.
+  claim every before in old @players {
+    if before.id == id and departure is :for_good {
+      every player in @players { player.name != before.name or player.key is none }
+    } else if @game is not none and before.seat is not none {
+      any player in @players { is_same_seat(before, player) }
+    }
   }
 
   place = @players.find_where(player => player.id == id) else panic("the player is at this bowl")
@@ -291,6 +381,18 @@ fn see_off(
     current is some(after) and has_same_progress(before, after)
   }
 
+  claim every at, before in old players {
+    if at == place and before.key is none {
+      every player in players { player.name != before.name }
+    } else if current is not none {
+      any player in players {
+        is_same_seat(before, player) and (at == place or player.id == before.id)
+      }
+    } else if at != place {
+      keeps_connection(before, players)
+    }
+  }
+
   player = copy players[place]
   var messages = to_everyone(players, departure_news(player))
   if player.key is none { _ = players.remove(place) } else { players[place].id = none }
@@ -324,6 +426,7 @@ fn departure_news(player: Player) -> Text {
 pub fn Bowl.act(edit self, id: ClientId, action: Action, now: MonotonicTime) -> List<Message> {
   claim keeps_time(old @wait(), @wait(), old @player(id).seat, now)
   claim identical(@arrivals, old @arrivals)
+  claim if old @game is not none and @game is not none { identical(@players, old @players) }
   claim if action is :start and succeeds { @wait_began == now }
 
   player = copy @player(id)
@@ -409,6 +512,7 @@ fn settle(edit players: List<Player>, edit current: Game?) -> List<Message> {
       and any before in old players { before.id == player.id and before.name == player.name }
   }
 
+  claim every before in old players { keeps_connection(before, players) }
   claim if current is some(game) {
     identical(players, old players) and are_seated(players, game) and awaits_a_move(game)
   }
@@ -448,6 +552,8 @@ fn end_game(edit players: List<Player>, edit current: Game?) {
     is_in_order(player, none)
       and any before in old players { before.id == player.id and before.name == player.name }
   }
+
+  claim every before in old players { keeps_connection(before, players) }
 
   current = none
   players.retain(player => player.id is not none)

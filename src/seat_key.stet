@@ -10,7 +10,11 @@ pub type SeatKey { number: Int }
 
 // Each key comes straight from the system. One that was drawn from a seed could give away the
 // puzzle, or the other keys.
-pub fn draw() -> SeatKey { SeatKey { number: clock.random_id(key_count) } }
+pub fn draw() -> SeatKey {
+  claim clock.random_id(4_738_381_338_321_616_896) returned result.number  // 36 to the 12th
+
+  SeatKey { number: clock.random_id(key_count) }
+}
 
 pub fn parse(word: Str) -> SeatKey? {
   if word.size != key_size { return none }

@@ -46,12 +46,55 @@ spec fn seat_of(bowl: Bowl, id: ClientId) -> Seat? {
   bowl.players.first_where(player => player.id == id)?.seat
 }
 
-// What a player is shown is the same in any two games that look alike to them.
+// What a player is shown is the same in any two games that look alike to them, whatever keys the
+// others have.
 pub proof fn look_hides_other_hands(a: Bowl, b: Bowl, viewer: Player) {
-  require a.name == b.name and identical(a.players, b.players)
+  require a.name == b.name and a.players.size == b.players.size
+  require every at, player in a.players {
+    player.name == b.players[at].name and player.seat == b.players[at].seat
+  }
+
   require a.game is some(one) and b.game is some(other) and look_alike(one, other, viewer)
   require a.game?.sailed == b.game?.sailed
-  claim look(a.name, a.players, a.game, viewer) == look(b.name, b.players, b.game, viewer)
+  claim if look(a.name, a.players, a.game, viewer) returns this {
+    if look(b.name, b.players, b.game, viewer) returns that { this == that }
+  }
+
+  prove every seat: Seat {
+    a.players.find_where(player => player.seat == seat)
+      == b.players.find_where(player => player.seat == seat)
+  }
+
+  prove every seat: Seat {
+    if any player in a.players { player.seat == seat } {
+      name_in(a.players, seat) == name_in(b.players, seat)
+    }
+  }
+
+  if a.game is some(one) and b.game is some(other) {
+    if one.ballot is some(ballot) {
+      prove every seat in ballot.waiting_for {
+        any player in a.players { player.seat == seat }
+      }
+
+      prove every seat in ballot.waiting_for {
+        any player in b.players { player.seat == seat }
+      }
+
+      prove every seat in ballot.waiting_for {
+        name_in(a.players, seat) == name_in(b.players, seat)
+      }
+
+      prove ballot.waiting_for.map(seat => name_in(a.players, seat))
+        == ballot.waiting_for.map(seat => name_in(b.players, seat))
+    } else {
+      prove name_in(a.players, one.captain) == name_in(b.players, one.captain)
+    }
+
+    prove if prompt(a.players, one, viewer) returns first {
+      if prompt(b.players, other, viewer) returns second { first == second }
+    }
+  }
 }
 
 pub proof fn turn_hides_other_hands(a: Game, b: Game, viewer: Player, report: Report) {
@@ -66,7 +109,7 @@ pub proof fn prompts_hide_other_hands(players: [Player], a: Game, b: Game, at: I
     if prompt_everyone(players, b) returns those {
       every one in these {
         if one.to == players[at].id { those.has(one) }
-      }
+      } and (players[at].id is none or any one in these { one.to == players[at].id })
     }
   }
 }
