@@ -18,6 +18,7 @@ can't be left together on the rim that the spoon leaves:
     Your secret conditions:
       The crouton goes soggy beside the leek unless the carrot is present.
       The dumpling falls apart beside the noodle.
+    If you're cut off, connect again and type: back miso 0k3x9q2mzt7a
     You're the captain. Type load and one or two passengers, or load nobody.
 
 The captain, who changes every turn, proposes a load. The others answer anonymously, and one no stops
@@ -30,7 +31,8 @@ nothing moves, and it takes two turns. At the end, your crossing is compared wit
 | `start` | begin a crossing with everybody at the bowl |
 | `load pea leek`, `load p l`, `load nobody` | propose a load, as captain |
 | `yes`, `no`, `y`, `n` | answer a proposal |
-| `look` | see the rims, your conditions and what has been refused |
+| `look` | see the rims, your conditions and key, and what has sailed or been refused |
+| `back BOWL KEY` | take your seat back, from a new connection |
 | `help`, `leave`, `quit` | read the rules, get up from the bowl, or hang up |
 
 A name in a load can be cut short. When `load` has just one word after it, that may be short for
@@ -42,9 +44,14 @@ If the game has been waiting for you for 30 minutes and you've sent nothing in t
 dropped, and the others go on. Those who are waiting or watching can stay quiet for as long as the
 game lasts. Outside a game, a connection is closed after 30 quiet minutes.
 
-There are no accounts, passwords or encryption, so anybody who knows a bowl's name can sit at it. If
-your crew wants privacy, pick a name that's hard to guess. Games are kept in memory, and end when the
-server stops.
+If you're dropped or your connection fails, your seat is kept until the game ends, and the cook
+answers for you. Connect again and type `back` with the key that you were shown, even if the server
+hasn't noticed yet. `leave` and `quit` give the seat up. If everybody is gone, the game is paused for
+10 minutes, but if only watchers remain, it ends.
+
+There are no accounts, passwords or encryption, so anybody who knows a bowl's name can sit at it, and
+anybody who sees your key can take your seat. If your crew wants privacy, pick a name that's hard to
+guess. Games are kept in memory, and end when the server stops.
 
 ## What's proved
 The proofs are about one load, one puzzle, one game or one bowl. They stop short of the connections,
@@ -66,15 +73,32 @@ and none says that the wording is right.
   answered. The load then sails exactly if nobody said no and it breaks no condition.
 - A spill takes two turns if two are left, and any other proposal takes one. No game uses more turns
   than its limit, and a crew that lands on the last one has won.
-- The captaincy goes round the bowl, and passes over just those who have left.
+- The captaincy goes round the bowl, and passes over just those who have left or are away.
 
 **Coming and going**
-- A game under way is always waiting for somebody, and only for players who are at the bowl.
+- A game under way is always waiting for somebody. Unless it's paused, that's only for players who are
+  connected.
 - Sitting down doesn't change a game under way. After somebody leaves, the rest of the crew carry on
   from where they were, unless a vote has nobody left to wait for and so ends.
 - Leaving costs no turn, and a proposal or an answer that was given stands. The server says no for an
   absent player exactly if the load breaks a condition in their hand.
-- No move or departure changes a bowl's count of recent arrivals. The limit itself is only tested.
+- No move, departure or return changes a bowl's count of recent arrivals. The limit itself is only
+  tested.
+
+**Coming back**
+- While a game lasts, each of its crew keeps their name, seat and key, unless they leave for good. Then
+  they have no key, and nor do watchers or anybody at a bowl with no game.
+- Kept seats count among the five places, and no two at a bowl share a name. Somebody who joins gets
+  no seat or key, and displaces nobody.
+- A key that no seat has is refused, and one that a seat has is refused only for coming too often. The
+  limit itself is only tested. A refusal leaves the game, the seats and their connections as they were.
+- Whoever comes back becomes the player who has that key. That player's old connection is no longer at
+  the bowl, and everybody else's still is. No seat has two connections.
+- A return changes no turn, proposal, answer or captaincy, and restarts no wait. The exception is a
+  game that was paused by somebody else's departure, which then takes effect. What comes of that is
+  only tested.
+- A game is paused, just as it stands, exactly if its last connection goes while a seat is kept. The
+  pause is set to end 10 minutes later, and nobody can join during it.
 
 **Silence**
 - While a game is under way, its bowl sets a deadline for just the players whom it's waiting for.
@@ -88,9 +112,11 @@ and none says that the wording is right.
   had, and the bowl is left the same.
 - A player's view of the game, their prompt and their report of a given verdict don't depend on
   anybody else's conditions, or on whether a no has been heard so far. What is public, such as the
-  turn limit and which loads were refused, does depend on the conditions.
+  turn limit and which loads sailed or were refused, does depend on the conditions.
+- A player's view of the game doesn't depend on anybody else's key.
 - The ending is the same however the conditions were dealt, given the same shortest crossing.
-- The random numbers for a puzzle are seeded with eight fresh bytes from the system.
+- The random numbers for a puzzle are seeded with eight fresh bytes from the system. Drawing a key
+  asks the system afresh for one of 36^12 numbers.
 
 None of this stops a small crew from reasoning by elimination. With two players, the captain knows who
 said no, and the ending shows the other's hand. With three, whoever said yes knows who said no.
@@ -113,9 +139,13 @@ this, and that no puzzle skips it. Likewise it throws away a puzzle that takes o
   checked.
 - That a connection notes each byte, and is closed at its deadline and no sooner. Clients type, wait,
   come and go at random, and a plain timekeeper says the minute at which each should be dropped.
-- Connections: that one which ends, falls silent or stops reading frees its seat, many players at
-  once, and shutdown. Also the limit on how fast players arrive at a bowl, and that the others can't
-  send a player who keeps reading enough to get them cut off.
+- Keys: that each of the crew is dealt a different one, how they're written and read, and that no
+  message has another player's.
+- That a paused game is forgotten on time, and that at most 1,000 are paused at once.
+- Connections: that one which ends, falls silent or stops reading counts as cut off, that one whose
+  seat is taken back is closed and ignored, many players at once, and shutdown. Also the limits on how
+  fast players arrive and come back, and that the others can't send a player who keeps reading enough
+  to get them cut off.
 
 ## Where things are
 | In src/ | |
@@ -124,6 +154,7 @@ this, and that no puzzle skips it. Likewise it throws away a puzzle that takes o
 | solver.stet, puzzle.stet | finding the shortest crossing, and inventing puzzles |
 | game.stet | turns, proposals and answers |
 | bowl.stet, words.stet | who is told what, and in which words |
+| seat_key.stet | the keys that take seats back |
 | command.stet, state.stet, talk.stet, main.stet | the server |
 | proofs/ | lemmas for the search, and the proofs that a puzzle can be won and that secrets are kept |
 | model.tests, referee.tests | the plain solver and referee, which share no code with the server |
