@@ -94,9 +94,9 @@ and none says that the wording is right.
   limit itself is only tested. A refusal leaves the game, the seats and their connections as they were.
 - Whoever comes back becomes the player who has that key. That player's old connection is no longer at
   the bowl, and everybody else's still is. No seat has two connections.
-- A return changes no turn, proposal, answer or captaincy, and restarts no wait. The exception is a
-  game that was paused by somebody else's departure, which then takes effect. What comes of that is
-  only tested.
+- A return changes no turn, proposal, answer or captaincy, and restarts nobody else's wait. The
+  exception is a game that was paused by somebody else's departure, which then takes effect. What
+  comes of that is only tested.
 - A game is paused, just as it stands, exactly if its last connection goes while a seat is kept. The
   pause is set to end 10 minutes later, and nobody can join during it.
 

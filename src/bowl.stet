@@ -12,7 +12,7 @@ import ./words
 
 const how_to_start = "When everybody is here, type start.\n"
 
-// Everybody is told of each arrival, and a player who falls behind in reading loses their seat. So
+// Everybody is told of each arrival, and a player who falls behind in reading is cut off. So
 // without a limit, a stranger could unseat them by coming and going.
 const arrival_limit = WindowLimit { n: 30, per: 1m }
 const return_limit = WindowLimit { n: 5, per: 1m }  // for each seat, and for the same reason
@@ -269,6 +269,9 @@ pub fn Bowl.come_back(edit self, id: ClientId, key: SeatKey, now: MonotonicTime)
   }
 
   claim every other in old @players { other.key == key or keeps_connection(other, @players) }
+  claim every before in old @players {
+    @game is none or before.key is none or any player in @players { is_same_seat(before, player) }
+  }
 
   // Unless somebody else's departure was waiting, all that changes in the game is who is absent. So
   // no turn is spent, no answer is asked for again, and no captaincy or wait is affected.
