@@ -1,5 +1,10 @@
 # Notes
 
+## Open questions
+- **What should `start 1` to `start 6` do?** The ticket allows them, but every puzzle takes at least
+  seven trips, so such a game would break rule 1. They're refused. No crossing at all fits in four
+  turns. For five or six, we could deal the five-trip puzzles that are now thrown away as too easy.
+
 ## Rules that must always hold
 1. Every puzzle can be solved within its turn limit.
 2. Each player holds a condition that rules out some otherwise legal crossing.
@@ -17,6 +22,8 @@
     nobody is shown another's key.
 13. A seat never has two connections, and never answers a proposal twice.
 14. Nobody who joins can take a kept seat's name or place.
+15. A game that begins with a chosen limit has exactly that limit, for everybody, until it ends.
+16. A refused `start` changes nothing, and nobody else hears of it.
 
 ## Other rules that a player would notice
 - Only the rim that the spoon has just left is judged. Passengers in the spoon, or on the rim where it
@@ -26,7 +33,12 @@
   crossing, so a puzzle is kept even if a hand rules out no other kind.
 - Two players get three conditions each, and a larger crew gets two each. No two conditions are about
   the same pair of passengers.
-- The turn limit is the length of the shortest crossing, plus five turns for each player.
+- After a plain `start`, the turn limit is the length of the shortest crossing, plus five turns for each
+  player. After `start TURNS` it's TURNS, for that game only, and the puzzle is invented to keep rules 1
+  and 2 within it.
+- TURNS is a number from 1 to 60, in digits, and may have leading zeros. `start` is refused first for
+  having anything else after it, then for coming from somebody who isn't at a bowl, is at a game under
+  way or is alone, and last for a limit of under 7.
 - The shortest crossing always takes more than the five trips that it would with no conditions.
 - Each game gets a new puzzle, drawn at random.
 - The first captain is whoever has sat at the bowl longest.
@@ -57,7 +69,8 @@
   name is just a wrong key. A refusal changes nothing, and nobody else hears of it.
 - If a bowl's last connection goes while a seat is kept, even its own, the game is paused for 10
   minutes, and nobody can join. After that the bowl is gone. At most 1,000 games are paused at once,
-  and any further one ends. So does a game at which only watchers remain.
+  and any further one ends. So does a game at which only watchers remain, and they hear who was cut off
+  before `The crew has gone.`
 - Whoever comes back first to a paused game is sent just what they would have been if they had come
   back before the last connection went: the game as it stood, and then that departure and what came of
   it. If that connection was their own, there's no departure.
@@ -79,4 +92,5 @@
 - A connection is also closed at a line of over 256 bytes, when it falls 32 KB behind in reading, or
   when a write to it has been stuck for a minute. Nothing is read while a write is stuck, and a player
   whom a game is waiting for gets only what's left of their 30 minutes, if that's less.
-- Names have 1 to 20 of a-z, 0-9 and -. Upper case is read as lower case, in commands too.
+- Names have 1 to 20 of a-z, 0-9 and -. Upper case is read as lower case, in commands too. A comma
+  is read as a space.
