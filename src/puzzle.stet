@@ -1,5 +1,6 @@
 // Invents puzzles. Chance proposes the conditions, and `Puzzle.of` decides whether they'll do.
 import random { Rng }
+import ./screen
 import ./solver
 import ./soup {
   Condition, Group, Passenger, Position, ends_on_landing, goal, is_crossing, is_playable,
@@ -16,7 +17,16 @@ const spare_turns_per_player = 5
 // With no conditions, a crossing takes this many trips. A puzzle that's as easy would be dull.
 const trips_without_conditions = 5
 
+// A crossing ends on the far rim, so after five trips the next fewest is seven.
+pub const min_turns = trips_without_conditions + 2
+
+// With a tight limit and a large crew, few conditions will do. This many tries finds them soonest.
+const tries_per_pair = 8
+
 pub type PlayerCount = Int where min_players <= it <= max_players
+
+// A limit that a crew may choose, since there are puzzles that fit it.
+pub type TurnLimit = Int where it >= min_turns
 
 pub type Puzzle {
   pub readonly players: PlayerCount,
@@ -28,7 +38,6 @@ pub type Puzzle {
 
   // It can be solved within its turn limit.
   claim ends_on_landing(@conditions, @shortest) and @shortest.size <= @turn_limit
-  claim @turn_limit == @shortest.size + 5 * @players
 
   // The shortest crossing really is the shortest.
   claim every other: List<Group> {
@@ -68,15 +77,26 @@ pub proof fn hands_cover_the_conditions(puzzle: Puzzle, left: Group) {
   prove every at, condition in puzzle.conditions { puzzle.hand(at / size)[at % size] == condition }
 }
 
-// Returns none unless the conditions can be dealt evenly, leave a way across, and all matter.
-pub fn Puzzle.of(players: PlayerCount, conditions: [Condition]) -> Puzzle? {
+// The limit is the one that was chosen, or else the shortest crossing plus five turns a player.
+pub spec fn has_limit(puzzle: Puzzle, chosen: Int?) -> Bool {
+  puzzle.turn_limit == (chosen else (puzzle.shortest.size + 5 * puzzle.players))
+}
+
+// Returns none unless the conditions can be dealt evenly, leave a way across within the limit, and
+// all matter.
+pub fn Puzzle.of(
+  players: PlayerCount,
+  conditions: [Condition],
+  chosen: TurnLimit? = none,
+) -> Puzzle? {
   claim if result is some(puzzle) {
-    puzzle.players == players and puzzle.conditions == conditions
+    puzzle.players == players and puzzle.conditions == conditions and has_limit(puzzle, chosen)
   }
 
   if conditions.size != players * hand_size(players) { return none }
   shortest = try solver.shortest_crossing(conditions)
-  turn_limit = shortest.size + spare_turns_per_player * players
+  turn_limit: Int = chosen else (shortest.size + spare_turns_per_player * players)
+  if shortest.size > turn_limit { return none }
   for at in 0..conditions.size {
     if not matters(conditions, at, turn_limit) { return none }
   }
@@ -109,20 +129,21 @@ fn crossing_that_breaks(condition: Condition, others: [Condition]) -> List<Group
   crossings.min_by(loads => loads.size)
 }
 
-pub fn invent(edit rng: Rng, players: PlayerCount) -> Puzzle {
-  claim result.players == players and result.shortest.size > 5
+pub fn invent(edit rng: Rng, players: PlayerCount, chosen: TurnLimit? = none) -> Puzzle {
+  claim result.players == players and result.shortest.size > 5 and has_limit(result, chosen)
 
   loop {
-    conditions = draw_conditions(edit rng, players * hand_size(players))
-    if Puzzle.of(players, conditions) is some(puzzle)
+    conditions = draw_conditions(edit rng, players * hand_size(players), chosen)
+    if Puzzle.of(players, conditions, chosen) is some(puzzle)
         and puzzle.shortest.size > trips_without_conditions {
       return puzzle
     }
   }
 }
 
-// Draws up to `count` conditions that leave a way across. Each is about a different pair.
-fn draw_conditions(edit rng: Rng, count: Int) -> List<Condition> {
+// Draws up to `count` conditions that leave a way across, and suit the limit if one was chosen.
+// Each is about a different pair.
+fn draw_conditions(edit rng: Rng, count: Int, chosen: TurnLimit? = none) -> List<Condition> {
   var pairs = List<(Passenger, Passenger)>(), conditions = List<Condition>()
   for at, first in Passenger.all {
     for second in Passenger.all[..at] { pairs.push((first, second)) }
@@ -131,8 +152,16 @@ fn draw_conditions(edit rng: Rng, count: Int) -> List<Condition> {
   rng.shuffle(edit pairs)
   for (first, second) in pairs {
     if conditions.size == count { break }
-    conditions.push(draw_condition(edit rng, first, second))
-    if solver.shortest_crossing(conditions) is none { _ = conditions.pop() }
+    if chosen is some(limit) {
+      for _ in 0..tries_per_pair {
+        conditions.push(draw_condition(edit rng, first, second))
+        if screen.suits(conditions, limit) { break }
+        _ = conditions.pop()
+      }
+    } else {
+      conditions.push(draw_condition(edit rng, first, second))
+      if solver.shortest_crossing(conditions) is none { _ = conditions.pop() }
+    }
   }
 
   rng.shuffle(edit conditions)  // Those drawn last are the mildest, and shouldn't go to one seat.
