@@ -28,12 +28,16 @@ nothing moves, and it takes two turns. At the end, your crossing is compared wit
 | Type | To |
 |-|-|
 | `join BOWL NAME` | sit down at a bowl, which is made if it's new |
-| `start` | begin a crossing with everybody at the bowl |
+| `start`, `start 30` | begin a crossing with everybody at the bowl, with your own turn limit if you like |
 | `load pea leek`, `load p l`, `load nobody` | propose a load, as captain |
 | `yes`, `no`, `y`, `n` | answer a proposal |
 | `look` | see the rims, your conditions and key, and what has sailed or been refused |
 | `back BOWL KEY` | take your seat back, from a new connection |
 | `help`, `leave`, `quit` | read the rules, get up from the bowl, or hang up |
+
+A plain `start` allows as many turns as the shortest crossing takes, plus five for each player.
+`start TURNS` sets the limit for that game, up to 60, and the puzzle is invented to fit it. No puzzle
+takes fewer than seven trips, so a limit of under 7 is refused.
 
 A name in a load can be cut short. When `load` has just one word after it, that may be short for
 `nobody` too, so `load noo` is the noodle and `load nob` is the empty spoon. With more words, only

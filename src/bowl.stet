@@ -3,9 +3,9 @@ part proofs/secrecy
 
 import random
 import rate_limit { Window, WindowLimit }
-import ./command { Action, Name }
+import ./command { Action, Name, Turns }
 import ./game { Game, Report, Seat }
-import ./puzzle { PlayerCount, max_players }
+import ./puzzle { PlayerCount, TurnLimit, max_players }
 import ./seat_key { SeatKey }
 import ./soup { Group }
 import ./words
@@ -35,6 +35,7 @@ pub type Refusal =
   | wrong_key
   | back_too_often
   | too_few_players
+  | too_few_turns
   | game_under_way
   | no_game
   | watching
@@ -430,11 +431,11 @@ pub fn Bowl.act(edit self, id: ClientId, action: Action, now: MonotonicTime) -> 
   claim keeps_time(old @wait(), @wait(), old @player(id).seat, now)
   claim identical(@arrivals, old @arrivals)
   claim if old @game is not none and @game is not none { identical(@players, old @players) }
-  claim if action is :start and succeeds { @wait_began == now }
+  claim if action is :start(_) and succeeds { @wait_began == now }
 
   player = copy @player(id)
   match action {
-    :start => @start(player, now)
+    :start(turns) => @start(player, turns, now)
     :look => [
       Message { to: id, text: roll_call(@players, @game) + look(@name, @players, @game, player) },
     ]
@@ -443,7 +444,7 @@ pub fn Bowl.act(edit self, id: ClientId, action: Action, now: MonotonicTime) -> 
   }
 }
 
-fn Bowl.start(edit self, starter: Player, now: MonotonicTime) -> List<Message> {
+fn Bowl.start(edit self, starter: Player, turns: Turns?, now: MonotonicTime) -> List<Message> {
   // A seed from the clock or a counter would let a player work out the other hands.
   claim if succeeds { random.new called }
   claim before random.new(seed) {
@@ -452,8 +453,14 @@ fn Bowl.start(edit self, starter: Player, now: MonotonicTime) -> List<Message> {
 
   if @game is not none { fail Refusal.game_under_way }
   players = PlayerCount.of(@players.size) else fail Refusal.too_few_players
+  chosen: TurnLimit? = if turns is some(count) {
+    TurnLimit.of(count) else fail Refusal.too_few_turns
+  } else {
+    none
+  }
+
   var rng = random.new(Random.bytes(8).load_le64(0))
-  @game = Game.new(puzzle.invent(edit rng, players))
+  @game = Game.new(puzzle.invent(edit rng, players, chosen))
   for seat, edit player in @players {
     player.seat = seat
     player.key = seat_key.draw()

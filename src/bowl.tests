@@ -7,7 +7,7 @@ fn client(number: Int) -> ClientId { ClientId { number } }
 fn bowl_of(players: Int) -> Bowl {
   var bowl = Bowl.new("miso")
   for number in 0..players { _ = bowl.join(client(number), "p{number}") }
-  _ = bowl.act(client(0), :start, Clock.monotonic())
+  _ = bowl.act(client(0), :start(none), Clock.monotonic())
   bowl
 }
 

@@ -2,6 +2,9 @@
 import ./soup { Group, Passenger }
 
 pub const max_name_size = 20
+pub const max_turns = 60
+
+pub type Turns = Int where 1 <= it <= max_turns
 
 // The name of a player or a bowl. Others see it, so it mustn't be able to pass for a message.
 pub type Name = Text where is_name(it)
@@ -20,12 +23,13 @@ pub type Command =
   | quit
 
 // What a player can do at a bowl.
-pub type Action = start | look | propose(Group) | answer(is_yes: Bool)
+pub type Action = start(Turns?) | look | propose(Group) | answer(is_yes: Bool)
 
 pub type ParseError =
   | unknown_command
   | bad_name
   | bad_back
+  | bad_start
   | bad_load
   | ambiguous(word: Text, names: List<Text>)
 
@@ -37,7 +41,9 @@ pub fn parse(line: Str) -> Command {
     ["join", ..] => fail ParseError.bad_name
     ["back", bowl, key] => :back(bowl, key)
     ["back", ..] => fail ParseError.bad_back
-    ["start"] => :play(:start)
+    ["start"] => :play(:start(none))
+    ["start", turns] => :play(:start(parse_turns(turns)))
+    ["start", ..] => fail ParseError.bad_start
     ["look"] => :play(:look)
     ["load", ..] => :play(:propose(parse_load(words[1..])))
     ["yes" | "y"] => :play(:answer(true))
@@ -50,6 +56,11 @@ pub fn parse(line: Str) -> Command {
 }
 
 fn parse_name(word: Str) -> Name { Name.of(word) else fail ParseError.bad_name }
+
+fn parse_turns(word: Str) -> Turns {
+  number = word.bytes.parse_digits(10) else fail ParseError.bad_start
+  Turns.of(number) else fail ParseError.bad_start
+}
 
 // A proposal costs a turn, so anything that looks like a slip is refused.
 fn parse_load(words: [Str]) -> Group {

@@ -17,6 +17,31 @@ test "back takes any two words, in either case" {
   expect parse(each("back", "back miso", "back miso 0a1b2c 3d4e5f")) fails :bad_back
 }
 
+test "start takes a number from 1 to 60, with any leading zeros" {
+  expect parse(each("start", " START ")) == :play(:start(none))
+  turns = each(1..=60)
+  expect parse("start {"0".repeat(each(0, 1, 240))}{turns}") == :play(:start(turns))
+}
+
+// The last two are 30 more than a power of two.
+test "nothing else may follow start" {
+  rest = each(
+    "0",
+    "00",
+    "61",
+    "3 0",
+    "3,0",
+    "3_0",
+    "0x1e",
+    "3e1",
+    "30x",
+    "٣٠",
+    "286",
+    "18446744073709551646",
+  )
+  expect parse("start {rest}") fails :bad_start
+}
+
 test "anything else isn't a command" {
   expect parse(each("", "dance", "leave now")) fails :unknown_command
 }

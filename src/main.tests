@@ -131,9 +131,9 @@ test "a shutdown says goodbye, and doesn't wait for idle players" {
 }
 
 // Starts a game, and returns the hand that each player is shown.
-fn deal(names: [Str]) -> List<List<Rule>> {
+fn deal(names: [Str], line: Str = "start") -> List<List<Rule>> {
   gather(names)
-  opening = send(names[0], "start")
+  opening = send(names[0], line)
   [rules_in(opening)] + names[1..].map(name => rules_in(receive(name)))
 }
 
@@ -909,6 +909,141 @@ test "a crew whose network fails and mends all at once gets its game back" {
     }
 
     expect views.count(view => view.contains("You're the captain.")) == 1
+  })
+}
+
+const bad_start = "Sorry: type start, or start TURNS with a number from 1 to 60.\n"
+
+fn shortest_for(hands: [List<Rule>]) -> List<List<Text>> {
+  model.solve(hands.flat_map(hand => hand)) else panic("every puzzle can be solved")
+}
+
+// Has one of these two type a plain start, and checks that they get the usual limit.
+fn expect_usual_limit(starter: Str, other: Str) {
+  openings = [send(starter, "start"), receive(other)]
+  shortest = shortest_for(openings.map(opening => rules_in(opening)))
+  for opening in openings { expect opening.contains("Turn 1 of {shortest.size + 10}.") }
+}
+
+test "the soup cools over a chosen number of turns, and the next game has the usual limit" {
+  with_server(() => {
+    names: List<Str> = ["ann", "bob"]
+    gather(names)
+    openings = [send("bob", "start 30"), receive("ann")]
+    for opening in openings {
+      expect opening.contains("bob starts a crossing.")
+      expect opening.contains("Turn 1 of 30. The soup is piping hot.")
+      expect rules_in(opening).size == 3 and key_in(opening) is not none
+    }
+
+    expect openings[1].contains("You're the captain.")
+    stages: List<Str> = ["piping hot", "hot", "warm", "lukewarm", "nearly cold"]
+    for turn in 1..=30 {
+      for seen in play_turn(names, (turn - 1) % 2, ["pea"], "no") {
+        expect seen.contains(
+          if turn < 30 {
+            "Turn {turn + 1} of 30. The soup is {stages[turn / 6]}."
+          } else {
+            "The soup has gone cold, after 30 turns and 0 trips."
+          }
+        )
+      }
+    }
+
+    expect_usual_limit("ann", "bob")
+  })
+}
+
+test "a crew of five can land on the last of the turns that it chose, however few" {
+  with_server(() => {
+    names: List<Str> = ["ann", "bob", "cy", "di", "eve"]
+    (line, limit) = each(("START 025", 25), ("start 7", 7), ("start 8", 8), ("start 60", 60))
+    gather(names)
+    openings = [send("ann", line)] + names[1..].map(receive)
+    hands = openings.map(opening => rules_in(opening))
+    expect openings.all(opening => opening.contains("Turn 1 of {limit}."))
+    expect hands.all(hand => hand.size == 2)
+
+    shortest = shortest_for(hands)
+    spare = limit - shortest.size
+    for turn in 0..spare { _ = play_turn(names, turn % 5, [], "no") }
+    var last = List<Text>()
+    for trip, load in shortest { last = play_turn(names, (spare + trip) % 5, load) }
+    expect last.all(seen => seen.contains("Everybody is across, on turn {limit} of {limit}!"))
+    expect last.all(seen => seen.contains("and none is shorter."))
+  })
+}
+
+test "a spill on the last of the chosen turns costs just that turn" {
+  with_server(() => {
+    names: List<Str> = ["ann", "bob"]
+    rules = deal(names, "start 25").flat_map(hand => hand)
+    load = Scene {}.loads()
+        .first_where(each => rules.any(rule => rule.is_broken_by(Scene {}.left_by(each))))
+      else panic("some first load is unsafe")
+
+    for turn in 0..24 { _ = play_turn(names, turn % 2, [], "no") }
+    for seen in play_turn(names, 0, load) {
+      expect seen.contains("It spills")
+      expect seen.contains("The soup has gone cold, after 25 turns and 0 trips.")
+    }
+  })
+}
+
+test "a chosen limit holds for a watcher, against another start, and through a pause" {
+  with_server(() => {
+    gather(["ann", "bob"])
+    key = key_in(send("ann", "start 40")) else panic("ann is shown a key")
+    expect send("di", "join miso di").contains("Turn 1 of 40.")
+    _ = send("di", "leave")
+    for name in ["ann", "bob"] { _ = receive(name) }
+
+    expect send("bob", each("start 30", "start 1")) == "Sorry: a crossing is already under way.\n"
+    expect send("bob", "start 61") == bad_start and receive("ann") == ""
+    for name in ["ann", "bob"] { close(name) }
+    expect come_back("ann", key).contains("Turn 1 of 40.")
+  })
+}
+
+test "a slip after start, or a limit that no puzzle fits, is refused and nobody else hears of it" {
+  with_server(() => {
+    gather(["ann", "bob"])
+    for rest in ["0", "61", "-30", "+30", "30.0", "thirty", "30 40", "9".repeat(40)] {
+      expect send("ann", "start {rest}") == bad_start
+    }
+
+    for turns in 1..=6 {
+      expect send("ann", "start {turns}")
+        == "Sorry: no puzzle can be solved in fewer than 7 turns.\n"
+    }
+
+    expect receive("bob") == "" and send("ann", "look") == "At this bowl: ann, bob.\n{hint}"
+    expect send("ann", "help")
+      .lines()
+      .has("  start [TURNS]    begin a crossing, with your own turn limit if you like")
+  })
+}
+
+test "choosing a limit needs a bowl and a friend, and a choice that's refused is forgotten" {
+  with_server(() => {
+    line = each("start 30", "start 1")
+    expect send_first("ann", line) == "Sorry: sit down first, with join BOWL NAME.\n"
+    expect send("ann", "start 61") == bad_start
+    gather(["ann"])
+    expect send("ann", line) == "Sorry: wait for a friend to join this bowl.\n"
+    gather(["bob"])
+    expect_usual_limit("bob", "ann")
+  })
+}
+
+test "players who choose different limits at once all get the limit of whoever started" {
+  with_server(() => {
+    gather(["p0", "p1", "p2"])
+    replies = simulate(only: [], () => tasks.map_index(3, i => send("p{i}", "start 3{i}")))
+    starter = replies.find_where(reply => not reply.contains("Sorry")) else panic("one is first")
+    expect replies.all(reply => reply.count("Turn 1 of") == 1)
+    expect replies.all(reply => reply.contains("p{starter} starts a crossing."))
+    expect replies.all(reply => reply.contains("Turn 1 of 3{starter}."))
   })
 }
 

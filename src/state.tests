@@ -27,7 +27,7 @@ test "nothing counts that a connection sends once its seat has been taken back" 
   (ann, first, second) = (state.connect(), state.connect(), state.connect())
   state.run(edit tx, ann, :join("miso", "ann"))
   state.run(edit tx, first, :join("miso", "bob"))
-  state.run(edit tx, ann, :play(:start))
+  state.run(edit tx, ann, :play(:start(none)))
   state.run(edit tx, ann, :play(:propose(soup.nobody)))
   key = key_in(state.take_outbox(first).text) else panic("bob is shown a key")
   state.run(edit tx, second, :back("miso", key))
@@ -50,7 +50,7 @@ fn State.cut_off_crew(edit self, edit tx: Tx, bowl_name: Name) -> Command {
   (ann, bob) = (@connect(), @connect())
   @run(edit tx, ann, :join(bowl_name, "ann"))
   @run(edit tx, bob, :join(bowl_name, "bob"))
-  @run(edit tx, ann, :play(:start))
+  @run(edit tx, ann, :play(:start(none)))
   key = key_in(@take_outbox(ann).text) else panic("ann is shown a key")
   for id in [ann, bob] { @disconnect(edit tx, id) }
   :back(bowl_name, key)

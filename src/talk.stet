@@ -4,8 +4,9 @@ import shared_state
 import tasks
 import server/listener
 import ./bowl { ClientId }
-import ./command { ParseError, max_name_size }
+import ./command { ParseError, max_name_size, max_turns }
 import ./game
+import ./puzzle { min_turns }
 import ./state { Shared }
 
 const max_line_size = 256
@@ -113,6 +114,7 @@ fn explain_parse_error(error: ParseError) -> Text {
     :unknown_command => "that isn't a command. Type help to see them."
     :bad_name => "type join BOWL NAME, each up to {max_name_size} of a-z, 0-9 and -."
     :bad_back => "type back BOWL KEY."
+    :bad_start => "type start, or start TURNS with a number from 1 to {max_turns}."
     :bad_load => "name each passenger once, as in load pea leek, or type load nobody."
     :ambiguous(word, names) => "\"{word}\" could mean {names.join(" or ")}."
   }
@@ -132,6 +134,7 @@ table explain_bowl_refusal(refusal: bowl.Refusal) -> Text {
   :wrong_key       => "no seat there has that key."
   :back_too_often  => "you've come back too often. Try again in a minute."
   :too_few_players => "wait for a friend to join this bowl."
+  :too_few_turns   => "no puzzle can be solved in fewer than {min_turns} turns."
   :game_under_way  => "a crossing is already under way."
   :no_game         => "no crossing is under way."
   :watching        => "you're watching until the next crossing."

@@ -9,7 +9,7 @@ pub const help = """
   It sails if all say yes. A proposal takes a turn whether it sails or not, but one
   that all agree to and that breaks a condition spills, and takes two.
     join BOWL NAME   sit down at a bowl with your friends, 2 to 5 in all
-    start            begin a crossing
+    start [TURNS]    begin a crossing, with your own turn limit if you like
     load pea leek    as captain, propose a load (or: load p l, load nobody)
     yes, no          answer a proposal (or: y, n)
     look             see the rims, your conditions and what has been refused
