@@ -1136,7 +1136,9 @@ fn Timekeeper.play(edit self, edit rng: Rng) {
     ("no\n", :answer(false)),
     ("join miso {name}\n", :join),
     ("join miso {name}\n", :join),
-    ("start\n", :start),
+    ("start\n", :start(none)),
+    ("start 7\n", :start(7)),
+    ("start 6\n", :start(6)),
     ("leave\n", :leave),
     ("look\n", :look),
     ("\n", none),

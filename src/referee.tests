@@ -10,7 +10,7 @@ pub type Move =
   | quit
   | hang_up
   | come_back
-  | start
+  | start(turns: Int?)
   | look
   | load(List<Text>)
   | answer(Bool)
@@ -23,6 +23,7 @@ pub data Crossing {
   hands: List<List<Rule>>,
   keys: List<Text>,
   shortest: List<List<Text>>,
+  limit: Int,
   has_left: List<Bool>,
   scene: Scene = Scene {},
   captain: Int = 0,
@@ -78,7 +79,7 @@ pub fn Referee.expected(edit self, name: Str, move: Move, sent: Mail) -> Mail {
     }
     :leave | :quit | :hang_up => @leave(edit mail, name, move is :hang_up, sent)
     :come_back => @come_back(edit mail, name, sent)
-    :start => @start(edit mail, name, sent)
+    :start(turns) => @start(edit mail, name, turns, sent)
     :look => mail[name] = @roll_call() + @view(name)
     :load(load) => {
       edit crossing = @crossing else panic("it wasn't refused")
@@ -101,6 +102,10 @@ pub fn Referee.expected(edit self, name: Str, move: Move, sent: Mail) -> Mail {
 }
 
 fn Referee.refusal(self, name: Str, move: Move) -> Text? {
+  if move is :start(some(turns)) and not 1 <= turns <= 60 {
+    return "type start, or start TURNS with a number from 1 to 60"
+  }
+
   if move is :join {
     if @pause is not none {
       return "that bowl is being kept for its crew. If you're one of them, type back BOWL KEY"
@@ -126,9 +131,11 @@ fn Referee.refusal(self, name: Str, move: Move) -> Text? {
 
   if not @names.has(name) { return "sit down first, with join BOWL NAME" }
   if move is :leave | :quit | :hang_up | :look { return none }
-  if move is :start {
+  if move is :start(turns) {
     if @crossing is not none { return "a crossing is already under way" }
-    return if @names.size == 1 { "wait for a friend to join this bowl" } else { none }
+    if @names.size == 1 { return "wait for a friend to join this bowl" }
+    is_too_few = turns is some(count) and count < 7
+    return if is_too_few { "no puzzle can be solved in fewer than 7 turns" } else { none }
   }
 
   crossing = @crossing else return "no crossing is under way"
@@ -147,14 +154,24 @@ fn Referee.refusal(self, name: Str, move: Move) -> Text? {
   "passengers can board only from the rim where the spoon is"
 }
 
-fn Referee.start(edit self, edit mail: Mail, starter: Str, sent: Mail) {
+fn Referee.start(edit self, edit mail: Mail, starter: Str, turns: Int?, sent: Mail) {
   hands = @names.map(name => model.rules_in(sent.get(name) else panic("everybody is shown a hand")))
   expect hands.all(hand => hand.size == if hands.size == 2 { 3 } else { 2 })
   shortest = model.solve(hands.flat_map(hand => hand)) else panic("every puzzle can be solved")
+  limit = turns else (shortest.size + 5 * hands.size)
+  expect shortest.size <= limit
   keys = @names.map(name => key_in(sent[name]) else panic("everybody is shown a key"))
   expect Set.of(keys).size == keys.size
   expect keys.all(key => key.size == 12 and key.bytes.all(byte => byte is 'a'..='z' | '0'..='9'))
-  @crossing = Crossing { crew: @names, hands, keys, shortest, has_left: @names.map(_ => false) }
+  @crossing = Crossing {
+    crew: @names,
+    hands,
+    keys,
+    shortest,
+    limit,
+    has_left: @names.map(_ => false),
+  }
+
   @announce(
     edit mail,
     "\n{starter} starts a crossing. Get everybody to the far rim before the soup is cold.\n",
@@ -241,7 +258,7 @@ fn Referee.try_to_end_turn(edit self, edit mail: Mail, sent: Mail) -> Bool {
     }
 
     crossing.refused.push_unique(left)
-    if crossing.turns < crossing.limit() { crossing.turns += 1 }
+    if crossing.turns < crossing.limit { crossing.turns += 1 }
   } else {
     @announce(edit mail, "Somebody said no. The spoon stays where it is.\n")
     crossing.refused.push_unique(left)
@@ -249,7 +266,7 @@ fn Referee.try_to_end_turn(edit self, edit mail: Mail, sent: Mail) -> Bool {
 
   crossing.load = none
   crossing.pass_captaincy()
-  if crossing.scene.near.is_empty() or crossing.turns == crossing.limit() {
+  if crossing.scene.near.is_empty() or crossing.turns == crossing.limit {
     @announce(edit mail, crossing.ending(sent.get(@names[0]) else panic("everybody is told")))
     @end_crossing()
   } else {
@@ -314,8 +331,6 @@ pub fn Crossing.movers(self) -> List<Text> {
   if @load is none { [@crew[@captain]] } else { @awaited().map(seat => @crew[seat]) }
 }
 
-fn Crossing.limit(self) -> Int { @shortest.size + 5 * @crew.size }
-
 fn Crossing.pass_captaincy(edit self) {
   loop {
     @captain = (@captain + 1) % @crew.size
@@ -326,7 +341,7 @@ fn Crossing.pass_captaincy(edit self) {
 fn Crossing.board(self) -> Text {
   warmth: List<Str> = ["piping hot", "hot", "warm", "lukewarm", "nearly cold"]
   (near, far) = if @scene.is_spoon_near { (`\_/--`, "     ") } else { ("     ", `\_/--`) }
-  "\nTurn {@turns + 1} of {@limit()}. The soup is {warmth[5 * @turns / @limit()]}.\n"
+  "\nTurn {@turns + 1} of {@limit}. The soup is {warmth[5 * @turns / @limit]}.\n"
     + "  near {near}  {column(@scene.near)}\n  far  {far}  {column(@scene.far)}\n"
 }
 
@@ -359,7 +374,7 @@ fn Crossing.ending(self, sent: Str) -> Text {
       "which is {extra} more than it needed"
     }
 
-    "\nEverybody is across, on turn {@turns} of {@limit()}!\nYour crossing took {@trips} trips, {comparison}.\n"
+    "\nEverybody is across, on turn {@turns} of {@limit}!\nYour crossing took {@trips} trips, {comparison}.\n"
   } else {
     "\nThe soup has gone cold, after {@turns} turns and {@trips.with_noun("trip", "trips")}.\n"
   }

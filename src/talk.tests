@@ -53,7 +53,8 @@ fn Party.make(edit self, name: Str, move: Move) {
   match move {
     :join => run_line(id, "join {@referee.bowl} {name}")
     :leave => run_line(id, "leave")
-    :start => run_line(id, "start")
+    :start(none) => run_line(id, "start")
+    :start(some(turns)) => run_line(id, "start {turns}")
     :look => run_line(id, "look")
     :load(load) => run_line(id, "load {if load.is_empty() { "nobody" } else { load.join(" ") }}")
     :answer(is_yes) => run_line(id, if is_yes { "yes" } else { "no" })
@@ -101,6 +102,13 @@ fn Party.play(edit self, name: Str, move: Move) -> Mail {
 fn Party.choose(self, edit rng: Rng) -> (Text, Move) {
   anybody = names[rng.below(names.size)]
   passengers = rng.sample(model.everyone, rng.below(4))
+  start = Move.start(
+    if rng.chance(0.5) {
+      none
+    } else {
+      rng.below(if rng.chance(0.5) { 13 } else { 63 })
+    }
+  )
   crossing = @referee.crossing else {
     moves: List<Move> = [
       :join,
@@ -108,7 +116,7 @@ fn Party.choose(self, edit rng: Rng) -> (Text, Move) {
       :join,
       :leave,
       :come_back,
-      :start,
+      start,
       :look,
       :load(passengers),
       :answer(true),
@@ -123,7 +131,7 @@ fn Party.choose(self, edit rng: Rng) -> (Text, Move) {
   mover = rng.choice(crossing.movers()) else panic("it's somebody's move")
   match rng.below(50) {
     0 => (anybody, [Move.leave, :quit, :hang_up][rng.below(3)])
-    1 => (anybody, if rng.chance(0.5) { :join } else { :start })
+    1 => (anybody, if rng.chance(0.5) { :join } else { start })
     2 => (anybody, :come_back)
     3..=4 => (anybody, :look)
     5..=6 => (anybody, :load(passengers))
@@ -177,6 +185,8 @@ test "a long evening goes just as the referee says, and has every kind of turn a
     "no seat there",
     "You're watching",
     "bowl is full",
+    "start TURNS",
+    "fewer than 7 turns",
   ] {
     expect sent.contains(event)
   }
@@ -193,11 +203,11 @@ test "whatever the others do, a player who reads once a minute is never cut off"
   is_watching = each(false, true)
   if not is_watching { party.make("ann", :join) }
   for name in names[1..4] { party.make(name, :join) }
-  party.make("bob", :start)
+  party.make("bob", :start(none))
   if is_watching { party.make("ann", :join) }
 
   // Those who stay get through a game, which those who come and go would abandon.
-  plays: List<Move> = [:start, :look, :load(["pea"]), :answer(true), :answer(false)]
+  plays: List<Move> = [:start(none), :look, :load(["pea"]), :answer(true), :answer(false)]
   visits: List<Move> = [:join, :join, :leave, :hang_up, :come_back, :come_back]
   stayers = rng.below(4)
   for _ in 0..2 {
@@ -231,7 +241,7 @@ fn Party.join_with_long_name(self, at: Int) {
 test "four players who say all that they can in a minute don't get a fifth cut off" {
   var party = Party("m".repeat(20))
   for at in 1..5 { party.join_with_long_name(at) }
-  party.make("bob", :start)
+  party.make("bob", :start(none))
   party.join_with_long_name(0)
   _ = tasks.sleep(1m)
   _ = party.take_outbox(0)
@@ -250,7 +260,7 @@ test "four players who say all that they can in a minute don't get a fifth cut o
     party.join_with_long_name(4)
   }
 
-  party.make("bob", :start)
+  party.make("bob", :start(none))
   party.use_up_returns()
   outbox = party.take_outbox(0)
   expect not outbox.is_last
