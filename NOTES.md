@@ -4,6 +4,9 @@
 - **What should `start 1` to `start 6` do?** The ticket allows them, but every puzzle takes at least
   seven trips, so such a game would break rule 1. They're refused. No crossing at all fits in four
   turns. For five or six, we could deal the five-trip puzzles that are now thrown away as too easy.
+- **May a player fall 48 KB behind in reading?** It was 32 KB. But a crew can rush through 60 turns and
+  send a watcher some 40 KB in a minute, which broke rule 8. The price is that fewer connections fit in
+  the same memory. We could instead limit how fast turns are played.
 
 ## Rules that must always hold
 1. Every puzzle can be solved within its turn limit.
@@ -89,7 +92,7 @@
   abandons has ended for its watchers. One that ends after somebody has left doesn't count for them.
 - Any byte will do, even a blank line. So a player who keeps typing but doesn't move holds up their
   bowl. The others can leave for another.
-- A connection is also closed at a line of over 256 bytes, when it falls 32 KB behind in reading, or
+- A connection is also closed at a line of over 256 bytes, when it falls 48 KB behind in reading, or
   when a write to it has been stuck for a minute. Nothing is read while a write is stuck, and a player
   whom a game is waiting for gets only what's left of their 30 minutes, if that's less.
 - Names have 1 to 20 of a-z, 0-9 and -. Upper case is read as lower case, in commands too. A comma

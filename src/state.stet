@@ -7,7 +7,10 @@ import ./command { Command, Name }
 import ./seat_key
 import ./words
 
-pub const max_outbox_size = 32 << 10  // A client that falls further behind is disconnected.
+// A client that falls further behind is disconnected. So it has to be more than the others can send
+// them in a minute, which with a game of 60 turns is some 40 KB.
+pub const max_outbox_size = 48 << 10
+
 const max_paused_games = 1000
 const output_added = tasks.Notify.new()
 

@@ -16,7 +16,7 @@ test "a client that doesn't read is cut off, and nothing is left once everyone h
 
   outbox = state.take_outbox(slow)
   expect outbox.is_last and outbox.text.ends_with("You fell too far behind. Goodbye.\n")
-  expect 32_768 - 100 < outbox.text.size < 32_768 + 100
+  expect 49_152 - 100 < outbox.text.size < 49_152 + 100
 
   for id in [slow, busy, slow] { state.disconnect(edit tx, id) }
   expect state.clients.is_empty() and state.bowls.is_empty()

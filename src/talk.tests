@@ -203,11 +203,18 @@ test "whatever the others do, a player who reads once a minute is never cut off"
   is_watching = each(false, true)
   if not is_watching { party.make("ann", :join) }
   for name in names[1..4] { party.make(name, :join) }
-  party.make("bob", :start(none))
+  party.make("bob", :start(if rng.chance(0.5) { none } else { 60 }))
   if is_watching { party.make("ann", :join) }
 
   // Those who stay get through a game, which those who come and go would abandon.
-  plays: List<Move> = [:start(none), :look, :load(["pea"]), :answer(true), :answer(false)]
+  plays: List<Move> = [
+    :start(none),
+    :start(60),
+    :look,
+    :load(["pea"]),
+    :answer(true),
+    :answer(false),
+  ]
   visits: List<Move> = [:join, :join, :leave, :hang_up, :come_back, :come_back]
   stayers = rng.below(4)
   for _ in 0..2 {
@@ -240,14 +247,15 @@ fn Party.join_with_long_name(self, at: Int) {
 // Ann watches a whole game, and is then dealt into the next, which can't go on without her.
 test "four players who say all that they can in a minute don't get a fifth cut off" {
   var party = Party("m".repeat(20))
+  turns: Int? = each(none, 60)
   for at in 1..5 { party.join_with_long_name(at) }
-  party.make("bob", :start(none))
+  party.make("bob", :start(turns))
   party.join_with_long_name(0)
   _ = tasks.sleep(1m)
   _ = party.take_outbox(0)
 
   party.use_up_returns()
-  for turn in 0..50 {
+  for turn in 0..60 {
     party.make(names[1 + turn % 4], :load(["crouton", "dumpling"]))
     for at in 1..5 {
       party.make(names[at], :answer(false))
@@ -260,7 +268,7 @@ test "four players who say all that they can in a minute don't get a fifth cut o
     party.join_with_long_name(4)
   }
 
-  party.make("bob", :start(none))
+  party.make("bob", :start(turns))
   party.use_up_returns()
   outbox = party.take_outbox(0)
   expect not outbox.is_last
