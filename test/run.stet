@@ -18,13 +18,21 @@ fn main() {
     else panic("the server didn't start")
   if Exec.stream(server, :output)?.next() is none { panic("the server didn't start") }
 
-  _ = tasks.map_index(bowl_count, number => play_until_cold(port, number))
+  // The tightest limit is the hardest to invent a puzzle for, and the loosest makes the longest
+  // game.
+  choices: List<Int?> = [none, 7, 60]
+  for round, turns in choices {
+    _ = tasks.map_index(
+      bowl_count,
+      number => play_until_cold(port, round * bowl_count + number, turns),
+    )
+  }
 
   // The games above have all ended, so none of them is paused.
   returns = tasks.map_index(
     max_paused_games + 20,
     max_tasks: 20,
-    number => cut_off_crew(port, bowl_count + number),
+    number => cut_off_crew(port, choices.size * bowl_count + number),
   )
   _ = tasks.sleep(1s)  // Nobody is left to say when the server has noticed the last hang-up.
   if returns.count(line => can_come_back(port, line)) != max_paused_games {
@@ -38,7 +46,7 @@ fn main() {
   }
 }
 
-fn start_game(port: net.Port, bowl: Int) -> List<net.Conn> {
+fn start_game(port: net.Port, bowl: Int, turns: Int? = none) -> List<net.Conn> {
   var crew = List<net.Conn>()
   for seat in 0..crew_size {
     crew.push(net.connect("127.0.0.1", port))
@@ -48,13 +56,14 @@ fn start_game(port: net.Port, bowl: Int) -> List<net.Conn> {
     _ = read_until(crew[seat], ["type start."])
   }
 
-  crew[0].add("start\n".bytes)
+  line: Text = if turns is some(count) { "start {count}\n" } else { "start\n" }
+  crew[0].add(line.bytes)
   crew
 }
 
-// Plays the longest game that there is, in which every load is voted down.
-fn play_until_cold(port: net.Port, bowl: Int) {
-  crew = start_game(port, bowl)
+// Plays as long a game as the limit allows, in which every load is voted down.
+fn play_until_cold(port: net.Port, bowl: Int, turns: Int?) {
+  crew = start_game(port, bowl, turns)
   _ = read_until(crew[0], ["You're the captain."])
   for turn in 0..100 {
     captain = turn % crew_size
@@ -68,6 +77,7 @@ fn play_until_cold(port: net.Port, bowl: Int) {
     seen = read_until(crew[(turn + 1) % crew_size], ["You're the captain.", "To play again"])
     if seen.contains("To play again") {
       if not seen.contains("gone cold, after {turn + 1} turns") { panic("a wrong ending") }
+      if turns is some(count) and count != turn + 1 { panic("the chosen limit wasn't kept") }
       return
     }
   }
