@@ -63,10 +63,18 @@ and none says that the wording is right.
 
 **Puzzles**
 - Every puzzle can be won. A crew that stays, follows its shortest crossing and answers truthfully
-  lands within the turn limit, which is that crossing's length plus five turns for each player.
+  lands within the turn limit, even one that it chose.
 - A puzzle's shortest crossing is legal, and no legal crossing is shorter.
 - Each hand has at least two of the puzzle's conditions, and a load keeps all the conditions exactly
   if it keeps those of every hand.
+
+**Starting**
+- The word for TURNS is accepted exactly if it's all digits and from 1 to 60, and is read as that
+  number.
+- A bowl refuses to start exactly if a game is under way, it has fewer than two players, or the limit
+  is under 7. That leaves the bowl just as it was.
+- A game begins with the limit that was chosen, or else with its shortest crossing's length plus five
+  turns for each player. No move, arrival, departure or return changes it while the game lasts.
 
 **Turns**
 - The words of a load are never accepted if one of them could mean two things.
@@ -132,11 +140,14 @@ finds that crossing and checks it, or else throws the puzzle away. It's proved t
 this, and that no puzzle skips it. Likewise it throws away a puzzle that takes only five trips.
 
 ## What's only tested
-- That inventing a puzzle ends. It tries until it succeeds, which takes a few milliseconds.
+- That inventing a puzzle ends. It tries until it succeeds, which takes a few milliseconds. The
+  quick test that guides it toward a chosen limit is compared with a plain search, and every crew size
+  is tried with every limit.
 - That puzzles vary, that each condition is about its own pair, and that no two hands share one.
 - Reading commands, passing each to the game as its player meant it, and putting the game into words,
-  including the shortest crossing as it's printed. Whole games are played at random, with players
-  coming and going, and all that's sent is compared with what a separate, plain referee expects.
+  including the turn limit and the shortest crossing as they're printed, and that only its sender
+  hears of a refused command. Whole games are played at random, with players coming and going, and all
+  that's sent is compared with what a separate, plain referee expects.
 - That each message goes to the right player, and that nothing else gives a secret away, such as the
   reason for a refusal or the choice of shortest crossing. Whole games are played with the other hands
   dealt two ways, and whole turns with different players saying no. How long a reply takes isn't

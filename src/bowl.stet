@@ -163,6 +163,12 @@ spec fn has_same_progress(before: Game, after: Game) -> Bool {
     and after.ballot?.load == before.ballot?.load
 }
 
+spec fn keeps_limit(before: Game?, after: Game?) -> Bool {
+  if before is some(earlier) and after is some(later) {
+    later.puzzle.turn_limit == earlier.puzzle.turn_limit
+  }
+}
+
 // A captain who has yet to propose, or somebody who has yet to answer.
 spec fn is_awaited(game: Game?, seat: Seat?) -> Bool {
   game is some(open)
@@ -239,6 +245,7 @@ pub fn Bowl.join(edit self, id: ClientId, name: Name) -> List<Message> {
 pub fn Bowl.come_back(edit self, id: ClientId, key: SeatKey, now: MonotonicTime) -> Return {
   require not @players.any(player => player.id == id)
   claim identical(@arrivals, old @arrivals)
+  claim keeps_limit(old @game, @game)
 
   // A key that a seat has is refused only for coming too often, and any other is always refused.
   claim if any player in old @players { player.key == key } {
@@ -318,6 +325,7 @@ pub fn Bowl.leave(
   claim every player in @players { player.id != id }
   claim keeps_time(old @wait(), @wait(), old @player(id).seat, now)
   claim identical(@arrivals, old @arrivals)
+  claim keeps_limit(old @game, @game)
 
   // Unless it ends a vote, the rest of the crew carry on from just where they were.
   claim if old @game is some(before) and has_crew_to_move(before, old @player(id).seat) {
@@ -375,6 +383,7 @@ fn see_off(
   claim every player in players { is_in_order(player, current) }
   claim if current is some(game) { are_seated(players, game) and awaits_a_move(game) }
   claim every player in players { player.id is none or player.id != leaver.id }
+  claim keeps_limit(old current, current)
   claim keeps_time(
     old Wait { game: current, wait_began },
     Wait { game: current, wait_began },
@@ -432,6 +441,26 @@ pub fn Bowl.act(edit self, id: ClientId, action: Action, now: MonotonicTime) -> 
   claim identical(@arrivals, old @arrivals)
   claim if old @game is not none and @game is not none { identical(@players, old @players) }
   claim if action is :start(_) and succeeds { @wait_began == now }
+  claim keeps_limit(old @game, @game)
+
+  // A crew gets just the limit that it asks for, and a start that's refused changes nothing.
+  claim if action is :start(turns) {
+    if old (@game is none and @players.size >= 2) and turns is not some(1..=6) {
+      succeeds
+        and @game is some(game)
+        and game.turns_used == 0
+        and puzzle.has_limit(game.puzzle, turns)
+    } else {
+      fails and identical(self, old self)
+    }
+  }
+
+  // Whatever it asks for, it's never dealt a game that it can't win.
+  claim if action is :start(_) and succeeds {
+    @game is some(game)
+      and soup.ends_on_landing(game.puzzle.conditions, game.puzzle.shortest)
+      and game.puzzle.shortest.size <= game.turns_left()
+  }
 
   player = copy @player(id)
   match action {
@@ -523,6 +552,7 @@ fn settle(edit players: List<Player>, edit current: Game?) -> List<Message> {
   }
 
   claim every before in old players { keeps_connection(before, players) }
+  claim keeps_limit(old current, current)
   claim if current is some(game) {
     identical(players, old players) and are_seated(players, game) and awaits_a_move(game)
   }

@@ -58,6 +58,10 @@ pub fn parse(line: Str) -> Command {
 fn parse_name(word: Str) -> Name { Name.of(word) else fail ParseError.bad_name }
 
 fn parse_turns(word: Str) -> Turns {
+  claim succeeds
+    == (word.bytes.all(byte => byte is '0'..='9') and 1 <= value_of_digits(word, 10) <= 60)
+  claim if succeeds { result == value_of_digits(word, 10) }
+
   number = word.bytes.parse_digits(10) else fail ParseError.bad_start
   Turns.of(number) else fail ParseError.bad_start
 }
