@@ -1,8 +1,8 @@
 // What a player can type.
+import ./puzzle { max_turns }
 import ./soup { Group, Passenger }
 
 pub const max_name_size = 20
-pub const max_turns = 60
 
 pub type Turns = Int where 1 <= it <= max_turns
 

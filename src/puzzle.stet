@@ -19,6 +19,7 @@ const trips_without_conditions = 5
 
 // A crossing ends on the far rim, so after five trips the next fewest is seven.
 pub const min_turns = trips_without_conditions + 2
+pub const max_turns = 60
 
 // With a tight limit and a large crew, few conditions will do. This many tries finds them soonest.
 const tries_per_pair = 8
@@ -26,7 +27,7 @@ const tries_per_pair = 8
 pub type PlayerCount = Int where min_players <= it <= max_players
 
 // A limit that a crew may choose, since there are puzzles that fit it.
-pub type TurnLimit = Int where it >= min_turns
+pub type TurnLimit = Int where min_turns <= it <= max_turns
 
 pub type Puzzle {
   pub readonly players: PlayerCount,

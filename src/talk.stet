@@ -4,9 +4,9 @@ import shared_state
 import tasks
 import server/listener
 import ./bowl { ClientId }
-import ./command { ParseError, max_name_size, max_turns }
+import ./command { ParseError, max_name_size }
 import ./game
-import ./puzzle { min_turns }
+import ./puzzle { max_turns, min_turns }
 import ./state { Shared }
 
 const max_line_size = 256
