@@ -48,18 +48,20 @@ If the game has been waiting for you for 30 minutes and you've sent nothing in t
 dropped, and the others go on. Those who are waiting or watching can stay quiet for as long as the
 game lasts. Outside a game, a connection is closed after 30 quiet minutes.
 
-If you're dropped or your connection fails, your seat is kept until the game ends, and the cook
-answers for you. Connect again and type `back` with the key that you were shown, even if the server
-hasn't noticed yet. `leave` and `quit` give the seat up. If everybody is gone, the game is paused for
-10 minutes, but if only watchers remain, it ends.
+If you're dropped or your connection fails, your seat is kept until the game ends, and the cook (the
+server) answers for you. Connect again and type `back` with the key that you were shown, even if the
+server hasn't noticed yet. `leave` and `quit` give the seat up. If everybody is gone, the game is
+paused for 10 minutes. But it ends at once if only watchers remain, or if the server already has 1,000
+paused games.
 
 There are no accounts, passwords or encryption, so anybody who knows a bowl's name can sit at it, and
 anybody who sees your key can take your seat. If your crew wants privacy, pick a name that's hard to
 guess. Games are kept in memory, and end when the server stops.
 
 ## What's proved
-The proofs are about one load, one puzzle, one game or one bowl. They stop short of the connections,
-and none says that the wording is right.
+The proofs are about one load, one puzzle, one game or one bowl. The rules below rely on three things
+that are only tested: that what you type reaches the game as you meant it, that what you're sent is
+worded correctly and meant for you, and that the server acts on a bowl's deadlines.
 
 **Puzzles**
 - Every puzzle can be won. A crew that stays, follows its shortest crossing and answers truthfully
@@ -79,8 +81,8 @@ and none says that the wording is right.
 **Turns**
 - The words of a load are never accepted if one of them could mean two things.
 - A load that breaks a condition, is too large or isn't beside the spoon never sails.
-- A proposal is accepted exactly if it's the captain's, no other is open and the spoon can take it.
-  An answer is accepted exactly if it's awaited. So being refused never depends on a condition.
+- A proposal is put to the vote exactly if it's the captain's, no other is open and the spoon can take
+  it. An answer is accepted exactly if it's awaited. Neither depends on anybody's conditions.
 - Everybody but the captain is asked, and the turn ends as soon as all who are still there have
   answered. The load then sails exactly if nobody said no and it breaks no condition.
 - A spill takes two turns if two are left, and any other proposal takes one. No game uses more turns
@@ -90,34 +92,35 @@ and none says that the wording is right.
 **Coming and going**
 - A game under way is always waiting for somebody. Unless it's paused, that's only for players who are
   connected.
-- Sitting down doesn't change a game under way. After somebody leaves, the rest of the crew carry on
-  from where they were, unless a vote has nobody left to wait for and so ends.
-- Leaving costs no turn, and a proposal or an answer that was given stands. The server says no for an
+- Sitting down doesn't change a game under way. After somebody leaves, those of the crew who are still
+  connected carry on from where they were, unless a vote has nobody left to wait for and so ends.
+- Leaving costs no turn, and a proposal or an answer that was given stands. The cook says no for an
   absent player exactly if the load breaks a condition in their hand.
-- No move, departure or return changes a bowl's count of recent arrivals. The limit itself is only
-  tested.
+- While a bowl lasts, no move, departure or return resets its count toward the limit of 30 arrivals a
+  minute.
 
 **Coming back**
 - While a game lasts, each of its crew keeps their name, seat and key, unless they leave for good. Then
   they have no key, and nor do watchers or anybody at a bowl with no game.
 - Kept seats count among the five places, and no two at a bowl share a name. Somebody who joins gets
-  no seat or key, and displaces nobody.
-- A key that no seat has is refused, and one that a seat has is refused only for coming too often. The
-  limit itself is only tested. A refusal leaves the game, the seats and their connections as they were.
+  no hand or key until the next game, and displaces nobody.
+- A wrong key is refused, and a seat's own key is refused only for coming back too often. A refusal
+  leaves the game, the seats and their connections as they were.
 - Whoever comes back becomes the player who has that key. That player's old connection is no longer at
   the bowl, and everybody else's still is. No seat has two connections.
-- A return changes no turn, proposal, answer or captaincy, and restarts nobody else's wait. The
-  exception is a game that was paused by somebody else's departure, which then takes effect. What
-  comes of that is only tested.
-- A game is paused, just as it stands, exactly if its last connection goes while a seat is kept. The
-  pause is set to end 10 minutes later, and nobody can join during it.
+- A return changes no turn, proposal, answer or captaincy, and restarts nobody else's wait. But if the
+  game is paused and somebody else was the last to go, it then carries on without them. What that
+  changes is only tested.
+- A bowl pauses its game, just as it stands, exactly if its last connection goes while a seat is kept.
+  The pause is set to end 10 minutes later, and nobody can join during it. That the server keeps the
+  game until then is only tested, and it doesn't if 1,000 others are already paused.
 
 **Silence**
 - While a game is under way, its bowl sets a deadline for just the players whom it's waiting for.
   That's 30 minutes after their last byte or the start of the wait, whichever is later. With no
-  game, everybody has one, which counts from their last byte or the end of the last game.
-- Nobody else's move, arrival or departure restarts a player's wait. One that makes the game wait for
-  them, or ends the game, gives them the full 30 minutes.
+  game, everybody at the bowl has one, which counts from their last byte or the end of the last game.
+- Once the game is waiting for you, nobody else's move, arrival or departure restarts your 30 minutes.
+  You get them in full when the wait begins, and when the game ends.
 
 **Secrets**
 - If two players answer one after the other and either says no, everybody is sent the same as if both
@@ -156,7 +159,7 @@ this, and that no puzzle skips it. Likewise it throws away a puzzle that takes o
   come and go at random, and a plain timekeeper says the minute at which each should be dropped.
 - Keys: that each of the crew is dealt a different one, how they're written and read, and that no
   message has another player's.
-- That a paused game is forgotten on time, and that at most 1,000 are paused at once.
+- That a paused game is kept for 10 minutes and then forgotten, and that at most 1,000 are paused at once.
 - Connections: that one which ends, falls silent or stops reading counts as cut off, that one whose
   seat is taken back is closed and ignored, many players at once, and shutdown. Also the limits on how
   fast players arrive and come back, and that the others can't send a player who keeps reading enough
