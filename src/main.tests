@@ -1,4 +1,5 @@
 // These tests run the real main on a simulated network and clock.
+import net
 import random { Rng }
 import tasks
 import server/scenarios { Checkpoint, checkpoint, close, send_sigterm, wait, write_bytes }
@@ -909,6 +910,82 @@ test "a crew whose network fails and mends all at once gets its game back" {
     }
 
     expect views.count(view => view.contains("You're the captain.")) == 1
+  })
+}
+
+// Unlike a named connection, this one reads nothing unless it's told to.
+fn dial() -> net.Conn { net.connect("127.0.0.1", scenarios.port) }
+
+// Moves a seat to a connection that has yet to read anything.
+fn take_seat(key: Str) -> net.Conn {
+  socket = dial()
+  socket.add("back miso {key}\n")
+  wait(1s)
+  socket
+}
+
+// Sends this, and hangs up with everything unread just as eve joins. The simulated network loses
+// what the server hasn't read by then, as Linux doesn't, so that race is left to test/run.stet.
+fn hang_up_after(take socket: net.Conn, last: Str) {
+  eve = dial()
+  socket.add(last)
+  wait(1s)
+  simulate(only: [], () => {
+    eve.add("join miso eve\n")
+    Net.close(socket)
+    wait(1s)
+  })
+}
+
+// The replies to these don't all fit in a connection that nobody reads.
+const many_helps = "help\n".repeat(200)
+
+test "a no counts though its sender hangs up at once, whatever they've left unread" {
+  with_server(() => {
+    (keys, load) = deal_keys(["ann", "bob"])
+    bob = take_seat(keys["bob"])
+    _ = send("ann", load_command(load))
+    hang_up_after(bob, each("", many_helps) + "no\n")
+
+    (_, rest) = receive("ann").cut_text("Somebody said no.")
+    expect rest?.contains("bob is cut off.") == true
+    view = come_back("bob2", keys["bob"])
+    expect view.contains("Turn 2 of") and view.contains("far         (nobody)")
+  })
+}
+
+test "a last quit or leave gives up the seat, though its sender hangs up at once" {
+  with_server(() => {
+    (keys, load) = deal_keys(["ann", "bob"])
+    bob = take_seat(keys["bob"])
+    _ = send("ann", load_command(load))
+    hang_up_after(bob, each("", many_helps) + each("quit\n", "leave\n", "quit\nno\n"))
+
+    seen = receive("ann")
+    expect seen.contains("bob leaves the bowl.") and not seen.contains("bob is cut off.")
+    expect seen.contains("The spoon sails") and come_back("bob2", keys["bob"]) == no_such_seat
+  })
+}
+
+test "a last load is put to the vote, though its captain hangs up at once" {
+  with_server(() => {
+    (keys, _) = deal_keys(["ann", "bob"])
+    hang_up_after(take_seat(keys["ann"]), each("", many_helps) + "load pea\n")
+
+    (_, rest) = receive("bob").cut_text("ann proposes a load.")
+    expect rest?.contains("ann is cut off.") == true
+    expect send("bob", "no").starts_with("Your answer is in.")
+  })
+}
+
+test "half a line doesn't count when its sender hangs up" {
+  with_server(() => {
+    (keys, load) = deal_keys(["ann", "bob"])
+    bob = take_seat(keys["bob"])
+    _ = send("ann", load_command(load))
+    hang_up_after(bob, each("", many_helps) + "no")
+    expect receive("ann")
+      .contains("bob is cut off.\n{cook_answers}Everybody said yes. The spoon sails")
   })
 }
 

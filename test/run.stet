@@ -8,6 +8,7 @@ import unix
 
 const bowl_count = 100
 const crew_size = 5
+const hang_up_tries = 500
 const max_paused_games = 1000
 
 fn main() {
@@ -28,6 +29,14 @@ fn main() {
     )
   }
 
+  // A line is lost only in a race, so these take many tries. Each leaves its bowl empty.
+  for number in 0..hang_up_tries { say_no_and_hang_up(port, 10_000 + number) }
+  tasks.each_index(
+    hang_up_tries,
+    max_tasks: bowl_count,
+    number => quit_and_hang_up(port, 20_000 + number),
+  )
+
   // The games above have all ended, so none of them is paused.
   returns = tasks.map_index(
     max_paused_games + 20,
@@ -46,9 +55,14 @@ fn main() {
   }
 }
 
-fn start_game(port: net.Port, bowl: Int, turns: Int? = none) -> List<net.Conn> {
+fn start_game(
+  port: net.Port,
+  bowl: Int,
+  turns: Int? = none,
+  size: Int = crew_size,
+) -> List<net.Conn> {
   var crew = List<net.Conn>()
-  for seat in 0..crew_size {
+  for seat in 0..size {
     crew.push(net.connect("127.0.0.1", port))
 
     // The names are as long as names can be.
@@ -85,10 +99,47 @@ fn play_until_cold(port: net.Port, bowl: Int, turns: Int?) {
   panic("the soup never went cold")
 }
 
-// Starts a game and drops all its connections. Returns the line that brings its captain back.
-fn cut_off_crew(port: net.Port, bowl: Int) -> Text {
+// Bob answers just as eve joins, and hangs up with his prompt unread.
+fn say_no_and_hang_up(port: net.Port, bowl: Int) {
+  crew = start_game(port, bowl, size: 2)
+  (ann, bob, eve) = (crew[0].id(), crew[1].id(), net.connect("127.0.0.1", port))
+  way_back = read_way_back(bob)
+  ann.add("load pea\n".bytes)
+  _ = read_until(ann, ["Waiting for"])
+  _ = read_until(eve, ["Welcome"])
+  eve.add("join {bowl.zero_pad(20)} eve\n".bytes)
+  bob.add("no\n".bytes)
+  Net.close(bob)
+
+  (before, _) = read_until(ann, ["is cut off."]).cut_text("is cut off.")
+  if not before.contains("Somebody said no.") { panic("a last no was lost") }
+  _ = read_until(eve, ["You're watching"])
+  if not can_come_back(port, way_back) { panic("a seat wasn't kept") }
+
+  // Eve is still there, so the game ends and isn't paused.
+  Net.close(ann)
+  _ = read_until(eve, ["The crew has gone."])
+}
+
+// The whole crew quits, and nobody waits for a goodbye.
+fn quit_and_hang_up(port: net.Port, bowl: Int) {
   crew = start_game(port, bowl)
-  opening = read_until(crew[0], ["You're the captain."])
+  ways_back = crew.map(read_way_back)
+  for player in crew {
+    player.add("quit\n".bytes)
+    Net.close(player)
+  }
+
+  _ = tasks.sleep(1s)  // Nobody is left to say when the server has read the last line.
+  if ways_back.any(line => can_come_back(port, line)) { panic("a last quit was lost") }
+}
+
+// Starts a game and drops all its connections. Returns the line that brings its captain back.
+fn cut_off_crew(port: net.Port, bowl: Int) -> Text { read_way_back(start_game(port, bowl)[0]) }
+
+// Reads the opening of a game, and returns the line that brings this player back.
+fn read_way_back(player: net.Conn) -> Text {
+  opening = read_until(player, ["You're the captain.", "The captain is"])
   offer = opening.cut_text("connect again and type: ").1 else panic("no key was shown")
   offer.cut('\n').0
 }
