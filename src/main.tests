@@ -989,6 +989,63 @@ test "half a line doesn't count when its sender hangs up" {
   })
 }
 
+// Lines that bob might send in a burst, each with the move that the referee takes it for.
+const burst_lines: List<(Text, Move?)> = [
+  ("no\n", :answer(false)),
+  ("yes\r\n", :answer(true)),
+  ("load nobody\n", :load([])),
+  ("look\n", :look),
+  ("leave\n", :leave),
+  ("join miso bob\n", :join),
+  ("quit\n", :quit),
+  ("\n", none),
+  ("dance\n", none),
+  ("help\n".repeat(80), none),
+  ("help\n".repeat(80), none),
+  ("no".pad_end(256) + "\r\n", :answer(false)),
+  ("no".pad_end(257) + "\n", :hang_up),  // The server ends the connection at this one.
+]
+
+// Leaves out eve's arrival and departure, which may come at any point.
+fn without_eve(text: Str) -> List<Text> {
+  text.lines().filter(line => not line.starts_with("eve ")).map(line => line.replace(", eve", ""))
+}
+
+test "whatever a player sends before they hang up counts, in order, as if they had stayed" (
+  seed: Int,
+) {
+  with_server(() => {
+    var rng = random.new(seed), referee = Referee { bowl: "miso" }, sent = Mail()
+    gather(["ann", "bob"])
+    for name in ["ann", "bob"] { _ = referee.expected(name, :join, sent) }
+    sent["ann"] = send("ann", "start")
+    sent["bob"] = receive("bob")
+    _ = referee.expected("ann", :start(none), sent)
+    bob = take_seat(key_in(sent["bob"]) else panic("bob is shown a key"))
+    _ = send("ann", "load pea")
+    _ = referee.expected("ann", :load(["pea"]), sent)
+
+    var burst = Text(), expected = Text(), has_ended = false
+    for _ in 0..rng.below(10) {
+      (line, move) = burst_lines[rng.below(burst_lines.size)]
+      burst += line
+      if move is some(made) and not has_ended {
+        expected += referee.expected("bob", made, sent).get("ann") else ""
+        has_ended = made is :quit | :hang_up
+      }
+    }
+
+    expected += referee.expected("bob", :hang_up, sent).get("ann") else ""
+    eve = dial()
+    bob.add(burst + if rng.chance(0.5) { "quit" } else { "" })
+    wait(1s)
+    eve.add("join miso eve\nleave\n")
+    if rng.chance(0.5) { net.reset(bob) } else { Net.close(bob) }
+    wait(1s)
+    expect without_eve(receive("ann")) == without_eve(expected)
+  })
+}
+
 const bad_start = "Sorry: type start, or start TURNS with a number from 1 to 60.\n"
 
 fn shortest_for(hands: [List<Rule>]) -> List<List<Text>> {

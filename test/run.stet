@@ -48,6 +48,10 @@ fn main() {
     panic("a wrong number of games was paused")
   }
 
+  tasks.each_index(hang_up_tries, max_tasks: 20, number => {
+    propose_and_reset(port, 30_000 + number, lines_before: [0, 1, 100, 1000, 10_000][number % 5])
+  })
+
   // On Windows, :term is a kill.
   stopped = exec.stop(server, :term, 10s)
   if stopped is not :exited(0) and Process.system() is not :windows {
@@ -119,6 +123,22 @@ fn say_no_and_hang_up(port: net.Port, bowl: Int) {
   // Eve is still there, so the game ends and isn't paused.
   Net.close(ann)
   _ = read_until(eve, ["The crew has gone."])
+}
+
+// The captain's last line comes after this many others, on a connection that they reset without
+// reading even its welcome. With thousands, most are still with the system when the reset comes.
+fn propose_and_reset(port: net.Port, bowl: Int, lines_before: Int) {
+  crew = start_game(port, bowl, size: 2)
+  way_back = read_way_back(crew[0])
+  captain = net.connect("127.0.0.1", port)
+  captain.add("{way_back}\n{"help\n".repeat(lines_before)}load pea\n".bytes)
+
+  // A reset would discard what has yet to reach the server.
+  while Net.unacked_bytes(captain) > 0 and tasks.sleep(1ms) is :woke {}
+  net.reset(captain)
+
+  (before, _) = read_until(crew[1], ["is cut off."]).cut_text("is cut off.")
+  if not before.contains("proposes a load.") { panic("a last load was lost") }
 }
 
 // The whole crew quits, and nobody waits for a goodbye.
