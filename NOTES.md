@@ -27,6 +27,7 @@
 14. Nobody who joins can take a kept seat's name or place.
 15. A game that begins with a chosen limit has exactly that limit, for everybody, until it ends.
 16. A refused `start` changes nothing, and nobody else hears of it.
+17. A whole line that reached the server before its sender hung up counts just as if they had stayed.
 
 ## Other rules that a player would notice
 - Only the rim that the spoon has just left is judged. Passengers in the spoon, or on the rim where it
@@ -95,5 +96,8 @@
 - A connection is also closed at a line of over 256 bytes, when it falls 48 KB behind in reading, or
   when a write to it has been stuck for a minute. Nothing is read while a write is stuck, and a player
   whom a game is waiting for gets only what's left of their 30 minutes, if that's less.
+- When a client closes or resets its connection, its whole lines count, in order, before it's cut off.
+  Half a line doesn't, nor does anything after `quit`. When the server ends a connection, lines that it
+  hasn't got to are lost. A client that closes only its sending side still has to read its replies.
 - Names have 1 to 20 of a-z, 0-9 and -. Upper case is read as lower case, in commands too. A comma
   is read as a space.

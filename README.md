@@ -160,6 +160,9 @@ this, and that no puzzle skips it. Likewise it throws away a puzzle that takes o
 - Keys: that each of the crew is dealt a different one, how they're written and read, and that no
   message has another player's.
 - That a paused game is kept for 10 minutes and then forgotten, and that at most 1,000 are paused at once.
+- That every whole line counts, in order, when its sender hangs up with replies unread. Random bursts
+  are compared with the referee, and the built server gets lines and resets together over real sockets.
+  This needs a system that keeps what arrived before a reset, as Linux does.
 - Connections: that one which ends, falls silent or stops reading counts as cut off, that one whose
   seat is taken back is closed and ignored, many players at once, and shutdown. Also the limits on how
   fast players arrive and come back, and that the others can't send a player who keeps reading enough

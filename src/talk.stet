@@ -11,6 +11,9 @@ import ./state { Shared }
 
 const max_line_size = 256
 
+// The replies to a burst of lines go out together, up to this size.
+const max_batch_size = 64 << 10
+
 pub const options: listener.Options = listener.Options {
   idle_timeout: bowl.max_silence,
   shutdown_timeout: 4s,
@@ -30,21 +33,23 @@ fn disconnect(id: ClientId) {
 
 pub fn handle_connection(edit connection: listener.Connection) {
   session = Session { id: shared_state.change(Shared, (state, _) => state.connect()) }
-  connection.send(welcome)
+  send(connection.socket, welcome, options.write_timeout)
 
   // Until the first line there's nothing to push, and this read lets a full listener evict a client
   // that never says anything. After it, how long a client may be silent is up to its bowl.
   connection.mark_idle()
   run_line(session.id, connection.read_line(max_line_size).utf8_lossy())
   connection.idle_timeout = forever
-  var last_input = Clock.monotonic()
+  var last_input = Clock.monotonic(), batch = Text()
   loop {
     outbox = shared_state.change(Shared, (state, _) => state.take_outbox(session.id))
-    connection.write_timeout = write_timeout(session.id, last_input)
-    connection.send(outbox.text)
-    if outbox.is_last { return }
+    batch += outbox.text
+    if outbox.is_last or batch.size >= max_batch_size or not has_short_line(connection) {
+      send(connection.socket, replace(edit batch, ""), write_timeout(session.id, last_input))
+      if outbox.is_last { return }
+      connection.mark_idle()  // A shutdown doesn't wait for a connection that is between requests.
+    }
 
-    connection.mark_idle()  // A shutdown doesn't wait for a connection that is between requests.
     if not has_line(connection) { wait_for_input(edit connection, session.id, edit last_input) }
     if not has_line(connection) { continue }
     line = connection.read_line_or(
@@ -57,11 +62,26 @@ pub fn handle_connection(edit connection: listener.Connection) {
   }
 }
 
+// What's sent to a client that has hung up is just dropped. Its last lines may have yet to be read,
+// and `Connection.send` would fail and take them with it.
+fn send(socket: net.Conn, text: Str, timeout: Duration) {
+  if text.is_empty() { return }
+  :sent(count) = Net.write_some(socket, text) else return
+  if count == text.size { return }
+  (end, _) = net.write_counted(socket, text.bytes[count..], timeout)
+  if end is not :sent | :closed { fail listener.EndReason.aborted }
+}
+
 fn has_output(id: ClientId) -> Bool { shared_state.read(Shared, state => state.has_output(id)) }
 
 // Whether a line can be read, or refused for its length, without waiting.
 fn has_line(connection: listener.Connection) -> Bool {
   connection.buffered().has('\n') or connection.buffered_size() > max_line_size + "\r".size
+}
+
+// Whether the next read will neither wait nor fail.
+fn has_short_line(connection: listener.Connection) -> Bool {
+  connection.buffered().find('\n') is some(size) and size <= max_line_size
 }
 
 // Waits for any byte or for something to send, and fails if the client is silent for too long.
@@ -70,7 +90,6 @@ fn wait_for_input(
   id: ClientId,
   edit last_input: MonotonicTime,
 ) {
-  connection.flush()  // This may take a while, so it comes before we work out the time that's left.
   size_before = connection.buffered_size()
   event = connection.wait_for_more_input_or(
     state.output_for(id),
@@ -89,9 +108,12 @@ fn time_left(id: ClientId, last_input: MonotonicTime) -> Duration {
 }
 
 // A write that gets stuck mustn't let a silent player hold up a game for longer.
-fn write_timeout(id: ClientId, last_input: MonotonicTime) -> Duration? {
-  if not shared_state.read(Shared, state => state.is_waiting_for(id)) { return none }
-  time_left(id, last_input).clamp(0s, options.write_timeout)
+fn write_timeout(id: ClientId, last_input: MonotonicTime) -> Duration {
+  if not shared_state.read(Shared, state => state.is_waiting_for(id)) {
+    return options.write_timeout
+  }
+
+  time_left(id, last_input).clamp(1ms, options.write_timeout)
 }
 
 // People mistype, so a bad line gets a hint and the connection stays open.
