@@ -461,6 +461,7 @@ test "a short form that fits one name is proposed, and nobody is a name only by 
 }
 
 const quiet_goodbye = "You've been quiet for too long. Goodbye.\n"
+const late_goodbye = "You took too long to move. Goodbye.\n"
 
 fn wait_until(start: Checkpoint, time: Duration) {
   wait(time - Duration.from_ms(checkpoint().at - start.at))
@@ -473,12 +474,17 @@ fn is_connected(connection: Str) -> Bool {
 }
 
 // Checks that the client is connected just before that time, and told why it isn't just after.
-fn expect_dropped_at(start: Checkpoint, time: Duration, connection: Str) {
+fn expect_dropped_at(
+  start: Checkpoint,
+  time: Duration,
+  connection: Str,
+  goodbye: Str = quiet_goodbye,
+) {
   wait_until(start, time - 5s)
   expect is_connected(connection)
   wait_until(start, time + 5s)
   reply = write_bytes(connection, "", 1s)
-  expect reply.is_closed() and reply.bytes().ends_with(quiet_goodbye)
+  expect reply.is_closed() and reply.bytes().ends_with(goodbye)
 }
 
 test "only the player whom a game is waiting for is dropped for silence" {
@@ -1043,6 +1049,91 @@ test "whatever a player sends before they hang up counts, in order, as if they h
     if rng.chance(0.5) { net.reset(bob) } else { Net.close(bob) }
     wait(1s)
     expect without_eve(receive("ann")) == without_eve(expected)
+  })
+}
+
+test "a player who keeps typing has 30 minutes for a move, and a move begins the next wait" {
+  with_server(() => {
+    (keys, _) = deal_keys(["ann", "bob"])
+    start = checkpoint()
+    _ = send("ann", "load pea")
+    for minute in 1..29 {
+      wait_until(start, minute * 1m)
+      _ = send("bob", "")
+    }
+
+    wait_until(start, 29m)
+    if each(false, true) {
+      expect send("bob", "no").contains("Somebody said no.")
+      expect_dropped_at(start, 59m, "bob", late_goodbye)
+    } else {
+      expect send("bob", "look").ends_with("May it sail? Type yes or no.\n")
+      expect_dropped_at(start, 30m, "bob", late_goodbye)
+      seen = receive("ann")
+      expect seen.starts_with("bob is cut off.\n{cook_answers}") and seen.contains("Turn 2 of")
+    }
+
+    expect come_back("bob", keys["bob"]).starts_with("bob is back.")
+  })
+}
+
+// Sends this many lines of help at once, and reads so many bytes a second until that time. Returns
+// whether the connection lasted.
+fn read_help_slowly(socket: net.Conn, lines: Int, pace: Int, time: Duration) -> Bool {
+  end = Clock.monotonic() + time
+  burst = "help\n".repeat(lines)
+  var sent = 0
+  while Clock.monotonic() < end and tasks.sleep(5s) is :woke {
+    if Net.write_some(socket, burst.bytes[sent..]) is :sent(count) { sent += count }
+    var input = List<u8>()
+    while input.size < 5 * pace {
+      :ok(count) = Net.read_some(socket, edit input, 5 * pace - input.size) else return false
+      if count == 0 { break }
+    }
+  }
+
+  true
+}
+
+test "a player who asks for much help and reads it slowly is cut off after 30 minutes" {
+  set_time_limit(120s)
+  with_server(() => {
+    (keys, _) = deal_keys(["ann", "bob"])
+    bob = take_seat(keys["bob"])
+    start = checkpoint()
+    _ = send("ann", "load pea")
+    (lines, pace) = each((800, 200), (5000, 1000), (40_000, 10_000))
+    expect read_help_slowly(bob, lines, pace, 30m - 10s)
+    expect receive("ann") == ""
+    wait_until(start, 30m + 1s)
+    expect receive("ann").starts_with("bob is cut off.")
+  })
+}
+
+test "taking a seat over adds no time, and a game that resumes gives 30 minutes afresh" {
+  with_server(() => {
+    (keys, _) = deal_keys(["ann", "bob"])
+    start = checkpoint()
+    wait_until(start, 20m)
+    expect come_back("ann2", keys["ann"]).contains("You're the captain.")
+    expect_dropped_at(start, 30m, "ann2", late_goodbye)
+    expect_dropped_at(start, 60m, "bob", late_goodbye)
+    expect send_first("di", "join miso di") == bowl_kept
+
+    wait_until(start, 69m)
+    seen = come_back("bob", keys["bob"])
+    expect seen.contains("Turn 1 of") and seen.contains("You're the captain.")
+    expect_dropped_at(start, 99m, "bob", late_goodbye)
+  })
+}
+
+test "outside a game, a blank line still earns 30 quiet minutes" {
+  with_server(() => {
+    start = checkpoint()
+    _ = send("ann", each("join miso ann", ""))
+    wait_until(start, 20m)
+    _ = send("ann", "")
+    expect_dropped_at(start, 50m, "ann", quiet_goodbye)
   })
 }
 
