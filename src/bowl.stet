@@ -195,6 +195,22 @@ spec fn keeps_time(before: Wait, after: Wait, mover: Seat?, now: MonotonicTime) 
     }
 }
 
+// The game is waiting for the same proposal from the same captain, or for answers to the same load.
+spec fn awaits_same_move(before: Game?, after: Game?) -> Bool {
+  before is some(earlier)
+    and after is some(later)
+    and later.turns_used == earlier.turns_used
+    and (later.ballot is none) == (earlier.ballot is none)
+    and later.captain == earlier.captain
+}
+
+// Whoever acts, and that includes the player who is awaited, only a new move gets new time.
+spec fn times_each_move(before: Wait, after: Wait, now: MonotonicTime) -> Bool {
+  if after.game is not none {
+    after.wait_began == if awaits_same_move(before.game, after.game) { before.wait_began } else { now }
+  }
+}
+
 pub fn Bowl.new(name: Name) -> Bowl { Bowl { name } }
 
 pub fn Bowl.is_empty(self) -> Bool { @players.is_empty() }
@@ -213,7 +229,9 @@ pub fn Bowl.is_waiting_for(self, id: ClientId) -> Bool {
 // others.
 pub fn Bowl.deadline(self, id: ClientId, last_input: MonotonicTime) -> MonotonicTime? {
   claim (result is none) == (@game is not none and not is_awaited(@game, @player(id).seat))
-  claim if result is some(time) { time == max(last_input, @wait_began) + 30m }
+  claim if result is some(time) {
+    time == if @game is none { max(last_input, @wait_began) + 30m } else { @wait_began + 30m }
+  }
 
   if @game is not none and not @is_waiting_for(id) { return none }
   max(last_input, @wait_began) + max_silence
@@ -246,6 +264,9 @@ pub fn Bowl.come_back(edit self, id: ClientId, key: SeatKey, now: MonotonicTime)
   require not @players.any(player => player.id == id)
   claim identical(@arrivals, old @arrivals)
   claim keeps_limit(old @game, @game)
+
+  // A game that resumes gives its time afresh, and no other return adds any.
+  claim if succeeds { @wait_began == if old @is_paused() { now } else { old @wait_began } }
 
   // A key that a seat has is refused only for coming too often, and any other is always refused.
   claim if any player in old @players { player.key == key } {
@@ -324,6 +345,7 @@ pub fn Bowl.leave(
 ) -> List<Message> {
   claim every player in @players { player.id != id }
   claim keeps_time(old @wait(), @wait(), old @player(id).seat, now)
+  claim times_each_move(old @wait(), @wait(), now)
   claim identical(@arrivals, old @arrivals)
   claim keeps_limit(old @game, @game)
 
@@ -390,6 +412,7 @@ fn see_off(
     leaver.seat,
     now,
   )
+  claim times_each_move(old Wait { game: current, wait_began }, Wait { game: current, wait_began }, now)
   claim if old current is some(before) and has_crew_to_move(before, leaver.seat) {
     current is some(after) and has_same_progress(before, after)
   }
@@ -438,6 +461,7 @@ fn departure_news(player: Player) -> Text {
 
 pub fn Bowl.act(edit self, id: ClientId, action: Action, now: MonotonicTime) -> List<Message> {
   claim keeps_time(old @wait(), @wait(), old @player(id).seat, now)
+  claim times_each_move(old @wait(), @wait(), now)
   claim identical(@arrivals, old @arrivals)
   claim if old @game is not none and @game is not none { identical(@players, old @players) }
   claim if action is :start(_) and succeeds { @wait_began == now }

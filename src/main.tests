@@ -463,9 +463,9 @@ test "a short form that fits one name is proposed, and nobody is a name only by 
 const quiet_goodbye = "You've been quiet for too long. Goodbye.\n"
 const late_goodbye = "You took too long to move. Goodbye.\n"
 
-fn wait_until(start: Checkpoint, time: Duration) {
-  wait(time - Duration.from_ms(checkpoint().at - start.at))
-}
+fn time_since(start: Checkpoint) -> Duration { Duration.from_ms(checkpoint().at - start.at) }
+
+fn wait_until(start: Checkpoint, time: Duration) { wait(time - time_since(start)) }
 
 // Once a close has been read, the next write opens a new connection, which is welcomed.
 fn is_connected(connection: Str) -> Bool {
@@ -1077,11 +1077,10 @@ test "a player who keeps typing has 30 minutes for a move, and a move begins the
   })
 }
 
-// Sends this many lines of help at once, and reads so many bytes a second until that time. Returns
+// Sends the burst as fast as it's taken, and reads so many bytes a second for that time. Returns
 // whether the connection lasted.
-fn read_help_slowly(socket: net.Conn, lines: Int, pace: Int, time: Duration) -> Bool {
+fn send_and_read_slowly(socket: net.Conn, burst: Str, pace: Int, time: Duration) -> Bool {
   end = Clock.monotonic() + time
-  burst = "help\n".repeat(lines)
   var sent = 0
   while Clock.monotonic() < end and tasks.sleep(5s) is :woke {
     if Net.write_some(socket, burst.bytes[sent..]) is :sent(count) { sent += count }
@@ -1103,8 +1102,46 @@ test "a player who asks for much help and reads it slowly is cut off after 30 mi
     start = checkpoint()
     _ = send("ann", "load pea")
     (lines, pace) = each((800, 200), (5000, 1000), (40_000, 10_000))
-    expect read_help_slowly(bob, lines, pace, 30m - 10s)
+    expect send_and_read_slowly(bob, "help\n".repeat(lines), pace, 30m - 10s)
     expect receive("ann") == ""
+    wait_until(start, 30m + 1s)
+    expect receive("ann").starts_with("bob is cut off.")
+  })
+}
+
+// Bob does anything but answer, from some time before ann proposes. A reply may be partway out as
+// his wait begins, or as it ends.
+test "whatever else its player sends, reads or takes over, a move is awaited just 30 minutes" (
+  seed: Int,
+) {
+  set_time_limit(120s)
+  with_server(() => {
+    var rng = random.new(seed)
+    (keys, _) = deal_keys(["ann", "bob"])
+    var bob = take_seat(keys["bob"])
+    pace = [20, 200, 2000, 20_000][rng.below(4)]
+    head_start = rng.below(20)
+    var start = checkpoint()
+    for minute in 0..head_start + 30 {
+      if minute == head_start {
+        start = checkpoint()
+        _ = send("ann", "load pea")
+      }
+
+      if rng.chance(0.05) { bob = take_seat(keys["bob"]) }
+      (line, count) = [
+        ("\n", 1),
+        (" ", 1),
+        ("look\n", 1),
+        ("start\n", 1),
+        ("load pea\n", 1),
+        ("help\n", 300),
+      ][rng.below(6)]
+      expect send_and_read_slowly(bob, line.repeat(rng.below(2) * count), pace, 55s)
+    }
+
+    expect send_and_read_slowly(bob, "", pace, 30m - 10s - time_since(start))
+    expect not receive("ann").contains("bob is cut off.")
     wait_until(start, 30m + 1s)
     expect receive("ann").starts_with("bob is cut off.")
   })
@@ -1272,7 +1309,7 @@ test "players who choose different limits at once all get the limit of whoever s
   })
 }
 
-// The rule on silence, in whole minutes. The referee says who is at the bowl, and whose move it is.
+// The rules on time, in whole minutes. The referee says who is at the bowl, and whose move it is.
 type Timekeeper {
   start: Checkpoint,
   minute: Int = 0,
@@ -1287,15 +1324,20 @@ fn Timekeeper.movers(self) -> List<Text> {
   if @referee.pause is none { @referee.crossing?.movers() else [] } else { [] }
 }
 
+// Tells one move of a player's from their next.
+fn Timekeeper.stage(self) -> (Int?, Bool) {
+  (@referee.crossing?.turns, @referee.crossing?.load is none)
+}
+
 // The minute at which a client should be dropped, if nothing else happens.
 fn Timekeeper.due(self, name: Str) -> Int? {
-  if @movers().has(name) { return max(@last_byte[name], @wait_start[name]) + 30 }
+  if @movers().has(name) { return @wait_start[name] + 30 }
   if @referee.crossing is not none and @referee.names.has(name) { return none }
   max(@last_byte[name], @game_end.get(name) else 0) + 30
 }
 
 fn Timekeeper.record(edit self, name: Str, move: Move, sent: Mail) {
-  awaited = @movers()
+  (awaited, stage) = (@movers(), @stage())
   @referee.now = @minute * 1m
   _ = @referee.expected(name, move, sent)
   for player, text in sent {
@@ -1303,7 +1345,7 @@ fn Timekeeper.record(edit self, name: Str, move: Move, sent: Mail) {
   }
 
   for mover in @movers() {
-    if not awaited.has(mover) { @wait_start[mover] = @minute }
+    if not awaited.has(mover) or @stage() != stage { @wait_start[mover] = @minute }
   }
 
   if not awaited.is_empty() and @referee.crossing is none {
@@ -1317,7 +1359,8 @@ fn Timekeeper.collect_mail(self, dropped: [Text]) -> Mail {
   for name in @last_byte.keys() {
     reply = write_bytes(name, "", 10ms)
     expect reply.is_closed() == dropped.has(name)
-    expect reply.bytes().ends_with(quiet_goodbye) == dropped.has(name)
+    goodbye = if @movers().has(name) { late_goodbye } else { quiet_goodbye }
+    expect reply.bytes().ends_with(goodbye) == dropped.has(name)
     mail[name] = reply.bytes().utf8_lossy()
   }
 
