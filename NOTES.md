@@ -20,7 +20,7 @@
 8. The others can't send a player who keeps reading enough to get them cut off.
 9. A short form that could mean two things never becomes a proposal.
 10. While a game is under way, nobody at its bowl is dropped for silence unless it's waiting for them.
-11. A silent player holds up a game for 30 minutes at most.
+11. A game that isn't paused waits 30 minutes at most for any one move, whatever its player does.
 12. During a game, only a seat's own key gives another connection that seat or its conditions, and
     nobody is shown another's key.
 13. A seat never has two connections, and never answers a proposal twice.
@@ -28,6 +28,7 @@
 15. A game that begins with a chosen limit has exactly that limit, for everybody, until it ends.
 16. A refused `start` changes nothing, and nobody else hears of it.
 17. A whole line that reached the server before its sender hung up counts just as if they had stayed.
+18. Nobody is dropped for not moving until the game has waited a full 30 minutes for that move.
 
 ## Other rules that a player would notice
 - Only the rim that the spoon has just left is judged. Passengers in the spoon, or on the rim where it
@@ -65,7 +66,8 @@
   costs no turn and restarts nobody else's wait. The cook's answers stand, and a captaincy that has
   passed on isn't returned.
 - If the seat still has a connection, that one is closed, and nothing more that it sends counts. This
-  is no departure, so a move that was awaited is awaited from the new connection.
+  is no departure, so a move that was awaited is awaited from the new connection, in the time
+  that's left.
 - A seat can be taken back five times in any minute, and each game counts afresh. Returns aren't
   arrivals, and neither limit affects the other.
 - `back` is refused first for not having two words after it, then for coming from somebody who is at a
@@ -85,17 +87,16 @@
   start a game.
 - A bowl seats at most 30 arrivals in any minute, and asks the rest to try again. A bowl that empties
   is gone unless its game is paused, so the next to join under its name begins a new count.
-- A game waits for a captain who has yet to propose, and for those who have yet to answer. Each is
-  dropped 30 minutes after that wait began or after their last byte, whichever is later. Other
-  people's typing, coming and going doesn't restart a wait.
+- A game waits for a captain who has yet to propose, and for those who have yet to answer. Other
+  people's typing, coming and going doesn't restart a wait. A player whose time runs out while a write
+  to them is held up gets no goodbye.
 - Anybody who isn't at a game under way is dropped 30 minutes after their last byte, or after the end
   of the last game that they were playing or watching, whichever is later. A game that its crew
   abandons has ended for its watchers. One that ends after somebody has left doesn't count for them.
-- Any byte will do, even a blank line. So a player who keeps typing but doesn't move holds up their
-  bowl. The others can leave for another.
+  Any byte will do, even a blank line.
 - A connection is also closed at a line of over 256 bytes, when it falls 48 KB behind in reading, or
-  when a write to it has been stuck for a minute. Nothing is read while a write is stuck, and a player
-  whom a game is waiting for gets only what's left of their 30 minutes, if that's less.
+  when a write to it has been stuck for a minute. Nothing is read while a write is held up, so a move
+  that's sent behind many other lines may come too late.
 - When a client closes or resets its connection, its whole lines count, in order, before it's cut off.
   Half a line doesn't, nor does anything after `quit`. When the server ends a connection, lines that it
   hasn't got to are lost. A client that closes only its sending side still has to read its replies.

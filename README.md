@@ -44,9 +44,12 @@ A name in a load can be cut short. When `load` has just one word after it, that 
 passengers count, as in `load p n`. A short form that fits two names, such as `load no` or
 `load pea c`, is refused at no cost in turns. The reply names both, for the first such word.
 
-If the game has been waiting for you for 30 minutes and you've sent nothing in that time, you're
-dropped, and the others go on. Those who are waiting or watching can stay quiet for as long as the
-game lasts. Outside a game, a connection is closed after 30 quiet minutes.
+A game waits 30 minutes for a move, from when it began to wait for it. Nothing else that you send or
+read adds to that, nor does taking your seat over from another connection. Then you're told
+`You took too long to move. Goodbye.`, if you've kept up with reading, and are dropped. The others go
+on. When a paused game resumes, whoever it's then waiting for gets a full 30 minutes. Those who are
+waiting or watching can stay quiet for as long as the game lasts. Outside a game, a connection is
+closed after 30 quiet minutes.
 
 If you're dropped or your connection fails, your seat is kept until the game ends, and the cook (the
 server) answers for you. Connect again and type `back` with the key that you were shown, even if the
@@ -108,19 +111,19 @@ worded correctly and meant for you, and that the server acts on a bowl's deadlin
   leaves the game, the seats and their connections as they were.
 - Whoever comes back becomes the player who has that key. That player's old connection is no longer at
   the bowl, and everybody else's still is. No seat has two connections.
-- A return changes no turn, proposal, answer or captaincy, and restarts nobody else's wait. But if the
-  game is paused and somebody else was the last to go, it then carries on without them. What that
-  changes is only tested.
+- A return changes no turn, proposal, answer or captaincy. But if the game is paused and somebody else
+  was the last to go, it then carries on without them. What that changes is only tested.
 - A bowl pauses its game, just as it stands, exactly if its last connection goes while a seat is kept.
   The pause is set to end 10 minutes later, and nobody can join during it. That the server keeps the
   game until then is only tested, and it doesn't if 1,000 others are already paused.
 
-**Silence**
+**Time**
 - While a game is under way, its bowl sets a deadline for just the players whom it's waiting for.
-  That's 30 minutes after their last byte or the start of the wait, whichever is later. With no
-  game, everybody at the bowl has one, which counts from their last byte or the end of the last game.
-- Once the game is waiting for you, nobody else's move, arrival or departure restarts your 30 minutes.
-  You get them in full when the wait begins, and when the game ends.
+  That's 30 minutes after the wait began. With no game, everybody at the bowl has one, which counts
+  from their last byte or the end of the last game.
+- A wait begins exactly when a new proposal or a new load's answers fall due, or a paused game resumes.
+  No other command, arrival, departure or return restarts it, even the awaited player's own. The end of
+  a game gives everybody their 30 quiet minutes in full.
 
 **Secrets**
 - If two players answer one after the other and either says no, everybody is sent the same as if both
@@ -156,7 +159,8 @@ this, and that no puzzle skips it. Likewise it throws away a puzzle that takes o
   dealt two ways, and whole turns with different players saying no. How long a reply takes isn't
   checked.
 - That a connection notes each byte, and is closed at its deadline and no sooner. Clients type, wait,
-  come and go at random, and a plain timekeeper says the minute at which each should be dropped.
+  come and go at random, and a plain timekeeper says the minute at which each should be dropped. An
+  awaited player also sends bursts, reads at various paces and takes their seat over.
 - Keys: that each of the crew is dealt a different one, how they're written and read, and that no
   message has another player's.
 - That a paused game is kept for 10 minutes and then forgotten, and that at most 1,000 are paused at once.

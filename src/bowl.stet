@@ -18,6 +18,7 @@ const arrival_limit = WindowLimit { n: 30, per: 1m }
 const return_limit = WindowLimit { n: 5, per: 1m }  // for each seat, and for the same reason
 
 pub const max_silence = 30m  // Players stop to think, and wait for their friends.
+pub const max_move_time = 30m
 const max_pause = 10m
 
 // Stands for one connection, and is never used again.
@@ -67,8 +68,8 @@ pub type Bowl {
   pause: Pause? = none,
   arrivals: Window = Window.new(),
 
-  // When the game began to wait for this proposal or these answers, or else when the last one
-  // ended.
+  // When the game began to wait for this proposal or these answers, or resumed if that's later.
+  // With no game, it's when the last one ended.
   wait_began: MonotonicTime = MonotonicTime.distant_past(),
 }
   // A kept seat has its place and its name like any other.
@@ -207,7 +208,8 @@ spec fn awaits_same_move(before: Game?, after: Game?) -> Bool {
 // Whoever acts, and that includes the player who is awaited, only a new move gets new time.
 spec fn times_each_move(before: Wait, after: Wait, now: MonotonicTime) -> Bool {
   if after.game is not none {
-    after.wait_began == if awaits_same_move(before.game, after.game) { before.wait_began } else { now }
+    after.wait_began
+      == if awaits_same_move(before.game, after.game) { before.wait_began } else { now }
   }
 }
 
@@ -221,19 +223,22 @@ pub fn Bowl.has_expired(self, now: MonotonicTime) -> Bool {
   @pause is some(pause) and now >= pause.ends
 }
 
-pub fn Bowl.is_waiting_for(self, id: ClientId) -> Bool {
-  @game is some(game) and has_move(game, @player(id))
+// When this player is to be dropped if they haven't moved. It's none unless the game waits for
+// them.
+pub fn Bowl.move_deadline(self, id: ClientId) -> MonotonicTime? {
+  claim (result is not none) == is_awaited(@game, @player(id).seat)
+  claim if result is some(time) { time == @wait_began + 30m }
+
+  if not has_move(try @game, @player(id)) { return none }
+  @wait_began + max_move_time
 }
 
-// When this player is to be dropped if they send nothing more. It's none while they wait for
-// others.
-pub fn Bowl.deadline(self, id: ClientId, last_input: MonotonicTime) -> MonotonicTime? {
-  claim (result is none) == (@game is not none and not is_awaited(@game, @player(id).seat))
-  claim if result is some(time) {
-    time == if @game is none { max(last_input, @wait_began) + 30m } else { @wait_began + 30m }
-  }
+// When a player is to be dropped if they send nothing more. It's none during a game.
+pub fn Bowl.silence_deadline(self, last_input: MonotonicTime) -> MonotonicTime? {
+  claim (result is none) == (@game is not none)
+  claim if result is some(time) { time == max(last_input, @wait_began) + 30m }
 
-  if @game is not none and not @is_waiting_for(id) { return none }
+  if @game is not none { return none }
   max(last_input, @wait_began) + max_silence
 }
 
@@ -266,7 +271,9 @@ pub fn Bowl.come_back(edit self, id: ClientId, key: SeatKey, now: MonotonicTime)
   claim keeps_limit(old @game, @game)
 
   // A game that resumes gives its time afresh, and no other return adds any.
-  claim if succeeds { @wait_began == if old @is_paused() { now } else { old @wait_began } }
+  claim if succeeds {
+    @wait_began == if old @is_paused() { now } else { old @wait_began }
+  }
 
   // A key that a seat has is refused only for coming too often, and any other is always refused.
   claim if any player in old @players { player.key == key } {
@@ -303,11 +310,10 @@ pub fn Bowl.come_back(edit self, id: ClientId, key: SeatKey, now: MonotonicTime)
   }
 
   // Unless somebody else's departure was waiting, all that changes in the game is who is absent. So
-  // no turn is spent, no answer is asked for again, and no captaincy or wait is affected.
+  // no turn is spent, no answer is asked for again, and no captaincy is affected.
   claim if old (@pause is none
       or every at, player in @players { player.key != key or at == @pause?.place }) {
     has_same_seats(old @players, @players)
-      and @wait_began == old @wait_began
       and if old @game is some(before) {
         @game is some(after)
           and has_same_progress(before, after)
@@ -330,8 +336,11 @@ pub fn Bowl.come_back(edit self, id: ClientId, key: SeatKey, now: MonotonicTime)
     text: roll_call(@players, @game) + look(@name, @players, @game, @players[place]),
   })
 
-  if @pause.take() is some(pause) and pause.place != place {
-    messages += see_off(edit @players, edit @game, edit @wait_began, pause.place, now)
+  if @pause.take() is some(pause) {
+    @wait_began = now
+    if pause.place != place {
+      messages += see_off(edit @players, edit @game, edit @wait_began, pause.place, now)
+    }
   }
 
   Return { messages, replaced }
@@ -412,7 +421,11 @@ fn see_off(
     leaver.seat,
     now,
   )
-  claim times_each_move(old Wait { game: current, wait_began }, Wait { game: current, wait_began }, now)
+  claim times_each_move(
+    old Wait { game: current, wait_began },
+    Wait { game: current, wait_began },
+    now,
+  )
   claim if old current is some(before) and has_crew_to_move(before, leaver.seat) {
     current is some(after) and has_same_progress(before, after)
   }

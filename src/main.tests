@@ -474,12 +474,7 @@ fn is_connected(connection: Str) -> Bool {
 }
 
 // Checks that the client is connected just before that time, and told why it isn't just after.
-fn expect_dropped_at(
-  start: Checkpoint,
-  time: Duration,
-  connection: Str,
-  goodbye: Str = quiet_goodbye,
-) {
+fn expect_dropped_at(start: Checkpoint, time: Duration, connection: Str, goodbye: Str) {
   wait_until(start, time - 5s)
   expect is_connected(connection)
   wait_until(start, time + 5s)
@@ -495,20 +490,20 @@ test "only the player whom a game is waiting for is dropped for silence" {
     _ = send("bob", "yes")
     wait_until(start, 2m)
     _ = send("cy", "look")
-    wait_until(start, 31m)
+    wait_until(start, 29m)
     expect is_connected("ann") and is_connected("bob") and is_connected("cy")
 
-    expect_dropped_at(start, 32m, "cy")
+    expect_dropped_at(start, 30m, "cy", late_goodbye)
     seen = receive("ann")
     expect seen.starts_with("cy is cut off.\nTheir conditions still hold, and the cook will")
     expect seen.contains("Turn 2 of") and seen.ends_with("The captain is bob.\n")
-    expect_dropped_at(start, 62m, "bob")
+    expect_dropped_at(start, 60m, "bob", late_goodbye)
     expect receive("ann").contains("You're the captain.")
-    expect_dropped_at(start, 92m, "ann")
+    expect_dropped_at(start, 90m, "ann", late_goodbye)
   })
 }
 
-test "a wait runs from its start or the player's last byte, whoever else comes and goes" {
+test "a wait runs from its start, whatever its player types and whoever else comes and goes" {
   with_server(() => {
     _ = deal(["ann", "bob"])
     start = checkpoint()
@@ -520,7 +515,7 @@ test "a wait runs from its start or the player's last byte, whoever else comes a
     typed = each("", "\n", "ye")
     wait_until(start, 45m)
     expect not write_bytes("bob", typed, 1s).is_closed()
-    expect_dropped_at(start, if typed == "" { 50m } else { 75m }, "bob")
+    expect_dropped_at(start, 50m, "bob", late_goodbye)
     seen = receive("ann")
     expect seen.contains("bob is cut off.") and seen.contains("You're the captain.")
     expect is_connected("ann")
@@ -537,7 +532,7 @@ test "a watcher's 30 minutes run from the end of the game, and a stranger's from
 
     minutes = [9m, 18m, 27m, 36m]
     for turn, load in shortest {
-      if turn == 3 { expect_dropped_at(start, 30m, "stranger") }
+      if turn == 3 { expect_dropped_at(start, 30m, "stranger", quiet_goodbye) }
       if turn < minutes.size { wait_until(start, minutes[turn]) }
       if turn == shortest.size - 1 { wait_until(start, 45m) }
       _ = play_turn(names, turn % 2, load)
@@ -545,7 +540,7 @@ test "a watcher's 30 minutes run from the end of the game, and a stranger's from
 
     seen = receive("di")
     expect seen.contains("Everybody is across") and seen.ends_with("To play again, type start.\n")
-    expect_dropped_at(start, 75m, "di")
+    expect_dropped_at(start, 75m, "di", quiet_goodbye)
   })
 }
 
@@ -584,12 +579,13 @@ test "a player whose time runs out just as a game starts isn't dropped from it" 
 
 test "half a line doesn't get a player dropped while they wait for somebody else" {
   with_server(() => {
-    _ = deal(["ann", "bob"])
-    _ = write_bytes("bob", "look".pad_end(256) + "\r", 1s)
+    _ = deal(["ann", "bob", "cy"])
+    _ = write_bytes("cy", "look".pad_end(256) + "\r", 1s)
     wait(25m)
-    _ = send("ann", "")
+    _ = send("ann", "leave")
+    _ = receive("cy")
     wait(25m)
-    expect send("bob", "").starts_with("At this bowl: ann, bob.")
+    expect send("cy", "").starts_with("At this bowl: bob, cy.")
   })
 }
 
@@ -602,7 +598,7 @@ test "however long a line that never ends is, its sender doesn't hold up the gam
     if size > 257 {
       expect reply.bytes().ends_with("That line is too long. Goodbye.\n")
     } else {
-      expect_dropped_at(start, 30m, "ann")
+      expect_dropped_at(start, 30m, "ann", late_goodbye)
     }
 
     expect receive("bob").starts_with("ann is cut off.")
@@ -884,18 +880,18 @@ test "players who are dropped for silence come back, and restart nobody else's w
   with_server(() => {
     (keys, _) = deal_keys(["ann", "bob"])
     start = checkpoint()
-    expect_dropped_at(start, 30m, "ann")
+    expect_dropped_at(start, 30m, "ann", late_goodbye)
     wait_until(start, 40m)
     expect come_back("ann", keys["ann"]).ends_with("The captain is bob.\n")
-    expect_dropped_at(start, 60m, "bob")
+    expect_dropped_at(start, 60m, "bob", late_goodbye)
     expect receive("ann").contains("You're the captain.")
-    expect_dropped_at(start, 90m, "ann")
+    expect_dropped_at(start, 90m, "ann", late_goodbye)
 
     wait_until(start, 99m)
     expect come_back("bob", keys["bob"]).contains("You're the captain.")
     view = send("bob", "look")
     expect view.contains("Turn 1 of") and view.contains("You're the captain.")
-    expect_dropped_at(start, 129m, "bob")
+    expect_dropped_at(start, 129m, "bob", late_goodbye)
   })
 }
 
@@ -1078,20 +1074,45 @@ test "a player who keeps typing has 30 minutes for a move, and a move begins the
 }
 
 // Sends the burst as fast as it's taken, and reads so many bytes a second for that time. Returns
-// whether the connection lasted.
-fn send_and_read_slowly(socket: net.Conn, burst: Str, pace: Int, time: Duration) -> Bool {
+// what was read, and fails the test if the connection doesn't last.
+fn send_and_read_slowly(socket: net.Conn, burst: Str, pace: Int, time: Duration) -> List<u8> {
   end = Clock.monotonic() + time
-  var sent = 0
+  var sent = 0, input = List<u8>()
   while Clock.monotonic() < end and tasks.sleep(5s) is :woke {
     if Net.write_some(socket, burst.bytes[sent..]) is :sent(count) { sent += count }
-    var input = List<u8>()
-    while input.size < 5 * pace {
-      :ok(count) = Net.read_some(socket, edit input, 5 * pace - input.size) else return false
-      if count == 0 { break }
+    goal = input.size + 5 * pace
+    while input.size < goal {
+      outcome = Net.read_some(socket, edit input, goal - input.size)
+      expect outcome is :ok(_)
+      if outcome is :ok(0) { break }
     }
   }
 
-  true
+  input
+}
+
+test "a player who isn't awaited may take over 30 minutes to read their replies" {
+  with_server(() => {
+    (keys, _) = deal_keys(["ann", "bob", "cy", "di", "ed"])
+    reply = send("ann", "help")
+    ed = take_seat(keys["ed"])
+    seen = send_and_read_slowly(ed, "help\n".repeat(160), pace: 25, time: 110m).utf8_lossy()
+    expect seen.count(reply) == 160 and seen.count("Six passengers") == 160
+  })
+}
+
+test "a wait that begins while its player is slowly reading lasts just 30 minutes" {
+  with_server(() => {
+    (keys, _) = deal_keys(["ann", "bob"])
+    bob = take_seat(keys["bob"])
+    _ = send_and_read_slowly(bob, many_helps, pace: 20, time: 5m)
+    start = checkpoint()
+    _ = send("ann", "load pea")
+    _ = send_and_read_slowly(bob, "", pace: 20, time: 30m - 10s)
+    expect receive("ann") == ""
+    wait_until(start, 30m + 1s)
+    expect receive("ann").starts_with("bob is cut off.")
+  })
 }
 
 test "a player who asks for much help and reads it slowly is cut off after 30 minutes" {
@@ -1102,7 +1123,7 @@ test "a player who asks for much help and reads it slowly is cut off after 30 mi
     start = checkpoint()
     _ = send("ann", "load pea")
     (lines, pace) = each((800, 200), (5000, 1000), (40_000, 10_000))
-    expect send_and_read_slowly(bob, "help\n".repeat(lines), pace, 30m - 10s)
+    _ = send_and_read_slowly(bob, "help\n".repeat(lines), pace, 30m - 10s)
     expect receive("ann") == ""
     wait_until(start, 30m + 1s)
     expect receive("ann").starts_with("bob is cut off.")
@@ -1137,10 +1158,10 @@ test "whatever else its player sends, reads or takes over, a move is awaited jus
         ("load pea\n", 1),
         ("help\n", 300),
       ][rng.below(6)]
-      expect send_and_read_slowly(bob, line.repeat(rng.below(2) * count), pace, 55s)
+      _ = send_and_read_slowly(bob, line.repeat(rng.below(2) * count), pace, 55s)
     }
 
-    expect send_and_read_slowly(bob, "", pace, 30m - 10s - time_since(start))
+    _ = send_and_read_slowly(bob, "", pace, 30m - 10s - time_since(start))
     expect not receive("ann").contains("bob is cut off.")
     wait_until(start, 30m + 1s)
     expect receive("ann").starts_with("bob is cut off.")

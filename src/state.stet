@@ -52,11 +52,13 @@ pub fn State.connect(edit self) -> ClientId {
 
 // It's safe to call this twice, as a cleanup may.
 pub fn State.disconnect(edit self, edit tx: Tx, id: ClientId) {
-  if @clients.get(id)?.bowl is some(bowl_name) {
-    @deliver(edit tx, @leave(id, bowl_name, :cut_off))
-  }
-
+  @cut_off(edit tx, id)
   @clients.remove(id)
+}
+
+fn State.cut_off(edit self, edit tx: Tx, id: ClientId) {
+  bowl_name = @clients.get(id)?.bowl else return
+  @deliver(edit tx, @leave(id, bowl_name, :cut_off))
 }
 
 pub fn State.run(edit self, edit tx: Tx, id: ClientId, command: Command) {
@@ -155,15 +157,23 @@ fn State.dismiss(edit self, edit tx: Tx, id: ClientId, goodbye: Str) {
   @clients.at_to_edit(id).outbox.is_last = true
 }
 
-pub fn State.is_waiting_for(self, id: ClientId) -> Bool {
-  @clients.at(id).bowl is some(bowl_name) and @bowls.at(bowl_name).is_waiting_for(id)
+// When this client is to be dropped if it hasn't moved. Whenever somebody else changes either
+// deadline, the client is sent a message.
+pub fn State.move_deadline(self, id: ClientId) -> MonotonicTime? {
+  @bowls.at(try @clients.at(id).bowl).move_deadline(id)
 }
 
-// When this client is to be dropped if it sends nothing more. Whenever somebody else changes that,
-// the client is sent a message.
-pub fn State.deadline(self, id: ClientId, last_input: MonotonicTime) -> MonotonicTime? {
+// When this client is to be dropped if it sends nothing more.
+pub fn State.silence_deadline(self, id: ClientId, last_input: MonotonicTime) -> MonotonicTime? {
   bowl_name = @clients.at(id).bowl else return last_input + max_silence
-  @bowls.at(bowl_name).deadline(id, last_input)
+  @bowls.at(bowl_name).silence_deadline(last_input)
+}
+
+pub fn State.cut_off_if_late(edit self, edit tx: Tx, id: ClientId) {
+  if @move_deadline(id) is some(deadline) and Clock.monotonic() >= deadline {
+    @dismiss(edit tx, id, "You took too long to move. Goodbye.\n")
+    @cut_off(edit tx, id)
+  }
 }
 
 pub fn State.has_output(self, id: ClientId) -> Bool { not @clients.at(id).outbox.text.is_empty() }

@@ -42,7 +42,9 @@ test "nothing counts that a connection sends once its seat has been taken back" 
   ]
   state.run(edit tx, first, each(commands))
   state.disconnect(edit tx, first)
-  expect not state.has_output(ann) and not state.has_output(second) and state.is_waiting_for(second)
+  expect not state.has_output(ann)
+    and not state.has_output(second)
+    and state.move_deadline(second) is not none
 }
 
 // Starts a game whose players both hang up, and returns the command that brings one of them back.

@@ -33,7 +33,7 @@ fn disconnect(id: ClientId) {
 
 pub fn handle_connection(edit connection: listener.Connection) {
   session = Session { id: shared_state.change(Shared, (state, _) => state.connect()) }
-  send(connection.socket, welcome, options.write_timeout)
+  send(connection.socket, session.id, welcome)
 
   // Until the first line there's nothing to push, and this read lets a full listener evict a client
   // that never says anything. After it, how long a client may be silent is up to its bowl.
@@ -42,10 +42,14 @@ pub fn handle_connection(edit connection: listener.Connection) {
   connection.idle_timeout = forever
   var last_input = Clock.monotonic(), batch = Text()
   loop {
-    outbox = shared_state.change(Shared, (state, _) => state.take_outbox(session.id))
+    outbox = shared_state.change(Shared, (state, tx) => {
+      state.cut_off_if_late(edit tx, session.id)
+      state.take_outbox(session.id)
+    })
+
     batch += outbox.text
     if outbox.is_last or batch.size >= max_batch_size or not has_short_line(connection) {
-      send(connection.socket, replace(edit batch, ""), write_timeout(session.id, last_input))
+      send(connection.socket, session.id, replace(edit batch, ""))
       if outbox.is_last { return }
       connection.mark_idle()  // A shutdown doesn't wait for a connection that is between requests.
     }
@@ -64,12 +68,20 @@ pub fn handle_connection(edit connection: listener.Connection) {
 
 // What's sent to a client that has hung up is just dropped. Its last lines may have yet to be read,
 // and `Connection.send` would fail and take them with it.
-fn send(socket: net.Conn, text: Str, timeout: Duration) {
+fn send(socket: net.Conn, id: ClientId, text: Str) {
   if text.is_empty() { return }
-  :sent(count) = Net.write_some(socket, text) else return
-  if count == text.size { return }
-  (end, _) = net.write_counted(socket, text.bytes[count..], timeout)
-  if end is not :sent | :closed { fail listener.EndReason.aborted }
+  :sent(at_once) = Net.write_some(socket, text) else return
+  var rest = text.bytes[at_once..]
+  while not rest.is_empty() {
+    // A slow reader mustn't hold up a game, even one that begins to wait for them meanwhile.
+    limit = min(time_to_move(id), bowl.max_move_time)
+    if limit <= 0s { fail listener.EndReason.aborted }
+    match tasks.within(limit, () => net.write_counted(socket, rest, options.write_timeout)) {
+      :whole((:sent | :closed, _)) => return
+      :cut_short((_, count)) if not tasks.is_canceled() => rest = rest[count..]
+      else => fail listener.EndReason.aborted
+    }
+  }
 }
 
 fn has_output(id: ClientId) -> Bool { shared_state.read(Shared, state => state.has_output(id)) }
@@ -84,7 +96,8 @@ fn has_short_line(connection: listener.Connection) -> Bool {
   connection.buffered().find('\n') is some(size) and size <= max_line_size
 }
 
-// Waits for any byte or for something to send, and fails if the client is silent for too long.
+// Waits for any byte, for something to send or for a move to be late. It fails if the client is
+// silent for too long.
 fn wait_for_input(
   edit connection: listener.Connection,
   id: ClientId,
@@ -93,27 +106,25 @@ fn wait_for_input(
   size_before = connection.buffered_size()
   event = connection.wait_for_more_input_or(
     state.output_for(id),
-    time_left(id, last_input),
+    min(time_to_move(id), time_to_speak(id, last_input)),
     () => has_output(id),
   )
   if connection.buffered_size() > size_before { last_input = Clock.monotonic() }
 
   // A game may have begun just as the time ran out, so ask again.
-  if event is :timed_out and time_left(id, last_input) <= 0s { fail listener.EndReason.idle }
+  if event is :timed_out and time_to_speak(id, last_input) <= 0s { fail listener.EndReason.idle }
 }
 
-fn time_left(id: ClientId, last_input: MonotonicTime) -> Duration {
-  deadline = shared_state.read(Shared, state => state.deadline(id, last_input)) else return forever
-  deadline - Clock.monotonic()
+fn time_to_move(id: ClientId) -> Duration {
+  time_until(shared_state.read(Shared, state => state.move_deadline(id)))
 }
 
-// A write that gets stuck mustn't let a silent player hold up a game for longer.
-fn write_timeout(id: ClientId, last_input: MonotonicTime) -> Duration {
-  if not shared_state.read(Shared, state => state.is_waiting_for(id)) {
-    return options.write_timeout
-  }
+fn time_to_speak(id: ClientId, last_input: MonotonicTime) -> Duration {
+  time_until(shared_state.read(Shared, state => state.silence_deadline(id, last_input)))
+}
 
-  time_left(id, last_input).clamp(1ms, options.write_timeout)
+fn time_until(deadline: MonotonicTime?) -> Duration {
+  if deadline is some(time) { time - Clock.monotonic() } else { forever }
 }
 
 // People mistype, so a bad line gets a hint and the connection stays open.
