@@ -1195,7 +1195,7 @@ test "outside a game, a blank line still earns 30 quiet minutes" {
   })
 }
 
-const bad_start = "Sorry: type start, or start TURNS with a number from 1 to 60.\n"
+const bad_start = "Sorry: type start, or start TURNS with a number from 7 to 60.\n"
 
 fn shortest_for(hands: [List<Rule>]) -> List<List<Text>> {
   model.solve(hands.flat_map(hand => hand)) else panic("every puzzle can be solved")
@@ -1304,12 +1304,13 @@ test "a slip after start, or a limit that no puzzle fits, is refused and nobody 
     expect send("ann", "help")
       .lines()
       .has("  start [TURNS]    begin a crossing, with your own turn limit if you like")
+    expect send("ann", "start 7").contains("Turn 1 of 7.")
   })
 }
 
 test "choosing a limit needs a bowl and a friend, and a choice that's refused is forgotten" {
   with_server(() => {
-    line = each("start 30", "start 1")
+    line = each("start 30", "start 1", "start 3")
     expect send_first("ann", line) == "Sorry: sit down first, with join BOWL NAME.\n"
     expect send("ann", "start 61") == bad_start
     gather(["ann"])

@@ -103,7 +103,7 @@ pub fn Referee.expected(edit self, name: Str, move: Move, sent: Mail) -> Mail {
 
 fn Referee.refusal(self, name: Str, move: Move) -> Text? {
   if move is :start(some(turns)) and not 1 <= turns <= 60 {
-    return "type start, or start TURNS with a number from 1 to 60"
+    return "type start, or start TURNS with a number from 7 to 60"
   }
 
   if move is :join {
