@@ -1308,6 +1308,16 @@ test "a slip after start, or a limit that no puzzle fits, is refused and nobody 
   })
 }
 
+test "the numbers that the hint for start offers are just those that begin a game" {
+  with_server(() => {
+    gather(["ann", "bob"])
+    offer = send("ann", "start soon").trim().trim_suffix(".")
+    [low, high] = offer.words().filter_map(word => word.to_int()) else panic("it offers a range")
+    turns = each(0..=70)
+    expect send("ann", "start {turns}").contains("starts a crossing") == (low <= turns <= high)
+  })
+}
+
 test "choosing a limit needs a bowl and a friend, and a choice that's refused is forgotten" {
   with_server(() => {
     line = each("start 30", "start 1", "start 3")
