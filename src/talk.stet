@@ -147,7 +147,7 @@ fn explain_parse_error(error: ParseError) -> Text {
     :unknown_command => "that isn't a command. Type help to see them."
     :bad_name => "type join BOWL NAME, each up to {max_name_size} of a-z, 0-9 and -."
     :bad_back => "type back BOWL KEY."
-    :bad_start => "type start, or start TURNS with a number from 1 to {max_turns}."
+    :bad_start => "type start, or start TURNS with a number from {min_turns} to {max_turns}."
     :bad_load => "name each passenger once, as in load pea leek, or type load nobody."
     :ambiguous(word, names) => "\"{word}\" could mean {names.join(" or ")}."
   }
