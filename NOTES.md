@@ -1,13 +1,5 @@
 # Notes
 
-## Open questions
-- **What should `start 1` to `start 6` do?** The ticket allows them, but every puzzle takes at least
-  seven trips, so such a game would break rule 1. They're refused. No crossing at all fits in four
-  turns. For five or six, we could deal the five-trip puzzles that are now thrown away as too easy.
-- **May a player fall 48 KB behind in reading?** It was 32 KB. But a crew can rush through 60 turns and
-  send a watcher some 40 KB in a minute, which broke rule 8. The price is that fewer connections fit in
-  the same memory. We could instead limit how fast turns are played.
-
 ## Rules that must always hold
 1. Every puzzle can be solved within its turn limit.
 2. Each player holds a condition that rules out some otherwise legal crossing.
@@ -43,7 +35,8 @@
   and 2 within it.
 - TURNS is a number from 1 to 60, in digits, and may have leading zeros. `start` is refused first for
   having anything else after it, then for coming from somebody who isn't at a bowl, is at a game under
-  way or is alone, and last for a limit of under 7.
+  way or is alone, and last for a limit of under 7. So `start 1` to `start 6` are always refused, and
+  the hint after a slip offers 7 to 60.
 - The shortest crossing always takes more than the five trips that it would with no conditions.
 - Each game gets a new puzzle, drawn at random.
 - The first captain is whoever has sat at the bowl longest.
@@ -94,7 +87,9 @@
   of the last game that they were playing or watching, whichever is later. A game that its crew
   abandons has ended for its watchers. One that ends after somebody has left doesn't count for them.
   Any byte will do, even a blank line.
-- A connection is also closed at a line of over 256 bytes, when it falls 48 KB behind in reading, or
+- A client may fall 48 KB behind in reading. That's more than a crew can send a watcher in a minute,
+  which is some 40 KB if they rush through 60 turns.
+- A connection is also closed at a line of over 256 bytes, when it falls further behind, or
   when a write to it has been stuck for a minute. Nothing is read while a write is held up, so a move
   that's sent behind many other lines may come too late.
 - When a client closes or resets its connection, its whole lines count, in order, before it's cut off.

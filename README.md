@@ -7,6 +7,10 @@ A cooperative crossing puzzle for two to five players, served over plain TCP.
 Each player connects with a line-by-line client, such as `nc 127.0.0.1 9000`. One types
 `join miso ann`, another types `join miso bob`, and either types `start`.
 
+**The server isn't built to withstand deliberate abuse.** A stranger can use up the paused games, keep a
+crew out of a bowl's name, slow everybody with a flood of starts, or fill the server, which then refuses
+even `back`.
+
 ## How to play
 A pea, a crouton, a dumpling, a carrot, a noodle and a leek have to reach the far rim before the soup
 goes cold. The spoon holds two, and may cross empty. Each player is dealt secret conditions about who
