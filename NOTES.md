@@ -89,9 +89,9 @@
   Any byte will do, even a blank line.
 - A client may fall 48 KB behind in reading. That's more than a crew can send a watcher in a minute,
   which is some 40 KB if they rush through 60 turns.
-- A connection is also closed at a line of over 256 bytes, when it falls further behind, or
-  when a write to it has been stuck for a minute. Nothing is read while a write is held up, so a move
-  that's sent behind many other lines may come too late.
+- A connection is also closed at a line of over 256 bytes, when it falls further behind, or when a
+  write to it has been stuck for a minute. Nothing is read while a write is held up, so a move that's
+  sent behind many other lines may come too late.
 - When a client closes or resets its connection, its whole lines count, in order, before it's cut off.
   Half a line doesn't, nor does anything after `quit`. When the server ends a connection, lines that it
   hasn't got to are lost. A client that closes only its sending side still has to read its replies.
