@@ -12,13 +12,13 @@ fn new_game(players: PlayerCount, seed: Int = 1) -> Game {
 const four_player_game: Game = new_game(4)
 
 // Plays a turn in which everybody who is there gives the same answer.
-fn Game.play(edit self, load: Group, is_yes: Bool = true) -> Verdict {
-  @propose(@captain, load)
-  for seat in 0..@puzzle.players {
-    if @is_waiting_for(seat) and not @absent.has(seat) { @answer(seat, is_yes) }
+pub fn play(edit game: Game, load: Group, is_yes: Bool = true) -> Verdict {
+  game.propose(game.captain, load)
+  for seat in 0..game.puzzle.players {
+    if game.is_waiting_for(seat) and not game.absent.has(seat) { game.answer(seat, is_yes) }
   }
 
-  (@settle() else panic("everybody has answered")).verdict
+  (game.settle() else panic("everybody has answered")).verdict
 }
 
 fn all_groups() -> List<Group> {
@@ -34,10 +34,13 @@ fn Game.unsafe_load(self) -> Group {
 test "the shortest crossing wins, even if it lands on the very last turn" {
   var game = new_game(each(2, 3, 4, 5), each(0..3))
   shortest = copy game.puzzle.shortest
-  while game.turns_left() > shortest.size { expect game.play(shortest[0], false) == :voted_down }
+  while game.turns_left() > shortest.size {
+    expect play(edit game, shortest[0], false) == :voted_down
+  }
+
   for load in shortest {
     expect game.outcome() is none
-    expect game.play(load) == :sailed
+    expect play(edit game, load) == :sailed
   }
 
   expect game.outcome() == :across and game.turns_left() == 0
@@ -59,11 +62,11 @@ test "one no stops a safe load, whoever says it and whenever" {
 
 test "a load that breaks a condition spills though everybody agrees, until the soup is cold" {
   var game = new_game(3)
-  expect game.play(game.unsafe_load()) == :spilled
+  expect play(edit game, game.unsafe_load()) == :spilled
   expect game.position == start and game.turns_used == 2
 
-  while game.turns_left() > 1 { _ = game.play(nobody, false) }
-  expect game.play(game.unsafe_load()) == :spilled
+  while game.turns_left() > 1 { _ = play(edit game, nobody, false) }
+  expect play(edit game, game.unsafe_load()) == :spilled
   expect game.outcome() == :cold and game.position == start
   expect game.propose(game.captain, nobody) fails :game_over
 }
@@ -72,7 +75,7 @@ test "the captain changes every turn" {
   var game = new_game(3)
   for captain in [0, 1, 2, 0] {
     expect game.captain == captain
-    _ = game.play(game.puzzle.shortest[0], captain == 0 and game.turns_used > 0)
+    _ = play(edit game, game.puzzle.shortest[0], captain == 0 and game.turns_used > 0)
   }
 }
 
@@ -81,7 +84,7 @@ test "a move out of turn, or a load that the spoon can't take, costs nothing" {
   expect game.answer(1, true) fails :not_asked
   expect game.propose(1, nobody) fails :not_captain
   expect game.propose(0, Group.of([:pea, :leek, :carrot])) fails :too_heavy
-  expect game.play(game.puzzle.shortest[0]) == :sailed
+  expect play(edit game, game.puzzle.shortest[0]) == :sailed
   expect game.propose(1, Group.of(game.position.left.members()[..1])) fails :wrong_rim
 
   game.propose(1, nobody)
@@ -101,9 +104,9 @@ test "the last player left can finish alone, and gets truthful answers for the o
   load = game.unsafe_load()
   left = start.after(load).left
   others_agree = [0, 2].all(seat => soup.is_safe(game.puzzle.hand(seat), left))
-  expect game.play(load) == if others_agree { Verdict.spilled } else { :voted_down }
+  expect play(edit game, load) == if others_agree { Verdict.spilled } else { :voted_down }
 
-  for each in copy game.puzzle.shortest { expect game.play(each) == :sailed }
+  for each in copy game.puzzle.shortest { expect play(edit game, each) == :sailed }
   expect game.outcome() == :across
 }
 
@@ -115,7 +118,7 @@ test "the answer for an absent player is truthful in every seat, for every first
   for load in all_groups().filter(load => start.can_load(load)) {
     left = start.after(load).left.members().map(passenger => "{passenger.name}")
     var turn = copy game
-    expect (turn.play(load) == :voted_down) == rules.any(rule => rule.is_broken_by(left))
+    expect (play(edit turn, load) == :voted_down) == rules.any(rule => rule.is_broken_by(left))
   }
 }
 

@@ -4,7 +4,7 @@ import random { Rng }
 import tasks
 import server/scenarios { Checkpoint, checkpoint, close, send_sigterm, wait, write_bytes }
 import ./model { Rule, Scene, rules_in }
-import ./referee { Mail, Move, Referee, key_in }
+import ./referee { Mail, Move, Referee, key_in, load_command }
 
 with scenarios
 
@@ -131,18 +131,60 @@ test "a shutdown says goodbye, and doesn't wait for idle players" {
   })
 }
 
-// Starts a game, and returns the hand that each player is shown.
-fn deal(names: [Str], line: Str = "start") -> List<List<Rule>> {
-  gather(names)
-  opening = send(names[0], line)
-  [rules_in(opening)] + names[1..].map(name => rules_in(receive(name)))
+// What a crew is shown as its game starts. The lists are in the order of the seats.
+data Deal {
+  openings: List<Text>,
+  hands: List<List<Rule>>,
+  keys: Map<Text, Text>,
+  shortest: List<List<Text>>,  // as the plain solver finds it
 }
+
+// Has one of these seated players start a game, and reads what each of them is shown.
+fn start_game(names: [Str], line: Str = "start", starter: Int = 0) -> Deal {
+  reply = send(names[starter], line)
+  openings = names.map(name => if name == names[starter] { reply } else { receive(name) })
+  var keys = Map<Text, Text>()
+  for seat, opening in openings {
+    expect opening.count("If you're cut off, connect again and type: back miso ") == 1
+    keys[names[seat]] = key_in(opening) else panic("it's there")
+  }
+
+  hands = openings.map(opening => rules_in(opening))
+  shortest = model.solve(hands.flat_map(hand => hand)) else panic("every puzzle can be solved")
+  Deal { openings, hands, keys, shortest }
+}
+
+// Seats these players, and has the first of them start a game.
+fn deal(names: [Str], line: Str = "start") -> Deal {
+  gather(names)
+  start_game(names, line)
+}
+
+fn Deal.rules(self) -> List<Rule> { @hands.flat_map(hand => hand) }
+
+// A first load that breaks no condition.
+fn Deal.safe_load(self) -> List<Text> { @shortest[0] }
+
+// A first load that breaks some condition.
+fn Deal.unsafe_load(self) -> List<Text> {
+  rules = @rules()
+  Scene {}.loads().first_where(load => rules.any(rule => rule.is_broken_by(Scene {}.left_by(load))))
+    else panic("some first load is unsafe")
+}
+
+// Eve sits down and gets up again this many times, in one write. Returns how often she was seated.
+fn eve_visits(times: Int, name: Str = "eve") -> Int {
+  send("eve", "join miso {name}\nleave\n".repeat(times)).count("{name} sits down")
+}
+
+// Under this name, eve's visits send the others as much as they can.
+const longest_name = "e".repeat(20)
 
 test "each player is shown a few conditions that nobody else sees" {
   with_server(() => {
     count = each(2..6)
     names: List<Str> = ["ann", "bob", "cy", "di", "ed"]
-    hands = deal(names[..count])
+    hands = deal(names[..count]).hands
     expect hands.all(hand => hand.size == if count == 2 { 3 } else { 2 })
     expect Set.of(hands.flat_map(hand => hand)).size == hands.sum(hand => hand.size)
     for seat, hand in hands { expect rules_in(send(names[seat], "look")) == hand }
@@ -150,9 +192,9 @@ test "each player is shown a few conditions that nobody else sees" {
 }
 
 fn conditions_dealt(names: [Str]) -> Set<Rule> {
-  hands = deal(names)
+  rules = deal(names).rules()
   for name in names { _ = send(name, "leave") }
-  Set.of(hands.flat_map(hand => hand))
+  Set.of(rules)
 }
 
 // Otherwise a crew would know each other's hands from the ending of their last game.
@@ -162,7 +204,7 @@ test "each game gets a new puzzle, at a new bowl or at the same one" {
     var puzzles = List.filled_by(3, _ => conditions_dealt(names))
     gather(names)
     for _ in 0..3 {
-      _ = send("ann", "start")
+      _ = start_game(names)
       var seen = Text(), turn = 0
       while not seen.contains("The conditions were:") {
         seen = play_turn(names, turn % 2, [], "no")[0]
@@ -205,10 +247,6 @@ test "a latecomer watches, even under the name of a player who left" {
   })
 }
 
-fn load_command(load: [Text]) -> Text {
-  if load.is_empty() { "load nobody" } else { "load {load.join(" ")}" }
-}
-
 // Plays a turn in which everybody gives the same answer, and returns what each player was sent.
 fn play_turn(names: [Str], captain: Int, load: [Text], answer: Str = "yes") -> List<Text> {
   var seen = names.map(_ => Text())
@@ -224,8 +262,8 @@ fn play_turn(names: [Str], captain: Int, load: [Text], answer: Str = "yes") -> L
 test "a crew that pools its hands crosses, and is compared with the shortest crossing" {
   with_server(() => {
     names: List<Str> = ["ann", "bob", "cy"]
-    rules = deal(names).flat_map(hand => hand)
-    shortest = model.solve(rules) else panic("every puzzle can be solved")
+    dealt = deal(names)
+    (rules, shortest) = (dealt.rules(), dealt.shortest)
     detour = each(0, 2)  // The first load may go over and come straight back.
     loads = List.filled(detour, shortest[0]) + shortest
 
@@ -260,12 +298,8 @@ test "a crew that pools its hands crosses, and is compared with the shortest cro
 test "a load that breaks a condition spills, and only its holder hears which" {
   with_server(() => {
     names: List<Str> = ["ann", "bob", "cy"]
-    hands = deal(names)
-    rules = hands.flat_map(hand => hand)
-    load = Scene {}.loads()
-        .first_where(each => rules.any(rule => rule.is_broken_by(Scene {}.left_by(each))))
-      else panic("some first load is unsafe")
-
+    dealt = deal(names)
+    (hands, load) = (dealt.hands, dealt.unsafe_load())
     for seat, seen in play_turn(names, 0, load) {
       expect seen.contains("It spills") and seen.contains("Turn 3 of")
       expect seen.contains("far         (nobody)")
@@ -281,10 +315,10 @@ test "a load that breaks a condition spills, and only its holder hears which" {
 test "however it's spelled, a no stops a safe load and a yes lets it sail" {
   with_server(() => {
     names: List<Str> = ["ann", "bob"]
-    shortest = model.solve(deal(names).flat_map(hand => hand)) else panic("it's solvable")
+    load = deal(names).safe_load()
     (answer, sails) =
       each(("n", false), ("N", false), ("no", false), ("y", true), ("Y", true), ("yes", true))
-    for seen in play_turn(names, 0, shortest[0], answer) {
+    for seen in play_turn(names, 0, load, answer) {
       expect seen.contains("The spoon sails") == sails
       expect seen.contains("Somebody said no") == not sails
       expect seen.contains("far         (nobody)") == not sails
@@ -295,7 +329,7 @@ test "however it's spelled, a no stops a safe load and a yes lets it sail" {
 test "the soup goes cold when the turns run out" {
   with_server(() => {
     names: List<Str> = ["ann", "bob"]
-    limit = (model.solve(deal(names).flat_map(hand => hand)) else panic("it's solvable")).size + 10
+    limit = deal(names).shortest.size + 10
     for turn in 0..limit {
       seen = play_turn(names, turn % 2, ["pea"], "no")[0]
       expect seen.contains("Somebody said no.")
@@ -310,8 +344,8 @@ test "the soup goes cold when the turns run out" {
 test "answers and a hang-up that arrive together end the turn just once" {
   with_server(() => {
     names: List<Str> = ["ann", "bob", "cy", "di"]
-    shortest = model.solve(deal(names).flat_map(hand => hand)) else panic("it's solvable")
-    _ = send("ann", load_command(shortest[0]))
+    load = deal(names).safe_load()
+    _ = send("ann", load_command(load))
     _ = simulate(
       only: [],
       () => tasks.map_index(3, i => send(names[i + 1], if i == 2 { "quit" } else { "yes\nno" })),
@@ -345,7 +379,7 @@ test "a silent player is dropped after 30 minutes, whatever they're sent, and th
     wait(20m)
     expect send("ann", "load pea").ends_with("Waiting for bob.\n")
     wait(20m)
-    _ = send("eve", "join miso eve\nleave")
+    _ = eve_visits(1)
     _ = receive("ann")
     wait(9m)
     expect receive("ann") == ""
@@ -363,7 +397,7 @@ test "a player who stops reading is dropped, and the turn goes on" {
     // This fills bob's connection well before he would be dropped for his silence.
     var seen = Text()
     for _ in 0..24 {
-      _ = send("eve", "join miso {"e".repeat(20)}\nleave\n".repeat(28))
+      _ = eve_visits(28, longest_name)
       wait(1m)
       seen += receive("ann")
       if seen.contains("bob is cut off.") { break }
@@ -381,7 +415,7 @@ test "a stranger who keeps coming and going can't cost a slow reader their seat"
     _ = deal(["ann", "bob"])
     _ = send("ann", "load pea")
     for _ in 0..20 {
-      _ = send("eve", "join miso {"e".repeat(20)}\nleave\n".repeat(100))
+      _ = eve_visits(100, longest_name)
       _ = receive("ann")
     }
 
@@ -397,7 +431,7 @@ test "a bowl seats 30 arrivals in a minute, and those who are turned away don't 
     busy = "Sorry: too many have come and gone at that bowl. Try again in a minute.\n"
     gather(["ann"])
     for _ in 0..50 { _ = send("eve", "join miso ann") }
-    expect send("eve", "join miso eve\nleave\n".repeat(29)).count("eve sits down") == 29
+    expect eve_visits(29) == 29
     _ = receive("ann")
 
     expect send("bob", "join miso bob").ends_with(busy)
@@ -413,7 +447,7 @@ test "a bowl seats 30 arrivals in a minute, and those who are turned away don't 
 test "starting a game doesn't make room for a 31st arrival" {
   with_server(() => {
     gather(["ann", "bob"])
-    expect send("eve", "join miso eve\nleave\n".repeat(28)).count("eve sits down") == 28
+    expect eve_visits(28) == 28
     expect send("ann", "start").contains("ann starts a crossing.")
     expect send("cy", "join miso cy").contains("Sorry: too many have come and gone at that bowl.")
   })
@@ -510,7 +544,7 @@ test "a wait runs from its start, whatever its player types and whoever else com
     wait_until(start, 20m)
     expect send("ann", "load pea").ends_with("Waiting for bob.\n")
     wait_until(start, 40m)
-    _ = send("eve", "join miso eve\nleave")
+    _ = eve_visits(1)
 
     typed = each("", "\n", "ye")
     wait_until(start, 45m)
@@ -525,7 +559,7 @@ test "a wait runs from its start, whatever its player types and whoever else com
 test "a watcher's 30 minutes run from the end of the game, and a stranger's from connecting" {
   with_server(() => {
     names: List<Str> = ["ann", "bob"]
-    shortest = model.solve(deal(names).flat_map(hand => hand)) else panic("it's solvable")
+    shortest = deal(names).shortest
     start = checkpoint()
     expect receive("stranger").starts_with("Welcome")
     expect send("di", "join miso di").contains("You're watching")
@@ -555,7 +589,7 @@ test "a silent player whose connection fills up in their last minute doesn't hol
     rounds = each(18..24)
     for rounds_left in reverse 0..rounds {
       wait_until(start, 29m + 30s - rounds_left * 61s)
-      _ = send("eve", "join miso {"e".repeat(20)}\nleave\n".repeat(28))
+      _ = eve_visits(28, longest_name)
       seen += receive("ann")
     }
 
@@ -608,21 +642,6 @@ test "however long a line that never ends is, its sender doesn't hold up the gam
 const no_such_seat = "Sorry: no seat there has that key.\n"
 const taken_back = "Your seat was taken back from another connection. Goodbye.\n"
 
-// Starts a game, and returns each player's key and a load that breaks no condition.
-fn deal_keys(names: [Str]) -> (Map<Text, Text>, List<Text>) {
-  gather(names)
-  openings = [send(names[0], "start")] + names[1..].map(receive)
-  var keys = Map<Text, Text>()
-  for seat, opening in openings {
-    expect opening.count("If you're cut off, connect again and type: back miso ") == 1
-    keys[names[seat]] = key_in(opening) else panic("it's there")
-  }
-
-  shortest =
-    model.solve(openings.flat_map(opening => rules_in(opening))) else panic("it's solvable")
-  (keys, shortest[0])
-}
-
 // Opens a connection, and returns the reply to its first line.
 fn send_first(connection: Str, line: Str) -> Text {
   expect receive(connection).starts_with("Welcome")
@@ -633,7 +652,7 @@ fn come_back(connection: Str, key: Str) -> Text { send_first(connection, "back m
 
 test "a seat is taken back from a connection that's still open, and its move is still awaited" {
   with_server(() => {
-    (keys, _) = deal_keys(["ann", "bob"])
+    keys = deal(["ann", "bob"]).keys
     _ = send("ann", "load pea")
     view = receive("bob") + send("bob", "look")
 
@@ -652,9 +671,10 @@ test "a seat is taken back from a connection that's still open, and its move is 
 
 test "connections that all take a seat back and answer at once leave it with one, and one answer" {
   with_server(() => {
-    (keys, load) = deal_keys(["ann", "bob", "cy"])
-    _ = send("ann", load_command(load))
-    lines = List.filled_by(4, i => if i == 0 { "yes" } else { "back miso {keys["bob"]}\nyes" })
+    dealt = deal(["ann", "bob", "cy"])
+    _ = send("ann", load_command(dealt.safe_load()))
+    lines =
+      List.filled_by(4, i => if i == 0 { "yes" } else { "back miso {dealt.keys["bob"]}\nyes" })
     connections: List<Text> = ["bob", "bob2", "bob3", "bob4"]
     replies = simulate(only: [], () => tasks.map_index(4, i => send(connections[i], lines[i])))
     expect replies.count(reply => reply.contains("Your answer is in.")) == 1
@@ -666,7 +686,7 @@ test "connections that all take a seat back and answer at once leave it with one
 
 test "a wrong key or a slip after back is refused, and nobody else hears of it" {
   with_server(() => {
-    (keys, _) = deal_keys(["ann", "bob"])
+    keys = deal(["ann", "bob"]).keys
     key = keys["bob"]
     _ = send("other", "join borscht bob")
     expect send_first("eve", "back miso") == "Sorry: type back BOWL KEY.\n"
@@ -692,8 +712,8 @@ test "a wrong key or a slip after back is refused, and nobody else hears of it" 
 test "a seat is taken back five times in a minute, however many have arrived or been refused" {
   with_server(() => {
     too_often = "Sorry: you've come back too often. Try again in a minute.\n"
-    (keys, _) = deal_keys(["ann", "bob"])
-    expect send("eve", "join miso eve\nleave\n".repeat(28)).count("eve sits down") == 28
+    keys = deal(["ann", "bob"]).keys
+    expect eve_visits(28) == 28
     start = checkpoint()
     for i in 1..=5 {
       expect come_back("bob{i}", keys["bob"]).starts_with("bob is back.")
@@ -713,12 +733,12 @@ test "a seat is taken back five times in a minute, however many have arrived or 
 
 test "returns don't use up a bowl's arrivals" {
   with_server(() => {
-    (keys, _) = deal_keys(["ann", "bob"])
+    keys = deal(["ann", "bob"]).keys
     for i in 1..=5 {
       expect come_back("bob{i}", keys["bob"]).starts_with("bob is back.")
     }
 
-    expect send("eve", "join miso eve\nleave\n".repeat(29)).count("eve sits down") == 28
+    expect eve_visits(29) == 28
   })
 }
 
@@ -726,34 +746,35 @@ const cook_answers = "Their conditions still hold, and the cook will answer for 
 
 test "a player who hangs up is listed as away, and comes back to their hand and their place" {
   with_server(() => {
-    (keys, load) = deal_keys(["ann", "bob", "cy"])
-    expect Set.of(keys.values()).size == 3
+    dealt = deal(["ann", "bob", "cy"])
+    expect Set.of(dealt.keys.values()).size == 3
     view = send("bob", "look")
-    expect view.contains("Turn 1 of") and key_in(view) == keys["bob"]
+    expect view.contains("Turn 1 of") and key_in(view) == dealt.keys["bob"]
     close("bob")
     for name in ["ann", "cy"] { expect receive(name) == "bob is cut off.\n{cook_answers}" }
     expect send("ann", "look").starts_with("At this bowl: ann, bob (away), cy.\n")
 
     // It's his very first line, which the listener mustn't take for HTTP.
-    expect send_first("bob", "back miso {keys["bob"]}".upper_ascii()) == "bob is back.\n{view}"
+    expect send_first("bob", "back miso {dealt.keys["bob"]}".upper_ascii())
+      == "bob is back.\n{view}"
     for name in ["ann", "cy"] { expect receive(name) == "bob is back.\n" }
-    seen = play_turn(["ann", "bob", "cy"], 0, load)[1]
+    seen = play_turn(["ann", "bob", "cy"], 0, dealt.safe_load())[1]
     expect seen.contains("May it sail?") and seen.contains("You're the captain.")
   })
 }
 
 test "coming back undoes neither the cook's answer nor the passing of the captaincy" {
   with_server(() => {
-    (keys, load) = deal_keys(["ann", "bob", "cy"])
-    _ = send("ann", load_command(load))
+    dealt = deal(["ann", "bob", "cy"])
+    _ = send("ann", load_command(dealt.safe_load()))
     close("bob")
-    expect come_back("bob", keys["bob"]).ends_with("Waiting for cy.\n")
+    expect come_back("bob", dealt.keys["bob"]).ends_with("Waiting for cy.\n")
     expect send("bob", "no") == "Sorry: nobody is waiting for an answer from you.\n"
     expect send("cy", "yes").contains("The spoon sails")
     expect receive("bob").contains("You're the captain.")
 
     close("bob")
-    seen = come_back("bob", keys["bob"])
+    seen = come_back("bob", dealt.keys["bob"])
     expect seen.contains("Turn 2 of") and seen.ends_with("The captain is cy.\n")
     near = seen.lines().first_where(line => line.starts_with("  near")) else panic("it's shown")
     left = near.trim_prefix("  near").trim()
@@ -763,7 +784,7 @@ test "coming back undoes neither the cook's answer nor the passing of the captai
 
 test "a kept seat holds its name and place until the game ends, and quit gives a seat up" {
   with_server(() => {
-    (keys, _) = deal_keys(["ann", "bob", "cy", "di", "eve"])
+    keys = deal(["ann", "bob", "cy", "di", "eve"]).keys
     close("bob")
     expect send_first("new", "join miso bob")
       == "Sorry: that seat is being kept. If it's yours, type back BOWL KEY.\n"
@@ -790,7 +811,7 @@ test "a kept seat holds its name and place until the game ends, and quit gives a
 
 test "watchers aren't kept waiting for a crew that has been cut off" {
   with_server(() => {
-    (keys, _) = deal_keys(["ann", "bob"])
+    keys = deal(["ann", "bob"]).keys
     _ = send("di", "join miso di")
     for name in ["ann", "bob"] { close(name) }
     expect receive("di").ends_with("bob is cut off.\nThe crew has gone. {hint}")
@@ -804,15 +825,15 @@ const bowl_kept =
 
 // Ann proposes a safe load and hangs up, and then bob hangs up. This returns five minutes later.
 fn pause_in_a_vote() -> (Map<Text, Text>, Checkpoint) {
-  (keys, load) = deal_keys(["ann", "bob"])
-  _ = send("ann", load_command(load))
+  dealt = deal(["ann", "bob"])
+  _ = send("ann", load_command(dealt.safe_load()))
   close("ann")
   expect receive("bob").ends_with("ann is cut off.\n{cook_answers}")
   start = checkpoint()
   close("bob")
   wait_until(start, 5m)
   expect send_first("di", "join miso di") == bowl_kept and send("di", "join miso bob") == bowl_kept
-  (keys, start)
+  (dealt.keys, start)
 }
 
 test "the last to be cut off comes back to a paused game just as they left it" {
@@ -859,7 +880,7 @@ test "a paused game is gone after 10 minutes" {
 
 test "the last player's leaving pauses a game for a friend, but ends their own key" {
   with_server(() => {
-    (keys, _) = deal_keys(["ann", "bob"])
+    keys = deal(["ann", "bob"]).keys
     close("bob")
     _ = receive("ann")
     expect send("ann", "leave") == "ann leaves the bowl.\n"
@@ -878,7 +899,7 @@ test "the last player's leaving pauses a game for a friend, but ends their own k
 
 test "players who are dropped for silence come back, and restart nobody else's wait" {
   with_server(() => {
-    (keys, _) = deal_keys(["ann", "bob"])
+    keys = deal(["ann", "bob"]).keys
     start = checkpoint()
     expect_dropped_at(start, 30m, "ann", late_goodbye)
     wait_until(start, 40m)
@@ -898,7 +919,7 @@ test "players who are dropped for silence come back, and restart nobody else's w
 test "a crew whose network fails and mends all at once gets its game back" {
   with_server(() => {
     names: List<Str> = ["ann", "bob", "cy", "di", "ed"]
-    (keys, _) = deal_keys(names)
+    keys = deal(names).keys
     _ = simulate(only: [], () => tasks.map(names, name => {
       close(name)
       send(name, "back miso {keys[name]}")
@@ -944,34 +965,34 @@ const many_helps = "help\n".repeat(200)
 
 test "a no counts though its sender hangs up at once, whatever they've left unread" {
   with_server(() => {
-    (keys, load) = deal_keys(["ann", "bob"])
-    bob = take_seat(keys["bob"])
-    _ = send("ann", load_command(load))
+    dealt = deal(["ann", "bob"])
+    bob = take_seat(dealt.keys["bob"])
+    _ = send("ann", load_command(dealt.safe_load()))
     hang_up_after(bob, each("", many_helps) + "no\n")
 
     (_, rest) = receive("ann").cut_text("Somebody said no.")
     expect rest?.contains("bob is cut off.") == true
-    view = come_back("bob2", keys["bob"])
+    view = come_back("bob2", dealt.keys["bob"])
     expect view.contains("Turn 2 of") and view.contains("far         (nobody)")
   })
 }
 
 test "a last quit or leave gives up the seat, though its sender hangs up at once" {
   with_server(() => {
-    (keys, load) = deal_keys(["ann", "bob"])
-    bob = take_seat(keys["bob"])
-    _ = send("ann", load_command(load))
+    dealt = deal(["ann", "bob"])
+    bob = take_seat(dealt.keys["bob"])
+    _ = send("ann", load_command(dealt.safe_load()))
     hang_up_after(bob, each("", many_helps) + each("quit\n", "leave\n", "quit\nno\n"))
 
     seen = receive("ann")
     expect seen.contains("bob leaves the bowl.") and not seen.contains("bob is cut off.")
-    expect seen.contains("The spoon sails") and come_back("bob2", keys["bob"]) == no_such_seat
+    expect seen.contains("The spoon sails") and come_back("bob2", dealt.keys["bob"]) == no_such_seat
   })
 }
 
 test "a last load is put to the vote, though its captain hangs up at once" {
   with_server(() => {
-    (keys, _) = deal_keys(["ann", "bob"])
+    keys = deal(["ann", "bob"]).keys
     hang_up_after(take_seat(keys["ann"]), each("", many_helps) + "load pea\n")
 
     (_, rest) = receive("bob").cut_text("ann proposes a load.")
@@ -982,9 +1003,9 @@ test "a last load is put to the vote, though its captain hangs up at once" {
 
 test "half a line doesn't count when its sender hangs up" {
   with_server(() => {
-    (keys, load) = deal_keys(["ann", "bob"])
-    bob = take_seat(keys["bob"])
-    _ = send("ann", load_command(load))
+    dealt = deal(["ann", "bob"])
+    bob = take_seat(dealt.keys["bob"])
+    _ = send("ann", load_command(dealt.safe_load()))
     hang_up_after(bob, each("", many_helps) + "no")
     expect receive("ann")
       .contains("bob is cut off.\n{cook_answers}Everybody said yes. The spoon sails")
@@ -1018,12 +1039,12 @@ test "whatever a player sends before they hang up counts, in order, as if they h
 ) {
   with_server(() => {
     var rng = random.new(seed), referee = Referee { bowl: "miso" }, sent = Mail()
-    gather(["ann", "bob"])
+    dealt = deal(["ann", "bob"])
     for name in ["ann", "bob"] { _ = referee.expected(name, :join, sent) }
-    sent["ann"] = send("ann", "start")
-    sent["bob"] = receive("bob")
+    sent["ann"] = dealt.openings[0]
+    sent["bob"] = dealt.openings[1]
     _ = referee.expected("ann", :start(none), sent)
-    bob = take_seat(key_in(sent["bob"]) else panic("bob is shown a key"))
+    bob = take_seat(dealt.keys["bob"])
     _ = send("ann", "load pea")
     _ = referee.expected("ann", :load(["pea"]), sent)
 
@@ -1050,7 +1071,7 @@ test "whatever a player sends before they hang up counts, in order, as if they h
 
 test "a player who keeps typing has 30 minutes for a move, and a move begins the next wait" {
   with_server(() => {
-    (keys, _) = deal_keys(["ann", "bob"])
+    keys = deal(["ann", "bob"]).keys
     start = checkpoint()
     _ = send("ann", "load pea")
     for minute in 1..29 {
@@ -1093,7 +1114,7 @@ fn send_and_read_slowly(socket: net.Conn, burst: Str, pace: Int, time: Duration)
 
 test "a player who isn't awaited may take over 30 minutes to read their replies" {
   with_server(() => {
-    (keys, _) = deal_keys(["ann", "bob", "cy", "di", "ed"])
+    keys = deal(["ann", "bob", "cy", "di", "ed"]).keys
     reply = send("ann", "help")
     ed = take_seat(keys["ed"])
     seen = send_and_read_slowly(ed, "help\n".repeat(160), pace: 25, time: 110m).utf8_lossy()
@@ -1103,7 +1124,7 @@ test "a player who isn't awaited may take over 30 minutes to read their replies"
 
 test "a wait that begins while its player is slowly reading lasts just 30 minutes" {
   with_server(() => {
-    (keys, _) = deal_keys(["ann", "bob"])
+    keys = deal(["ann", "bob"]).keys
     bob = take_seat(keys["bob"])
     _ = send_and_read_slowly(bob, many_helps, pace: 20, time: 5m)
     start = checkpoint()
@@ -1118,7 +1139,7 @@ test "a wait that begins while its player is slowly reading lasts just 30 minute
 test "a player who asks for much help and reads it slowly is cut off after 30 minutes" {
   set_time_limit(120s)
   with_server(() => {
-    (keys, _) = deal_keys(["ann", "bob"])
+    keys = deal(["ann", "bob"]).keys
     bob = take_seat(keys["bob"])
     start = checkpoint()
     _ = send("ann", "load pea")
@@ -1138,7 +1159,7 @@ test "whatever else its player sends, reads or takes over, a move is awaited jus
   set_time_limit(120s)
   with_server(() => {
     var rng = random.new(seed)
-    (keys, _) = deal_keys(["ann", "bob"])
+    keys = deal(["ann", "bob"]).keys
     var bob = take_seat(keys["bob"])
     pace = [20, 200, 2000, 20_000][rng.below(4)]
     head_start = rng.below(20)
@@ -1170,7 +1191,7 @@ test "whatever else its player sends, reads or takes over, a move is awaited jus
 
 test "taking a seat over adds no time, and a game that resumes gives 30 minutes afresh" {
   with_server(() => {
-    (keys, _) = deal_keys(["ann", "bob"])
+    keys = deal(["ann", "bob"]).keys
     start = checkpoint()
     wait_until(start, 20m)
     expect come_back("ann2", keys["ann"]).contains("You're the captain.")
@@ -1197,29 +1218,24 @@ test "outside a game, a blank line still earns 30 quiet minutes" {
 
 const bad_start = "Sorry: type start, or start TURNS with a number from 7 to 60.\n"
 
-fn shortest_for(hands: [List<Rule>]) -> List<List<Text>> {
-  model.solve(hands.flat_map(hand => hand)) else panic("every puzzle can be solved")
-}
-
-// Has one of these two type a plain start, and checks that they get the usual limit.
-fn expect_usual_limit(starter: Str, other: Str) {
-  openings = [send(starter, "start"), receive(other)]
-  shortest = shortest_for(openings.map(opening => rules_in(opening)))
-  for opening in openings { expect opening.contains("Turn 1 of {shortest.size + 10}.") }
+// After a plain start, the limit is the shortest crossing plus five turns for each player.
+fn expect_usual_limit(dealt: Deal) {
+  limit = dealt.shortest.size + 5 * dealt.hands.size
+  for opening in dealt.openings { expect opening.contains("Turn 1 of {limit}.") }
 }
 
 test "the soup cools over a chosen number of turns, and the next game has the usual limit" {
   with_server(() => {
     names: List<Str> = ["ann", "bob"]
     gather(names)
-    openings = [send("bob", "start 30"), receive("ann")]
+    openings = start_game(names, "start 30", starter: 1).openings
     for opening in openings {
       expect opening.contains("bob starts a crossing.")
       expect opening.contains("Turn 1 of 30. The soup is piping hot.")
       expect rules_in(opening).size == 3 and key_in(opening) is not none
     }
 
-    expect openings[1].contains("You're the captain.")
+    expect openings[0].contains("You're the captain.")
     stages: List<Str> = ["piping hot", "hot", "warm", "lukewarm", "nearly cold"]
     for turn in 1..=30 {
       for seen in play_turn(names, (turn - 1) % 2, ["pea"], "no") {
@@ -1233,7 +1249,7 @@ test "the soup cools over a chosen number of turns, and the next game has the us
       }
     }
 
-    expect_usual_limit("ann", "bob")
+    expect_usual_limit(start_game(names))
   })
 }
 
@@ -1241,13 +1257,10 @@ test "a crew of five can land on the last of the turns that it chose, however fe
   with_server(() => {
     names: List<Str> = ["ann", "bob", "cy", "di", "eve"]
     (line, limit) = each(("START 025", 25), ("start 7", 7), ("start 8", 8), ("start 60", 60))
-    gather(names)
-    openings = [send("ann", line)] + names[1..].map(receive)
-    hands = openings.map(opening => rules_in(opening))
+    Deal { openings, hands, shortest, .. } = deal(names, line)
     expect openings.all(opening => opening.contains("Turn 1 of {limit}."))
     expect hands.all(hand => hand.size == 2)
 
-    shortest = shortest_for(hands)
     spare = limit - shortest.size
     for turn in 0..spare { _ = play_turn(names, turn % 5, [], "no") }
     var last = List<Text>()
@@ -1260,11 +1273,7 @@ test "a crew of five can land on the last of the turns that it chose, however fe
 test "a spill on the last of the chosen turns costs just that turn" {
   with_server(() => {
     names: List<Str> = ["ann", "bob"]
-    rules = deal(names, "start 25").flat_map(hand => hand)
-    load = Scene {}.loads()
-        .first_where(each => rules.any(rule => rule.is_broken_by(Scene {}.left_by(each))))
-      else panic("some first load is unsafe")
-
+    load = deal(names, "start 25").unsafe_load()
     for turn in 0..24 { _ = play_turn(names, turn % 2, [], "no") }
     for seen in play_turn(names, 0, load) {
       expect seen.contains("It spills")
@@ -1275,8 +1284,7 @@ test "a spill on the last of the chosen turns costs just that turn" {
 
 test "a chosen limit holds for a watcher, against another start, and through a pause" {
   with_server(() => {
-    gather(["ann", "bob"])
-    key = key_in(send("ann", "start 40")) else panic("ann is shown a key")
+    key = deal(["ann", "bob"], "start 40").keys["ann"]
     expect send("di", "join miso di").contains("Turn 1 of 40.")
     _ = send("di", "leave")
     for name in ["ann", "bob"] { _ = receive(name) }
@@ -1326,7 +1334,7 @@ test "choosing a limit needs a bowl and a friend, and a choice that's refused is
     gather(["ann"])
     expect send("ann", line) == "Sorry: wait for a friend to join this bowl.\n"
     gather(["bob"])
-    expect_usual_limit("bob", "ann")
+    expect_usual_limit(start_game(["ann", "bob"], starter: 1))
   })
 }
 

@@ -56,6 +56,10 @@ pub fn key_in(text: Str) -> Text? {
   line.cut_last(' ').1
 }
 
+pub fn load_command(load: [Text]) -> Text {
+  if load.is_empty() { "load nobody" } else { "load {load.join(" ")}" }
+}
+
 // `sent` is read only for what's up to the server: the hands, the keys, and which shortest crossing
 // it prints.
 pub fn Referee.expected(edit self, name: Str, move: Move, sent: Mail) -> Mail {

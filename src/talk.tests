@@ -1,7 +1,7 @@
 // Types lines at two bowls, and compares all that anybody is sent with what a plain referee says.
 import random { Rng }
 import ./model
-import ./referee { Crossing, Mail, Move, Referee, key_in }
+import ./referee { Crossing, Mail, Move, Referee, key_in, load_command }
 
 with Shared = state.new()
 
@@ -56,7 +56,7 @@ fn Party.make(edit self, name: Str, move: Move) {
     :start(none) => run_line(id, "start")
     :start(some(turns)) => run_line(id, "start {turns}")
     :look => run_line(id, "look")
-    :load(load) => run_line(id, "load {if load.is_empty() { "nobody" } else { load.join(" ") }}")
+    :load(load) => run_line(id, load_command(load))
     :answer(is_yes) => run_line(id, if is_yes { "yes" } else { "no" })
     :hang_up | :quit => {
       if move is :quit { run_line(id, "quit") }

@@ -1,3 +1,4 @@
+import ./game { play }
 import ./puzzle { Puzzle }
 import ./soup { nobody, start }
 
@@ -11,12 +12,6 @@ fn new_game() -> Game {
     Condition { victim: :dumpling, neighbor: :noodle },
   ]
   Game.new(Puzzle.of(2, conditions) else panic("these make a puzzle"))
-}
-
-fn play(edit game: Game, load: Group, is_yes: Bool = true) {
-  game.propose(game.captain, load)
-  game.answer(1 - game.captain, is_yes)
-  _ = game.settle()
 }
 
 test "the spoon is drawn on its own rim, and a proposal names who would stay on that rim" {
@@ -33,7 +28,7 @@ test "the spoon is drawn on its own rim, and a proposal names who would stay on 
     "That would leave the pea, the crouton, the carrot and the noodle behind.",
   ]
 
-  play(edit game, load)
+  _ = play(edit game, load)
   expect board(game).lines()[2..]
     == ["  near        pea crouton carrot noodle", `  far  \_/--  dumpling leek`]
   expect proposal(game.position, Group.of([:leek])).lines()
@@ -45,9 +40,9 @@ test "the history has each group once, oldest first, and what sailed before what
   expect history(game) == ""
 
   load = Group.of([:dumpling, :leek])
-  play(edit game, Group.of([:pea]), is_yes: false)
-  for _ in 0..3 { play(edit game, load) }
-  play(edit game, nobody)
+  _ = play(edit game, Group.of([:pea]), is_yes: false)
+  for _ in 0..3 { _ = play(edit game, load) }
+  _ = play(edit game, nobody)
   expect history(game).lines() == [
     "Loads that sailed left behind:",
     "  pea crouton carrot noodle",
@@ -61,9 +56,9 @@ test "the history has each group once, oldest first, and what sailed before what
 test "a no and a spill count as turns but not as trips, when a crossing is compared" {
   var game = new_game()
   shortest = copy game.puzzle.shortest
-  play(edit game, shortest[0], is_yes: false)
-  play(edit game, nobody)
-  for load in shortest { play(edit game, load) }
+  _ = play(edit game, shortest[0], is_yes: false)
+  _ = play(edit game, nobody)
+  for load in shortest { _ = play(edit game, load) }
 
   expect ending(game, :across) == """
 
