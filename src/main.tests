@@ -1,31 +1,20 @@
 // These tests run the real main on a simulated network and clock.
 import net
-import random { Rng }
+import random
 import tasks
 import server/scenarios { Checkpoint, checkpoint, close, send_sigterm, wait, write_bytes }
 import ./model { Rule, Scene, rules_in }
 import ./referee { Mail, Move, Referee, key_in, load_command }
+import ./scenes/helpers {
+  Deal, bowl_kept, come_back, cook_answers, deal, dial, eve_visits, expect_dropped_at, gather, hint,
+  is_connected, late_goodbye, longest_name, many_helps, no_such_seat, play_turn, quiet_goodbye,
+  receive, send, send_first, start_game, take_seat, time_since, wait_until,
+}
 
 with scenarios
 
-const hint = "When everybody is here, type start.\n"
-
-fn with_server(scenario: fn()) {
+pub fn with_server(scenario: fn()) {
   scenarios.run(main, settings: ["--listen", "127.0.0.1:8090"], scenario)
-}
-
-// Sends a line on the named connection, which stays open, and returns what arrives within a second.
-fn send(connection: Str, line: Str) -> Text {
-  write_bytes(connection, "{line}\n", 1s).bytes().utf8_lossy()
-}
-
-fn receive(connection: Str) -> Text { write_bytes(connection, "", 1s).bytes().utf8_lossy() }
-
-// Seats these players at one bowl, each on a connection of the same name, and reads their
-// greetings.
-fn gather(names: [Str]) {
-  for name in names { _ = send(name, "join miso {name}") }
-  for name in names { _ = receive(name) }
 }
 
 test "players see who comes to their own bowl, and who goes" {
@@ -131,55 +120,6 @@ test "a shutdown says goodbye, and doesn't wait for idle players" {
   })
 }
 
-// What a crew is shown as its game starts. The lists are in the order of the seats.
-data Deal {
-  openings: List<Text>,
-  hands: List<List<Rule>>,
-  keys: Map<Text, Text>,
-  shortest: List<List<Text>>,  // as the plain solver finds it
-}
-
-// Has one of these seated players start a game, and reads what each of them is shown.
-fn start_game(names: [Str], line: Str = "start", starter: Int = 0) -> Deal {
-  reply = send(names[starter], line)
-  openings = names.map(name => if name == names[starter] { reply } else { receive(name) })
-  var keys = Map<Text, Text>()
-  for seat, opening in openings {
-    expect opening.count("If you're cut off, connect again and type: back miso ") == 1
-    keys[names[seat]] = key_in(opening) else panic("it's there")
-  }
-
-  hands = openings.map(opening => rules_in(opening))
-  shortest = model.solve(hands.flat_map(hand => hand)) else panic("every puzzle can be solved")
-  Deal { openings, hands, keys, shortest }
-}
-
-// Seats these players, and has the first of them start a game.
-fn deal(names: [Str], line: Str = "start") -> Deal {
-  gather(names)
-  start_game(names, line)
-}
-
-fn Deal.rules(self) -> List<Rule> { @hands.flat_map(hand => hand) }
-
-// A first load that breaks no condition.
-fn Deal.safe_load(self) -> List<Text> { @shortest[0] }
-
-// A first load that breaks some condition.
-fn Deal.unsafe_load(self) -> List<Text> {
-  rules = @rules()
-  Scene {}.loads().first_where(load => rules.any(rule => rule.is_broken_by(Scene {}.left_by(load))))
-    else panic("some first load is unsafe")
-}
-
-// Eve sits down and gets up again this many times, in one write. Returns how often she was seated.
-fn eve_visits(times: Int, name: Str = "eve") -> Int {
-  send("eve", "join miso {name}\nleave\n".repeat(times)).count("{name} sits down")
-}
-
-// Under this name, eve's visits send the others as much as they can.
-const longest_name = "e".repeat(20)
-
 test "each player is shown a few conditions that nobody else sees" {
   with_server(() => {
     count = each(2..6)
@@ -245,18 +185,6 @@ test "a latecomer watches, even under the name of a player who left" {
     close("bob")
     expect receive("eve") == "bob is cut off.\nThe crew has gone. {hint}"
   })
-}
-
-// Plays a turn in which everybody gives the same answer, and returns what each player was sent.
-fn play_turn(names: [Str], captain: Int, load: [Text], answer: Str = "yes") -> List<Text> {
-  var seen = names.map(_ => Text())
-  seen[captain] += send(names[captain], load_command(load))
-  for seat, name in names {
-    if seat != captain { seen[seat] += send(name, answer) }
-  }
-
-  for seat, name in names { seen[seat] += receive(name) }
-  seen
 }
 
 test "a crew that pools its hands crosses, and is compared with the shortest crossing" {
@@ -494,28 +422,6 @@ test "a short form that fits one name is proposed, and nobody is a name only by 
   })
 }
 
-const quiet_goodbye = "You've been quiet for too long. Goodbye.\n"
-const late_goodbye = "You took too long to move. Goodbye.\n"
-
-fn time_since(start: Checkpoint) -> Duration { Duration.from_ms(checkpoint().at - start.at) }
-
-fn wait_until(start: Checkpoint, time: Duration) { wait(time - time_since(start)) }
-
-// Once a close has been read, the next write opens a new connection, which is welcomed.
-fn is_connected(connection: Str) -> Bool {
-  reply = write_bytes(connection, "", 10ms)
-  not reply.is_closed() and not reply.bytes().contains("Welcome")
-}
-
-// Checks that the client is connected just before that time, and told why it isn't just after.
-fn expect_dropped_at(start: Checkpoint, time: Duration, connection: Str, goodbye: Str) {
-  wait_until(start, time - 5s)
-  expect is_connected(connection)
-  wait_until(start, time + 5s)
-  reply = write_bytes(connection, "", 1s)
-  expect reply.is_closed() and reply.bytes().ends_with(goodbye)
-}
-
 test "only the player whom a game is waiting for is dropped for silence" {
   with_server(() => {
     _ = deal(["ann", "bob", "cy"])
@@ -639,16 +545,7 @@ test "however long a line that never ends is, its sender doesn't hold up the gam
   })
 }
 
-const no_such_seat = "Sorry: no seat there has that key.\n"
 const taken_back = "Your seat was taken back from another connection. Goodbye.\n"
-
-// Opens a connection, and returns the reply to its first line.
-fn send_first(connection: Str, line: Str) -> Text {
-  expect receive(connection).starts_with("Welcome")
-  send(connection, line)
-}
-
-fn come_back(connection: Str, key: Str) -> Text { send_first(connection, "back miso {key}") }
 
 test "a seat is taken back from a connection that's still open, and its move is still awaited" {
   with_server(() => {
@@ -742,8 +639,6 @@ test "returns don't use up a bowl's arrivals" {
   })
 }
 
-const cook_answers = "Their conditions still hold, and the cook will answer for them.\n"
-
 test "a player who hangs up is listed as away, and comes back to their hand and their place" {
   with_server(() => {
     dealt = deal(["ann", "bob", "cy"])
@@ -819,9 +714,6 @@ test "watchers aren't kept waiting for a crew that has been cut off" {
     for name, key in keys { expect come_back(name, key) == no_such_seat }
   })
 }
-
-const bowl_kept =
-  "Sorry: that bowl is being kept for its crew. If you're one of them, type back BOWL KEY.\n"
 
 // Ann proposes a safe load and hangs up, and then bob hangs up. This returns five minutes later.
 fn pause_in_a_vote() -> (Map<Text, Text>, Checkpoint) {
@@ -936,17 +828,6 @@ test "a crew whose network fails and mends all at once gets its game back" {
   })
 }
 
-// Unlike a named connection, this one reads nothing unless it's told to.
-fn dial() -> net.Conn { net.connect("127.0.0.1", scenarios.port) }
-
-// Moves a seat to a connection that has yet to read anything.
-fn take_seat(key: Str) -> net.Conn {
-  socket = dial()
-  socket.add("back miso {key}\n")
-  wait(1s)
-  socket
-}
-
 // Sends this, and hangs up with everything unread just as eve joins. The simulated network loses
 // what the server hasn't read by then, as Linux doesn't, so that race is left to test/run.stet.
 fn hang_up_after(take socket: net.Conn, last: Str) {
@@ -959,9 +840,6 @@ fn hang_up_after(take socket: net.Conn, last: Str) {
     wait(1s)
   })
 }
-
-// The replies to these don't all fit in a connection that nobody reads.
-const many_helps = "help\n".repeat(200)
 
 test "a no counts though its sender hangs up at once, whatever they've left unread" {
   with_server(() => {
@@ -1346,145 +1224,5 @@ test "players who choose different limits at once all get the limit of whoever s
     expect replies.all(reply => reply.count("Turn 1 of") == 1)
     expect replies.all(reply => reply.contains("p{starter} starts a crossing."))
     expect replies.all(reply => reply.contains("Turn 1 of 3{starter}."))
-  })
-}
-
-// The rules on time, in whole minutes. The referee says who is at the bowl, and whose move it is.
-type Timekeeper {
-  start: Checkpoint,
-  minute: Int = 0,
-  referee: Referee = Referee { bowl: "miso" },
-  last_byte: Map<Text, Int> = Map(),  // for each client that's connected
-  wait_start: Map<Text, Int> = Map(),
-  game_end: Map<Text, Int> = Map(),
-  keys: Map<Text, Text> = Map(),  // the last that each player was shown
-}
-
-fn Timekeeper.movers(self) -> List<Text> {
-  if @referee.pause is none { @referee.crossing?.movers() else [] } else { [] }
-}
-
-// Tells one move of a player's from their next.
-fn Timekeeper.stage(self) -> (Int?, Bool) {
-  (@referee.crossing?.turns, @referee.crossing?.load is none)
-}
-
-// The minute at which a client should be dropped, if nothing else happens.
-fn Timekeeper.due(self, name: Str) -> Int? {
-  if @movers().has(name) { return @wait_start[name] + 30 }
-  if @referee.crossing is not none and @referee.names.has(name) { return none }
-  max(@last_byte[name], @game_end.get(name) else 0) + 30
-}
-
-fn Timekeeper.record(edit self, name: Str, move: Move, sent: Mail) {
-  (awaited, stage) = (@movers(), @stage())
-  @referee.now = @minute * 1m
-  _ = @referee.expected(name, move, sent)
-  for player, text in sent {
-    if key_in(text) is some(key) { @keys[player] = key }
-  }
-
-  for mover in @movers() {
-    if not awaited.has(mover) or @stage() != stage { @wait_start[mover] = @minute }
-  }
-
-  if not awaited.is_empty() and @referee.crossing is none {
-    for present in @referee.names { @game_end[present] = @minute }
-  }
-}
-
-// Reads what everybody has been sent, and checks that just these clients have been dropped.
-fn Timekeeper.collect_mail(self, dropped: [Text]) -> Mail {
-  var mail = Mail()
-  for name in @last_byte.keys() {
-    reply = write_bytes(name, "", 10ms)
-    expect reply.is_closed() == dropped.has(name)
-    goodbye = if @movers().has(name) { late_goodbye } else { quiet_goodbye }
-    expect reply.bytes().ends_with(goodbye) == dropped.has(name)
-    mail[name] = reply.bytes().utf8_lossy()
-  }
-
-  mail
-}
-
-// Lets at least this many minutes pass, up to one in which nobody is due to be dropped.
-fn Timekeeper.pass_time(edit self, minutes: Int) {
-  var end = @minute + minutes
-  while @last_byte.keys().filter_map(name => @due(name)).min() is some(next) and next <= end {
-    dropped = @last_byte.keys().filter(name => @due(name) == next)
-    wait_until(@start, next * 1m - 5s)
-    _ = @collect_mail(dropped: [])
-    wait_until(@start, next * 1m + 5s)
-    sent = @collect_mail(dropped)
-    @minute = next
-    for name in dropped {
-      @record(name, :hang_up, sent)
-      _ = @last_byte.swap_remove(name)
-    }
-
-    end = max(end, next + 1)
-  }
-
-  // A pause ends some time within its last minute.
-  if @referee.pause is some(pause) and end * 1m == pause.since + 10m {
-    return @pass_time(end + 1 - @minute)
-  }
-
-  @minute = end
-  wait_until(@start, end * 1m)
-}
-
-// Has one client type something. Most moves are made in turn, so that some games reach an ending.
-fn Timekeeper.play(edit self, edit rng: Rng) {
-  names: List<Text> = ["ann", "bob", "cy", "di"]
-  is_in_turn = not @movers().is_empty() and rng.chance(0.8)
-  name = rng.choice(if is_in_turn { @movers() } else { names }) else panic("there's somebody")
-  choices: List<(Text, Move?)> = [
-    ("load nobody\n", :load([])),
-    ("no\n", :answer(false)),
-    ("join miso {name}\n", :join),
-    ("join miso {name}\n", :join),
-    ("start\n", :start(none)),
-    ("start 7\n", :start(7)),
-    ("start 6\n", :start(6)),
-    ("leave\n", :leave),
-    ("look\n", :look),
-    ("\n", none),
-    (" ", none),
-  ]
-  in_turn = if @referee.crossing?.load is none { 0 } else { 1 }
-  (typed, move) = if not @referee.names.has(name)
-      and @keys.get(name) is some(key)
-      and rng.chance(0.5) {
-    ("back miso {key}\n", some(Move.come_back))
-  } else {
-    choices[if is_in_turn { in_turn } else { rng.below(choices.size) }]
-  }
-
-  reply = write_bytes(name, typed, 10ms)
-  expect not reply.is_closed()
-  @last_byte[name] = @minute
-  var sent = @collect_mail(dropped: [])
-  sent[name] = reply.bytes().utf8_lossy() + sent[name]
-  if move is some(made) { @record(name, made, sent) }
-  if move is some(:come_back) {
-    expect sent[name].contains("is back.") == @referee.names.has(name)
-  }
-}
-
-test "whoever types, waits, comes or goes, each is dropped just when their 30 minutes are up" (
-  seed: Int,
-) {
-  set_time_limit(120s)
-  with_server(() => {
-    var rng = random.new(seed), timekeeper = Timekeeper { start: checkpoint() }
-    pauses = rng.float() / 4.0
-    for _ in 0..100 {
-      timekeeper.pass_time(if rng.chance(pauses) { 1 + rng.below(45) } else { 1 })
-      timekeeper.play(edit rng)
-    }
-
-    timekeeper.pass_time(200)
-    expect timekeeper.last_byte.is_empty()
   })
 }
