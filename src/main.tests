@@ -1,6 +1,6 @@
 // Scenes of the server as a whole. Those of the game are in scenes/, by subject.
-import server/scenarios { checkpoint, send_sigterm, wait, write_bytes }
-import ./scenes/helpers { gather, is_connected, receive, send }
+import server/scenarios { checkpoint, run_command, send_sigterm, wait, write_bytes }
+import ./scenes/helpers { deal, gather, is_connected, receive, send }
 
 with scenarios
 
@@ -41,5 +41,28 @@ test "a shutdown says goodbye, and doesn't wait for idle players" {
     expect since.exit_codes() == [0]
     expect checkpoint().at - since.at < 1000
     expect receive("ann") == "The kitchen is closing. Goodbye.\n"
+  })
+}
+
+test "a shutdown during a vote says goodbye to the whole crew" {
+  with_server(() => {
+    _ = deal(["ann", "bob"])
+    _ = send("ann", "load pea")
+    send_sigterm()
+    expect receive("ann") == "The kitchen is closing. Goodbye.\n"
+    expect receive("bob").ends_with("Type yes or no.\nThe kitchen is closing. Goodbye.\n")
+  })
+}
+
+test "a bad option exits with 2 and a port that's in use with 1, and each says why" {
+  with_server(() => {
+    (arguments, code, reason) = each(
+      ("", 2, "--listen"),
+      ("--listen nonsense", 2, "HOST:PORT"),
+      ("--listen 127.0.0.1:8090", 1, "in use"),
+    )
+    ended = run_command(arguments)
+    expect ended.exit_code == code and ended.stderr.contains(reason)
+    expect not ended.stdout.contains("listening on")
   })
 }

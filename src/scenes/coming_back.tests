@@ -5,12 +5,13 @@ import /src/main { with_server }
 import /src/referee { key_in, load_command }
 import ./helpers {
   bowl_kept, come_back, cook_answers, deal, eve_visits, hint, no_such_seat, play_turn, receive,
-  send, send_first, wait_until,
+  send, send_first, start_game, time_since, wait_until,
 }
 
 with scenarios
 
 const taken_back = "Your seat was taken back from another connection. Goodbye.\n"
+const too_often = "Sorry: you've come back too often. Try again in a minute.\n"
 
 // Ann proposes a safe load and hangs up, and then bob hangs up. This returns five minutes later.
 fn pause_in_a_vote() -> (Map<Text, Text>, Checkpoint) {
@@ -151,7 +152,6 @@ test "a wrong key or a slip after back is refused, and nobody else hears of it" 
 
 test "a seat is taken back five times in a minute, however many have arrived or been refused" {
   with_server(() => {
-    too_often = "Sorry: you've come back too often. Try again in a minute.\n"
     keys = deal(["ann", "bob"]).keys
     expect eve_visits(28) == 28
     start = checkpoint()
@@ -168,6 +168,25 @@ test "a seat is taken back five times in a minute, however many have arrived or 
     expect send("bob6", "back miso {keys["bob"]}\n".repeat(10)) == too_often.repeat(10)
     wait_until(start, 61s)
     expect send("bob6", "back miso {keys["bob"]}").starts_with("bob is back.")
+  })
+}
+
+test "each game counts a seat's returns afresh" {
+  with_server(() => {
+    start = checkpoint()
+    dealt = deal(["ann", "bob"], "start 7")
+    for i in 1..=5 {
+      expect come_back("bob{i}", dealt.keys["bob"]).starts_with("bob is back.")
+    }
+
+    expect come_back("bob6", dealt.keys["bob"]) == too_often
+
+    crew: List<Str> = ["ann", "bob5"]
+    var seen = play_turn(crew, 0, dealt.safe_load())
+    for turn in 1..7 { seen = play_turn(crew, turn % 2, [], "no") }
+    expect seen.all(text => text.contains("The soup has gone cold, after 7 turns and 1 trip."))
+    expect come_back("bob7", start_game(crew).keys["bob5"]).starts_with("bob is back.")
+    expect time_since(start) < 1m
   })
 }
 

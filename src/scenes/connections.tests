@@ -6,7 +6,7 @@ import /src/main { with_server }
 import /src/referee { Mail, Move, Referee, load_command }
 import ./helpers {
   come_back, cook_answers, deal, dial, eve_visits, gather, longest_name, many_helps, no_such_seat,
-  receive, send, take_seat,
+  read_to_end, receive, send, take_seat,
 }
 
 with scenarios
@@ -71,6 +71,19 @@ test "a line may have 256 bytes, and nothing that follows quit is run" {
   })
 }
 
+test "the replies to a line go out before the goodbye for a long one that came with it" {
+  with_server(() => {
+    _ = deal(["ann", "bob"])
+    _ = send("ann", "load pea")
+    _ = receive("bob")
+    seen = send("bob", "no\n{"x".repeat(300)}")
+    expect seen.starts_with("Your answer is in.\nSomebody said no.") and seen.contains("Turn 2 of")
+    expect seen.ends_with("or load nobody.\nThat line is too long. Goodbye.\n")
+    told = receive("ann")
+    expect told.starts_with("Somebody said no.") and told.contains("bob is cut off.")
+  })
+}
+
 test "a web page can't play through its visitor's browser" {
   with_server(() => {
     gather(["ann"])
@@ -113,6 +126,24 @@ test "a stranger who keeps coming and going can't cost a slow reader their seat"
     seen = send("bob", "no")
     expect not seen.contains("You fell too far behind.")
     expect seen.contains("Your answer is in.\nSomebody said no.")
+  })
+}
+
+test "a player who closes only their sending side gets every reply, and is then cut off" {
+  with_server(() => {
+    keys = deal(["ann", "bob"]).keys
+    bob = take_seat(keys["bob"])
+    _ = send("ann", "load pea")
+    bob.add("no\nlook\n")
+    Net.shutdown(bob)
+
+    seen = read_to_end(bob).cut_text("May it sail? Type yes or no.\n").1 else panic("he's asked")
+    expect seen.starts_with("Your answer is in.\nSomebody said no.")
+    expect seen.contains("At this bowl: ann, bob.\n\nTurn 2 of")
+    expect seen.ends_with("or load nobody.\n")
+    told = receive("ann")
+    expect told.starts_with("Somebody said no.") and told.contains("bob is cut off.")
+    expect come_back("bob2", keys["bob"]).starts_with("bob is back.")
   })
 }
 

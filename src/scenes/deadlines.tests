@@ -2,15 +2,19 @@
 import net
 import random
 import tasks
-import server/scenarios { checkpoint, wait, write_bytes }
+import server/scenarios { checkpoint, close, wait, write_bytes }
 import /src/main { with_server }
+import /src/referee { load_command }
 import ./helpers {
   bowl_kept, come_back, cook_answers, deal, eve_visits, expect_dropped_at, gather, is_connected,
-  late_goodbye, longest_name, many_helps, play_turn, quiet_goodbye, receive, send, send_first,
-  take_seat, time_since, wait_until,
+  late_goodbye, longest_name, many_helps, play_turn, quiet_goodbye, read_to_end, receive, send,
+  send_first, take_seat, time_since, wait_until,
 }
 
 with scenarios
+
+// The simulated network holds this much for a client that isn't reading.
+const connection_capacity = 64 << 10
 
 // Sends the burst as fast as it's taken, and reads so many bytes a second for that time. Returns
 // what was read, and fails the test if the connection doesn't last.
@@ -48,6 +52,23 @@ test "only the player whom a game is waiting for is dropped for not moving" {
     expect_dropped_at(start, 60m, "bob", late_goodbye)
     expect receive("ann").contains("You're the captain.")
     expect_dropped_at(start, 90m, "ann", late_goodbye)
+  })
+}
+
+test "voters who are late together are both dropped, and the next captain gets 30 minutes" {
+  with_server(() => {
+    load = deal(["ann", "bob", "cy"]).safe_load()
+    start = checkpoint()
+    _ = send("ann", load_command(load))
+    wait_until(start, 30m - 5s)
+    expect is_connected("bob") and is_connected("cy")
+    wait_until(start, 30m + 5s)
+    for name in ["bob", "cy"] { expect receive(name).ends_with(late_goodbye) }
+
+    seen = receive("ann")
+    expect seen.contains("The spoon sails") and seen.contains("Turn 2 of")
+    expect seen.contains("You're the captain.")
+    expect_dropped_at(start, 60m, "ann", late_goodbye)
   })
 }
 
@@ -147,6 +168,20 @@ test "taking a seat over adds no time, and a game that resumes gives 30 minutes 
   })
 }
 
+test "the last connected player gets a fresh 30 minutes by hanging up and coming back" {
+  with_server(() => {
+    keys = deal(["ann", "bob"]).keys
+    start = checkpoint()
+    _ = send("ann", "load pea")
+    close("ann")
+    wait_until(start, 25m)
+    close("bob")
+    wait_until(start, 34m)
+    expect come_back("bob", keys["bob"]).ends_with("May it sail? Type yes or no.\n")
+    expect_dropped_at(start, 64m, "bob", late_goodbye)
+  })
+}
+
 test "half a line doesn't get a player dropped while they wait for somebody else" {
   with_server(() => {
     _ = deal(["ann", "bob", "cy"])
@@ -192,6 +227,23 @@ test "an awaited player whose connection fills up in their last minute doesn't h
 
     wait_until(start, 30m + 5s)
     expect (seen + receive("ann")).contains("bob is cut off.")
+  })
+}
+
+test "a late player whose goodbye has to wait still gets it, and the game goes on meanwhile" {
+  with_server(() => {
+    keys = deal(["ann", "bob"]).keys
+    bob = take_seat(keys["bob"])
+    start = checkpoint()
+    _ = send("ann", "load pea")
+    _ = send_and_read_slowly(bob, "", pace: 1000, time: 5s)
+
+    // These replies leave less room in bob's connection than the goodbye needs.
+    refusal = "Sorry: type back BOWL KEY.\n"
+    bob.add("back\n".repeat(connection_capacity / refusal.size))
+    wait_until(start, 30m + 5s)
+    expect receive("ann").starts_with("bob is cut off.")
+    expect read_to_end(bob).ends_with(refusal + late_goodbye)
   })
 }
 

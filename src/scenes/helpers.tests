@@ -117,6 +117,13 @@ pub fn take_seat(key: Str) -> net.Conn {
   socket
 }
 
+// Returns all that's left to read, once the server has closed the connection.
+pub fn read_to_end(socket: net.Conn) -> Text {
+  var input = List<u8>()
+  while socket.next() is some(bytes) { input += bytes }
+  input.utf8_lossy()
+}
+
 pub fn time_since(start: Checkpoint) -> Duration { Duration.from_ms(checkpoint().at - start.at) }
 
 pub fn wait_until(start: Checkpoint, time: Duration) { wait(time - time_since(start)) }

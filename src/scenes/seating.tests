@@ -1,6 +1,6 @@
 // Scenes of sitting down at a bowl and getting up, and of the limit on arrivals.
 import tasks
-import server/scenarios { close, wait }
+import server/scenarios { close, wait, write_bytes }
 import /src/main { with_server }
 import /src/model { rules_in }
 import /src/referee { key_in }
@@ -32,6 +32,20 @@ test "a mistake gets a hint, and the player can go on" {
     expect send("bob", "leave").ends_with("Sorry: sit down first, with join BOWL NAME.\n")
     expect send("bob", "join miso ANN") == "Sorry: somebody at that bowl has that name.\n"
     expect send("bob", "join miso bob") == "bob sits down. At this bowl: ann, bob.\n{hint}"
+  })
+}
+
+test "a comma is read as a space, and a byte that isn't text is refused like any other slip" {
+  with_server(() => {
+    expect send("ann", "join miso,ann").ends_with("ann sits down. At this bowl: ann.\n{hint}")
+    gather(["bob"])
+    unknown = "Sorry: that isn't a command. Type help to see them.\n"
+    expect send("bob", ",") == unknown
+    expect write_bytes("bob", [0xFF, '\n'], 1s).bytes().utf8_lossy() == unknown
+
+    reply = write_bytes("eve", concat(["join miso e", [0xFF, '\n']]), 1s)
+    expect reply.bytes().ends_with("Sorry: type join BOWL NAME, each up to 20 of a-z, 0-9 and -.\n")
+    expect send("ann", "start ,30").contains("Turn 1 of 30.")
   })
 }
 
