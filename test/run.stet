@@ -1,5 +1,7 @@
-// Checks the built server over real sockets, with many full bowls playing at once. Its path is in
-// PROGRAM, and a free port is in PORT.
+// Runs five checks of the built server over real sockets: many full bowls playing at once, three
+// kinds of last line before a hang-up, and the limit on paused games. Each gets a new server, so
+// they can run in any order. The server's path is in PROGRAM, and a free port is in PORT.
+import error
 import exec
 import net
 import settings
@@ -8,10 +10,19 @@ import unix
 
 const bowl_count = 100
 const crew_size = 5
-const hang_up_tries = 500
+const hang_up_tries = 500  // A line is lost only in a race, so it takes many tries to show.
 const max_paused_games = 1000
 
 fn main() {
+  with_server(check_full_bowls)
+  with_server(check_last_answers)
+  with_server(check_last_loads)
+  with_server(check_last_quits)
+  with_server(check_limit_on_pauses)
+}
+
+// Starts a server for this check, and expects it to stop cleanly afterward.
+fn with_server(check: fn(net.Port) fails error.Error) {
   program = Env.get("PROGRAM") else panic("PROGRAM isn't set")
   port = settings.port("PORT") else panic("PORT isn't set")
   command = exec.any_program(program, ["--listen", "127.0.0.1:{port}"])
@@ -19,38 +30,7 @@ fn main() {
     else panic("the server didn't start")
   if Exec.stream(server, :output)?.next() is none { panic("the server didn't start") }
 
-  // The tightest limit is the hardest to invent a puzzle for, and the loosest makes the longest
-  // game.
-  choices: List<Int?> = [none, 7, 60]
-  for round, turns in choices {
-    _ = tasks.map_index(
-      bowl_count,
-      number => play_until_cold(port, round * bowl_count + number, turns),
-    )
-  }
-
-  // A line is lost only in a race, so these take many tries. Each leaves its bowl empty.
-  for number in 0..hang_up_tries { say_no_and_hang_up(port, 10_000 + number) }
-  tasks.each_index(
-    hang_up_tries,
-    max_tasks: bowl_count,
-    number => quit_and_hang_up(port, 20_000 + number),
-  )
-
-  // The games above have all ended, so none of them is paused.
-  returns = tasks.map_index(
-    max_paused_games + 20,
-    max_tasks: 20,
-    number => cut_off_crew(port, choices.size * bowl_count + number),
-  )
-  _ = tasks.sleep(1s)  // Nobody is left to say when the server has noticed the last hang-up.
-  if returns.count(line => can_come_back(port, line)) != max_paused_games {
-    panic("a wrong number of games was paused")
-  }
-
-  tasks.each_index(hang_up_tries, max_tasks: 20, number => {
-    propose_and_reset(port, 30_000 + number, lines_before: [0, 1, 100, 1000, 10_000][number % 5])
-  })
+  check(port)
 
   // On Windows, :term is a kill.
   stopped = exec.stop(server, :term, 10s)
@@ -59,18 +39,61 @@ fn main() {
   }
 }
 
+// The tightest limit is the hardest to invent a puzzle for, and the loosest makes the longest game.
+fn check_full_bowls(port: net.Port) {
+  choices: List<Int?> = [none, 7, 60]
+  for round, turns in choices {
+    tasks.each_index(bowl_count, number => play_until_cold(port, "{round}-{number}", turns))
+  }
+}
+
+fn check_last_answers(port: net.Port) {
+  for number in 0..hang_up_tries { say_no_and_hang_up(port, "{number}") }
+}
+
+fn check_last_loads(port: net.Port) {
+  tasks.each_index(hang_up_tries, max_tasks: 20, number => {
+    propose_and_reset(port, "{number}", lines_before: [0, 1, 100, 1000, 10_000][number % 5])
+  })
+}
+
+fn check_last_quits(port: net.Port) {
+  tasks.each_index(
+    hang_up_tries,
+    max_tasks: bowl_count,
+    number => quit_and_hang_up(port, "{number}"),
+  )
+}
+
+fn check_limit_on_pauses(port: net.Port) {
+  // A game that has ended takes up no room, however it ended.
+  play_until_cold(port, "cold", none)
+  say_no_and_hang_up(port, "abandoned")
+  quit_and_hang_up(port, "given-up")
+
+  returns =
+    tasks.map_index(max_paused_games + 20, max_tasks: 20, number => cut_off_crew(port, "{number}"))
+  _ = tasks.sleep(1s)  // Nobody is left to say when the server has noticed the last hang-up.
+  if returns.count(line => can_come_back(port, line)) != max_paused_games {
+    panic("a wrong number of games was paused")
+  }
+}
+
+// The names are padded to be as long as names can be.
+fn join(player: net.Conn, bowl: Str, name: Str) {
+  player.add("join {bowl.pad_start(20, '-')} {name.pad_start(20, '-')}\n".bytes)
+}
+
 fn start_game(
   port: net.Port,
-  bowl: Int,
+  bowl: Str,
   turns: Int? = none,
   size: Int = crew_size,
 ) -> List<net.Conn> {
   var crew = List<net.Conn>()
   for seat in 0..size {
     crew.push(net.connect("127.0.0.1", port))
-
-    // The names are as long as names can be.
-    crew[seat].add("join {bowl.zero_pad(20)} {seat.zero_pad(20)}\n".bytes)
+    join(crew[seat], bowl, "{seat}")
     _ = read_until(crew[seat], ["type start."])
   }
 
@@ -80,7 +103,7 @@ fn start_game(
 }
 
 // Plays as long a game as the limit allows, in which every load is voted down.
-fn play_until_cold(port: net.Port, bowl: Int, turns: Int?) {
+fn play_until_cold(port: net.Port, bowl: Str, turns: Int?) {
   crew = start_game(port, bowl, turns)
   _ = read_until(crew[0], ["You're the captain."])
   for turn in 0..100 {
@@ -104,14 +127,14 @@ fn play_until_cold(port: net.Port, bowl: Int, turns: Int?) {
 }
 
 // Bob answers just as eve joins, and hangs up with his prompt unread.
-fn say_no_and_hang_up(port: net.Port, bowl: Int) {
+fn say_no_and_hang_up(port: net.Port, bowl: Str) {
   crew = start_game(port, bowl, size: 2)
   (ann, bob, eve) = (crew[0].id(), crew[1].id(), net.connect("127.0.0.1", port))
   way_back = read_way_back(bob)
   ann.add("load pea\n".bytes)
   _ = read_until(ann, ["Waiting for"])
   _ = read_until(eve, ["Welcome"])
-  eve.add("join {bowl.zero_pad(20)} eve\n".bytes)
+  join(eve, bowl, "eve")
   bob.add("no\n".bytes)
   Net.close(bob)
 
@@ -127,7 +150,7 @@ fn say_no_and_hang_up(port: net.Port, bowl: Int) {
 
 // The captain's last line comes after this many others, on a connection that they reset without
 // reading even its welcome. With thousands, most are still with the system when the reset comes.
-fn propose_and_reset(port: net.Port, bowl: Int, lines_before: Int) {
+fn propose_and_reset(port: net.Port, bowl: Str, lines_before: Int) {
   crew = start_game(port, bowl, size: 2)
   way_back = read_way_back(crew[0])
   captain = net.connect("127.0.0.1", port)
@@ -142,7 +165,7 @@ fn propose_and_reset(port: net.Port, bowl: Int, lines_before: Int) {
 }
 
 // The whole crew quits, and nobody waits for a goodbye.
-fn quit_and_hang_up(port: net.Port, bowl: Int) {
+fn quit_and_hang_up(port: net.Port, bowl: Str) {
   crew = start_game(port, bowl)
   ways_back = crew.map(read_way_back)
   for player in crew {
@@ -155,7 +178,7 @@ fn quit_and_hang_up(port: net.Port, bowl: Int) {
 }
 
 // Starts a game and drops all its connections. Returns the line that brings its captain back.
-fn cut_off_crew(port: net.Port, bowl: Int) -> Text { read_way_back(start_game(port, bowl)[0]) }
+fn cut_off_crew(port: net.Port, bowl: Str) -> Text { read_way_back(start_game(port, bowl)[0]) }
 
 // Reads the opening of a game, and returns the line that brings this player back.
 fn read_way_back(player: net.Conn) -> Text {
