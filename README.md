@@ -181,7 +181,7 @@ this, and that no puzzle skips it. Likewise it throws away a puzzle that takes o
 |-|-|
 | soup.stet | passengers, conditions and trips |
 | solver.stet, puzzle.stet | finding the shortest crossing, and inventing puzzles |
-| screen.stet | a quick test of whether conditions suit a chosen turn limit |
+| limit_check.stet | a quick test of whether conditions suit a chosen turn limit |
 | game.stet | turns, proposals and answers |
 | bowl.stet, words.stet | who is told what, and in which words |
 | seat_key.stet | the keys that take seats back |

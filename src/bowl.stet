@@ -3,7 +3,7 @@ part proofs/secrecy
 
 import random
 import rate_limit { Window, WindowLimit }
-import ./command { Action, Name, Turns }
+import ./command { Action, Name, RequestedTurns }
 import ./game { Game, Report, Seat }
 import ./puzzle { PlayerCount, TurnLimit, max_players }
 import ./seat_key { SeatKey }
@@ -510,7 +510,12 @@ pub fn Bowl.act(edit self, id: ClientId, action: Action, now: MonotonicTime) -> 
   }
 }
 
-fn Bowl.start(edit self, starter: Player, turns: Turns?, now: MonotonicTime) -> List<Message> {
+fn Bowl.start(
+  edit self,
+  starter: Player,
+  turns: RequestedTurns?,
+  now: MonotonicTime,
+) -> List<Message> {
   // A seed from the clock or a counter would let a player work out the other hands.
   claim if succeeds { random.new called }
   claim before random.new(seed) {

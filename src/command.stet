@@ -4,7 +4,9 @@ import ./soup { Group, Passenger }
 
 pub const max_name_size = 20
 
-pub type Turns = Int where 1 <= it <= max_turns
+// A limit as a player typed it. It may be too small to be a `puzzle.TurnLimit`, but that's no slip.
+// The bowl refuses it in other words, and only if nothing else stands in the way of a game.
+pub type RequestedTurns = Int where 1 <= it <= max_turns
 
 // The name of a player or a bowl. Others see it, so it mustn't be able to pass for a message.
 pub type Name = Text where is_name(it)
@@ -23,7 +25,7 @@ pub type Command =
   | quit
 
 // What a player can do at a bowl.
-pub type Action = start(Turns?) | look | propose(Group) | answer(is_yes: Bool)
+pub type Action = start(RequestedTurns?) | look | propose(Group) | answer(is_yes: Bool)
 
 pub type ParseError =
   | unknown_command
@@ -57,13 +59,13 @@ pub fn parse(line: Str) -> Command {
 
 fn parse_name(word: Str) -> Name { Name.of(word) else fail ParseError.bad_name }
 
-fn parse_turns(word: Str) -> Turns {
+fn parse_turns(word: Str) -> RequestedTurns {
   claim succeeds
     == (word.bytes.all(byte => byte is '0'..='9') and 1 <= value_of_digits(word, 10) <= 60)
   claim if succeeds { result == value_of_digits(word, 10) }
 
   number = word.bytes.parse_digits(10) else fail ParseError.bad_start
-  Turns.of(number) else fail ParseError.bad_start
+  RequestedTurns.of(number) else fail ParseError.bad_start
 }
 
 // A proposal costs a turn, so anything that looks like a slip is refused.

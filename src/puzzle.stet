@@ -1,6 +1,6 @@
 // Invents puzzles. Chance proposes the conditions, and `Puzzle.of` decides whether they'll do.
 import random { Rng }
-import ./screen
+import ./limit_check
 import ./solver
 import ./soup {
   Condition, Group, Passenger, Position, ends_on_landing, goal, is_crossing, is_playable,
@@ -26,7 +26,7 @@ const tries_per_pair = 8
 
 pub type PlayerCount = Int where min_players <= it <= max_players
 
-// A limit that a crew may choose, since there are puzzles that fit it.
+// A limit that there are puzzles to fit. `Bowl.start` makes one from a `command.RequestedTurns`.
 pub type TurnLimit = Int where min_turns <= it <= max_turns
 
 pub type Puzzle {
@@ -142,8 +142,7 @@ pub fn invent(edit rng: Rng, players: PlayerCount, chosen: TurnLimit? = none) ->
   }
 }
 
-// Draws up to `count` conditions that leave a way across, and suit the limit if one was chosen.
-// Each is about a different pair.
+// Draws up to `count` conditions that are promising together. Each is about a different pair.
 fn draw_conditions(edit rng: Rng, count: Int, chosen: TurnLimit? = none) -> List<Condition> {
   var pairs = List<(Passenger, Passenger)>(), conditions = List<Condition>()
   for at, first in Passenger.all {
@@ -151,22 +150,24 @@ fn draw_conditions(edit rng: Rng, count: Int, chosen: TurnLimit? = none) -> List
   }
 
   rng.shuffle(edit pairs)
+  tries = if chosen is none { 1 } else { tries_per_pair }
   for (first, second) in pairs {
     if conditions.size == count { break }
-    if chosen is some(limit) {
-      for _ in 0..tries_per_pair {
-        conditions.push(draw_condition(edit rng, first, second))
-        if screen.suits(conditions, limit) { break }
-        _ = conditions.pop()
-      }
-    } else {
+    for _ in 0..tries {
       conditions.push(draw_condition(edit rng, first, second))
-      if solver.shortest_crossing(conditions) is none { _ = conditions.pop() }
+      if are_promising(conditions, chosen) { break }
+      _ = conditions.pop()
     }
   }
 
   rng.shuffle(edit conditions)  // Those drawn last are the mildest, and shouldn't go to one seat.
   conditions
+}
+
+// Whether the conditions so far leave a way across, and suit the limit if one was chosen.
+fn are_promising(conditions: [Condition], chosen: TurnLimit?) -> Bool {
+  limit = chosen else return solver.shortest_crossing(conditions) is not none
+  limit_check.suits(conditions, limit)
 }
 
 fn draw_condition(edit rng: Rng, first: Passenger, second: Passenger) -> Condition {

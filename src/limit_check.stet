@@ -60,8 +60,15 @@ fn left_next(left: Groups) -> Groups {
   var staying = left.reverse_bits()  // This turns each group into everybody else.
   for _ in 0..spoon_capacity {
     before = staying
-    for at, groups in groups_with { staying |= (before & groups) >> (1 << at) }
+    for passenger in Passenger.all { staying |= after_boarding(before, passenger) }
   }
 
   staying
+}
+
+// Takes the passenger out of each of these groups that has them. That lowers a group's `bits` by
+// the value of the passenger's bit, and so moves the group down the set by as many places.
+fn after_boarding(groups: Groups, passenger: Passenger) -> Groups {
+  passenger_bit = 1 << Int(passenger)
+  (groups & groups_with[Int(passenger)]) >> passenger_bit
 }
