@@ -72,7 +72,7 @@ pub fn State.run(edit self, edit tx: Tx, id: ClientId, command: Command) {
     :leave => @leave(id, @bowl_name_of(id), :for_good)
     :help => [Message { to: id, text: words.help }]
     :quit => {
-      @dismiss(edit tx, id, "Goodbye.\n")
+      @dismiss(edit tx, id, words.goodbye)
       @leave(id, @clients.at(id).bowl else return, :for_good)
     }
   }
@@ -109,7 +109,7 @@ fn State.come_back(
   @clients.at_to_edit(id).bowl = bowl_name
   if replaced is some(earlier) {
     @clients.at_to_edit(earlier).bowl = none
-    @dismiss(edit tx, earlier, "Your seat was taken back from another connection. Goodbye.\n")
+    @dismiss(edit tx, earlier, words.seat_taken_back)
   }
 
   messages
@@ -148,7 +148,7 @@ pub fn State.tell(edit self, edit tx: Tx, id: ClientId, text: Str) {
   edit outbox = @clients.at_to_edit(id).outbox
   if outbox.is_last { return }
   outbox.is_last = outbox.text.size + text.size > max_outbox_size
-  outbox.text.add(if outbox.is_last { "You fell too far behind. Goodbye.\n" } else { text })
+  outbox.text.add(if outbox.is_last { words.too_far_behind } else { text })
   tx.wake_all(output_for(id))
 }
 
@@ -171,7 +171,7 @@ pub fn State.silence_deadline(self, id: ClientId, last_input: MonotonicTime) -> 
 
 pub fn State.cut_off_if_late(edit self, edit tx: Tx, id: ClientId) {
   if @move_deadline(id) is some(deadline) and Clock.monotonic() >= deadline {
-    @dismiss(edit tx, id, "You took too long to move. Goodbye.\n")
+    @dismiss(edit tx, id, words.too_slow_to_move)
     @cut_off(edit tx, id)
   }
 }

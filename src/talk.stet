@@ -4,10 +4,10 @@ import shared_state
 import tasks
 import server/listener
 import ./bowl { ClientId }
-import ./command { ParseError, max_name_size }
+import ./command { ParseError }
 import ./game
-import ./puzzle { max_turns, min_turns }
 import ./state { Shared }
+import ./words
 
 const max_line_size = 256
 
@@ -22,8 +22,6 @@ pub const options: listener.Options = listener.Options {
   limits: tasks.Limits { cpu: :per_slice(10s), memory: 4 << 20 },
 }
 
-const welcome = "Welcome to Ferry Across the Soup. Type join BOWL NAME to sit down, or help.\n"
-
 // However the connection ends, its Session is dropped, and that takes the player from their bowl.
 unique type Session { id: ClientId } cleanup disconnect(id)
 
@@ -33,7 +31,7 @@ fn disconnect(id: ClientId) {
 
 pub fn handle_connection(edit connection: listener.Connection) {
   session = Session { id: shared_state.change(Shared, (state, _) => state.connect()) }
-  send(connection.socket, session.id, welcome)
+  send(connection.socket, session.id, words.welcome)
 
   // Until the first line there's nothing to push, and this read lets a full listener evict a client
   // that never says anything. After it, how long a client may be silent is up to its bowl.
@@ -132,63 +130,23 @@ fn run_line(id: ClientId, line: Str) {
   if line.is_blank() { return }
   shared_state.change(Shared, (state, tx) => state.run(edit tx, id, command.parse(line))) catch e {
     reason = match e {
-      ParseError(error) => explain_parse_error(error)
-      state.Refusal(refusal) => explain_state_refusal(refusal)
-      bowl.Refusal(refusal) => explain_bowl_refusal(refusal)
-      game.Refusal(refusal) => explain_game_refusal(refusal)
+      ParseError(error) => words.explain_parse_error(error)
+      state.Refusal(refusal) => words.explain_state_refusal(refusal)
+      bowl.Refusal(refusal) => words.explain_bowl_refusal(refusal)
+      game.Refusal(refusal) => words.explain_game_refusal(refusal)
     }
 
-    shared_state.change(Shared, (state, tx) => state.tell(edit tx, id, "Sorry: {reason}\n"))
+    shared_state.change(Shared, (state, tx) => state.tell(edit tx, id, words.sorry(reason)))
   }
-}
-
-fn explain_parse_error(error: ParseError) -> Text {
-  match error {
-    :unknown_command => "that isn't a command. Type help to see them."
-    :bad_name => "type join BOWL NAME, each up to {max_name_size} of a-z, 0-9 and -."
-    :bad_back => "type back BOWL KEY."
-    :bad_start => "type start, or start TURNS with a number from {min_turns} to {max_turns}."
-    :bad_load => "name each passenger once, as in load pea leek, or type load nobody."
-    :ambiguous(word, names) => "\"{word}\" could mean {names.join(" or ")}."
-  }
-}
-
-table explain_state_refusal(refusal: state.Refusal) -> Text {
-  :already_seated => "you're already at a bowl."
-  :not_seated     => "sit down first, with join BOWL NAME."
-}
-
-table explain_bowl_refusal(refusal: bowl.Refusal) -> Text {
-  :name_taken      => "somebody at that bowl has that name."
-  :seat_kept       => "that seat is being kept. If it's yours, type back BOWL KEY."
-  :bowl_kept       => "that bowl is being kept for its crew. If you're one of them, type back BOWL KEY."
-  :bowl_full       => "that bowl is full."
-  :bowl_busy       => "too many have come and gone at that bowl. Try again in a minute."
-  :wrong_key       => "no seat there has that key."
-  :back_too_often  => "you've come back too often. Try again in a minute."
-  :too_few_players => "wait for a friend to join this bowl."
-  :too_few_turns   => "no puzzle can be solved in fewer than {min_turns} turns."
-  :game_under_way  => "a crossing is already under way."
-  :no_game         => "no crossing is under way."
-  :watching        => "you're watching until the next crossing."
-}
-
-table explain_game_refusal(refusal: game.Refusal) -> Text {
-  :game_over      => "the crossing is over."
-  :not_captain    => "you aren't the captain this turn."
-  :vote_under_way => "a load is still waiting for its answers."
-  :too_heavy      => "the spoon holds only two."
-  :wrong_rim      => "passengers can board only from the rim where the spoon is."
-  :not_asked      => "nobody is waiting for an answer from you."
 }
 
 // The listener calls this whenever a connection ends, unless handle_connection returned normally.
 pub fn send_goodbye(socket: net.Conn, reason: listener.EndReason) {
   text = match reason {
-    :full => "The kitchen is full. Try again later.\n"
-    :draining => "The kitchen is closing. Goodbye.\n"
-    :idle => "You've been quiet for too long. Goodbye.\n"
-    :too_long => "That line is too long. Goodbye.\n"
+    :full => words.kitchen_is_full
+    :draining => words.kitchen_is_closing
+    :idle => words.quiet_too_long
+    :too_long => words.line_too_long
     :stopped(_) | :closed | :aborted => return
   }
 

@@ -277,7 +277,7 @@ test "four players who say all that they can in a minute don't get a fifth cut o
 
 // The names of the passengers that a load proposes, or else the reason that its captain is given.
 fn reading_of(typed: [Text]) -> Text {
-  parsed = command.parse("load {typed.join(" ")}") catch e { return explain_parse_error(e) }
+  parsed = command.parse("load {typed.join(" ")}") catch e { return words.explain_parse_error(e) }
   :play(:propose(load)) = parsed else panic("it's a load")
   load.members().map(each => each.name).sorted().join(" ")
 }
@@ -301,16 +301,16 @@ fn expected_reading_of(typed: [Text]) -> Text {
 }
 
 test "any load of up to three words is proposed only if each word can mean just one thing" {
-  var words: List<Text> = ["x", "peanut", "ea"]
+  var forms: List<Text> = ["x", "peanut", "ea"]
   for name in passengers_in_order + ["nobody"] {
-    for size in 1..=name.size { words.push_unique(name[..size]) }
+    for size in 1..=name.size { forms.push_unique(name[..size]) }
   }
 
-  for only in words { expect reading_of([only]) == expected_reading_of([only]) }
-  for first in words {
-    for second in words {
+  for only in forms { expect reading_of([only]) == expected_reading_of([only]) }
+  for first in forms {
+    for second in forms {
       expect reading_of([first, second]) == expected_reading_of([first, second])
-      for third in words {
+      for third in forms {
         expect reading_of([first, second, third]) == expected_reading_of([first, second, third])
       }
     }

@@ -1,6 +1,14 @@
-// Puts the game into words. Each function returns whole lines, unless it says that it's a phrase.
+// All that the server says. Each function returns whole lines, unless it says that it's a phrase.
+import ./bowl
+import ./command { ParseError, max_name_size }
 import ./game { Game, Outcome, Report }
+import ./puzzle { max_turns, min_turns }
 import ./soup { Condition, Group, Position, Rim }
+import ./state
+
+// Greetings and goodbyes
+
+pub const welcome = "Welcome to Ferry Across the Soup. Type join BOWL NAME to sit down, or help.\n"
 
 pub const help = """
   Six passengers have to cross the soup, in a spoon that holds two and may go empty.
@@ -18,6 +26,61 @@ pub const help = """
     quit             hang up
 
   """
+
+pub const goodbye = "Goodbye.\n"
+pub const kitchen_is_full = "The kitchen is full. Try again later.\n"
+pub const kitchen_is_closing = "The kitchen is closing. Goodbye.\n"
+pub const quiet_too_long = "You've been quiet for too long. Goodbye.\n"
+pub const too_slow_to_move = "You took too long to move. Goodbye.\n"
+pub const too_far_behind = "You fell too far behind. Goodbye.\n"
+pub const line_too_long = "That line is too long. Goodbye.\n"
+pub const seat_taken_back = "Your seat was taken back from another connection. Goodbye.\n"
+
+// Refusals. Each explanation is a phrase for `sorry`.
+
+pub fn sorry(explanation: Str) -> Text { "Sorry: {explanation}\n" }
+
+pub fn explain_parse_error(error: ParseError) -> Text {
+  match error {
+    :unknown_command => "that isn't a command. Type help to see them."
+    :bad_name => "type join BOWL NAME, each up to {max_name_size} of a-z, 0-9 and -."
+    :bad_back => "type back BOWL KEY."
+    :bad_start => "type start, or start TURNS with a number from {min_turns} to {max_turns}."
+    :bad_load => "name each passenger once, as in load pea leek, or type load nobody."
+    :ambiguous(word, names) => "\"{word}\" could mean {names.join(" or ")}."
+  }
+}
+
+pub table explain_state_refusal(refusal: state.Refusal) -> Text {
+  :already_seated => "you're already at a bowl."
+  :not_seated     => "sit down first, with join BOWL NAME."
+}
+
+pub table explain_bowl_refusal(refusal: bowl.Refusal) -> Text {
+  :name_taken      => "somebody at that bowl has that name."
+  :seat_kept       => "that seat is being kept. If it's yours, type back BOWL KEY."
+  :bowl_kept       => "that bowl is being kept for its crew. If you're one of them, type back BOWL KEY."
+  :bowl_full       => "that bowl is full."
+  :bowl_busy       => "too many have come and gone at that bowl. Try again in a minute."
+  :wrong_key       => "no seat there has that key."
+  :back_too_often  => "you've come back too often. Try again in a minute."
+  :too_few_players => "wait for a friend to join this bowl."
+  :too_few_turns   => "no puzzle can be solved in fewer than {min_turns} turns."
+  :game_under_way  => "a crossing is already under way."
+  :no_game         => "no crossing is under way."
+  :watching        => "you're watching until the next crossing."
+}
+
+pub table explain_game_refusal(refusal: game.Refusal) -> Text {
+  :game_over      => "the crossing is over."
+  :not_captain    => "you aren't the captain this turn."
+  :vote_under_way => "a load is still waiting for its answers."
+  :too_heavy      => "the spoon holds only two."
+  :wrong_rim      => "passengers can board only from the rim where the spoon is."
+  :not_asked      => "nobody is waiting for an answer from you."
+}
+
+// The game
 
 // A phrase, such as "the pea and the leek".
 fn names(group: Group) -> Text {
