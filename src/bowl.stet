@@ -10,8 +10,6 @@ import ./seat_key { SeatKey }
 import ./soup { Group }
 import ./words
 
-const how_to_start = "When everybody is here, type start.\n"
-
 // Everybody is told of each arrival, and a player who falls behind in reading is cut off. So
 // without a limit, a stranger could unseat them by coming and going.
 const arrival_limit = WindowLimit { n: 30, per: 1m }
@@ -261,8 +259,8 @@ pub fn Bowl.join(edit self, id: ClientId, name: Name) -> List<Message> {
   if @players.size >= max_players { fail Refusal.bowl_full }
   if @arrivals.try_take(arrival_limit, Clock.monotonic()) is :wait(_) { fail Refusal.bowl_busy }
   @players.push(Player { id, name })
-  to_everyone(@players, "{name} sits down. {roll_call(@players, @game)}")
-    + [Message { to: id, text: look(@name, @players, @game, @player(id)) }]
+  to_everyone(@players, words.arrival(name, roll_call(@players, @game)))
+    + [Message { to: id, text: view(@name, @players, @game, @player(id)) }]
 }
 
 pub fn Bowl.come_back(edit self, id: ClientId, key: SeatKey, now: MonotonicTime) -> Return {
@@ -330,11 +328,8 @@ pub fn Bowl.come_back(edit self, id: ClientId, key: SeatKey, now: MonotonicTime)
   replaced = replace(edit player.id, id)
   game.come_back(player.seat else panic("a key comes with a seat"))
 
-  var messages = to_everyone(@players, "{@players[place].name} is back.\n")
-  messages.push(Message {
-    to: id,
-    text: roll_call(@players, @game) + look(@name, @players, @game, @players[place]),
-  })
+  var messages = to_everyone(@players, words.comeback(@players[place].name))
+  messages.push(Message { to: id, text: look(@name, @players, @game, @players[place]) })
 
   if @pause.take() is some(pause) {
     @wait_began = now
@@ -453,14 +448,11 @@ fn see_off(
   game.leave(seat)
   if game.is_abandoned() {
     end_game(edit players, edit current)
-    return messages + to_everyone(players, "The crew has gone. {how_to_start}")
+    return messages + to_everyone(players, words.crew_has_gone)
   }
 
   has_new_captain = game.captain != captain
-  messages += to_everyone(
-    players,
-    "Their conditions still hold, and the cook will answer for them.\n",
-  )
+  messages += to_everyone(players, words.cook_takes_over)
   if has_new_captain {
     messages + prompt_everyone(players, game)
   } else {
@@ -469,7 +461,7 @@ fn see_off(
 }
 
 fn departure_news(player: Player) -> Text {
-  "{player.name} {if player.key is none { "leaves the bowl" } else { "is cut off" }}.\n"
+  words.departure(player.name, if player.key is none { :for_good } else { :cut_off })
 }
 
 pub fn Bowl.act(edit self, id: ClientId, action: Action, now: MonotonicTime) -> List<Message> {
@@ -502,9 +494,7 @@ pub fn Bowl.act(edit self, id: ClientId, action: Action, now: MonotonicTime) -> 
   player = copy @player(id)
   match action {
     :start(turns) => @start(player, turns, now)
-    :look => [
-      Message { to: id, text: roll_call(@players, @game) + look(@name, @players, @game, player) },
-    ]
+    :look => [Message { to: id, text: look(@name, @players, @game, player) }]
     :propose(load) => @propose(player, load, now)
     :answer(is_yes) => @answer(player, is_yes, now)
   }
@@ -539,9 +529,8 @@ fn Bowl.start(
 
   @wait_began = now
 
-  opening =
-    "\n{starter.name} starts a crossing. Get everybody to the far rim before the soup is cold.\n"
-  to_everyone(@players, opening) + to_each(@players, player => look(@name, @players, @game, player))
+  to_everyone(@players, words.opening(starter.name))
+    + to_each(@players, player => view(@name, @players, @game, player))
 }
 
 fn Bowl.propose(edit self, player: Player, load: Group, now: MonotonicTime) -> List<Message> {
@@ -557,8 +546,7 @@ fn Bowl.propose(edit self, player: Player, load: Group, now: MonotonicTime) -> L
   edit game = @game else fail Refusal.no_game
   game.propose(player.seat else fail Refusal.watching, load)
   @wait_began = now
-  messages =
-    to_everyone(@players, "\n{player.name} proposes a load.\n{words.proposal(game.position, load)}")
+  messages = to_everyone(@players, words.new_proposal(player.name, game.position, load))
   ending = settle(edit @players, edit @game)
   messages
     + if ending.is_empty() and @game is some(open) {
@@ -577,7 +565,7 @@ fn Bowl.answer(edit self, player: Player, is_yes: Bool, now: MonotonicTime) -> L
   edit game = @game else fail Refusal.no_game
   game.answer(player.seat else fail Refusal.watching, is_yes)
   if game.ballot is some(ballot) and ballot.waiting_for.is_empty() { @wait_began = now }
-  to_everyone([player], "Your answer is in.\n") + settle(edit @players, edit @game)
+  to_everyone([player], words.answer_is_in) + settle(edit @players, edit @game)
 }
 
 // If the turn is over, says what came of it and what's next. Otherwise there are no messages.
@@ -621,7 +609,7 @@ fn settle(edit players: List<Player>, edit current: Game?) -> List<Message> {
   outcome = game.outcome()
     else return messages + to_everyone(players, words.board(game)) + prompt_everyone(players, game)
 
-  ending = "{words.ending(game, outcome)}\nTo play again, type start.\n"
+  ending = words.ending(game, outcome) + words.how_to_play_again
   end_game(edit players, edit current)
   messages + to_everyone(players, ending)
 }
@@ -650,15 +638,18 @@ fn report_for(game: Game, report: Report, player: Player) -> Text {
   words.report(report)
 }
 
+// The reply to look, which is also what a player is shown when they come back.
 fn look(bowl_name: Name, players: [Player], current: Game?, player: Player) -> Text {
-  game = current else return how_to_start
+  roll_call(players, current) + view(bowl_name, players, current, player)
+}
+
+// The game as one player may see it.
+fn view(bowl_name: Name, players: [Player], current: Game?, player: Player) -> Text {
+  game = current else return words.how_to_start
   var text = words.board(game) + words.history(game)
   if game.ballot is some(ballot) { text.add(words.proposal(game.position, ballot.load)) }
   text.add(secrets(game, player))
-  if player.key is some(key) {
-    text.add("If you're cut off, connect again and type: back {bowl_name} {key.word()}\n")
-  }
-
+  if player.key is some(key) { text.add(words.way_back(bowl_name, key.word())) }
   text + prompt(players, game, player)
 }
 
@@ -676,28 +667,28 @@ fn has_move(game: Game, player: Player) -> Bool {
 }
 
 fn secrets(game: Game, player: Player) -> Text {
-  seat = player.seat else return "You're watching until the next crossing.\n"
+  seat = player.seat else return words.watching
   words.hand(game.puzzle.hand(seat))
 }
 
 // Tells one player whose move it is.
 fn prompt(players: [Player], game: Game, player: Player) -> Text {
   match (game.ballot, has_move(game, player)) {
-    (none, true) => "You're the captain. Type load and one or two passengers, or load nobody.\n"
-    (none, false) => "The captain is {name_in(players, game.captain)}.\n"
-    (some(_), true) => "May it sail? Type yes or no.\n"
+    (none, true) => words.ask_for_load
+    (none, false) => words.captain_is(name_in(players, game.captain))
+    (some(_), true) => words.ask_for_answer
     (some(ballot), false) =>
-      "Waiting for {ballot.waiting_for.map(seat => name_in(players, seat)).join(", ")}.\n"
+      words.waiting_for(ballot.waiting_for.map(seat => name_in(players, seat)))
   }
 }
 
 fn roll_call(players: [Player], current: Game?) -> Text {
-  names = players.map(player => {
+  listed = players.map(player => {
     is_away = current is some(game) and player.seat is some(seat) and game.absent.has(seat)
-    "{player.name}{if is_away { " (away)" } else { "" }}"
+    words.listed_name(player.name, is_away)
   })
 
-  "At this bowl: {names.join(", ")}.\n"
+  words.roll_call(listed)
 }
 
 fn Bowl.player(self, id: ClientId) -> read Player {

@@ -1,5 +1,5 @@
 // All that the server says. Each function returns whole lines, unless it says that it's a phrase.
-import ./bowl
+import ./bowl { Departure }
 import ./command { ParseError, max_name_size }
 import ./game { Game, Outcome, Report }
 import ./puzzle { max_turns, min_turns }
@@ -80,7 +80,54 @@ pub table explain_game_refusal(refusal: game.Refusal) -> Text {
   :not_asked      => "nobody is waiting for an answer from you."
 }
 
+// Coming and going
+
+pub const how_to_start = "When everybody is here, type start.\n"
+pub const cook_takes_over = "Their conditions still hold, and the cook will answer for them.\n"
+pub const crew_has_gone = "The crew has gone. {how_to_start}"
+
+// A phrase for `roll_call`.
+pub fn listed_name(name: Str, is_away: Bool) -> Text {
+  "{name}{if is_away { " (away)" } else { "" }}"
+}
+
+pub fn roll_call(listed: [Text]) -> Text { "At this bowl: {listed.join(", ")}.\n" }
+
+pub fn arrival(name: Str, roll: Str) -> Text { "{name} sits down. {roll}" }
+
+pub fn departure(name: Str, how: Departure) -> Text {
+  match how {
+    :for_good => "{name} leaves the bowl.\n"
+    :cut_off => "{name} is cut off.\n"
+  }
+}
+
+pub fn way_back(bowl_name: Str, key: Str) -> Text {
+  "If you're cut off, connect again and type: back {bowl_name} {key}\n"
+}
+
+pub fn comeback(name: Str) -> Text { "{name} is back.\n" }
+
+// Whose move it is
+
+pub const ask_for_load =
+  "You're the captain. Type load and one or two passengers, or load nobody.\n"
+
+pub const ask_for_answer = "May it sail? Type yes or no.\n"
+pub const answer_is_in = "Your answer is in.\n"
+pub const watching = "You're watching until the next crossing.\n"
+
+pub fn captain_is(name: Str) -> Text { "The captain is {name}.\n" }
+
+pub fn waiting_for(voters: [Str]) -> Text { "Waiting for {voters.join(", ")}.\n" }
+
 // The game
+
+pub const how_to_play_again = "\nTo play again, type start.\n"
+
+pub fn opening(starter: Str) -> Text {
+  "\n{starter} starts a crossing. Get everybody to the far rim before the soup is cold.\n"
+}
 
 // A phrase, such as "the pea and the leek".
 fn names(group: Group) -> Text {
@@ -143,6 +190,10 @@ fn group_list(heading: Str, groups: [Group]) -> Text {
   if groups.is_empty() { return "" }
   lines = groups.map(group => "  {roster(group)}\n")
   "{heading}\n{lines.join("")}"
+}
+
+pub fn new_proposal(captain: Str, position: Position, load: Group) -> Text {
+  "\n{captain} proposes a load.\n{proposal(position, load)}"
 }
 
 pub fn proposal(position: Position, load: Group) -> Text {

@@ -48,7 +48,7 @@ spec fn seat_of(bowl: Bowl, id: ClientId) -> Seat? {
 
 // What a player is shown is the same in any two games that look alike to them, whatever keys the
 // others have.
-pub proof fn look_hides_other_hands(a: Bowl, b: Bowl, viewer: Player) {
+pub proof fn view_hides_other_hands(a: Bowl, b: Bowl, viewer: Player) {
   require a.name == b.name and a.players.size == b.players.size
   require every at, player in a.players {
     player.name == b.players[at].name and player.seat == b.players[at].seat
@@ -56,8 +56,8 @@ pub proof fn look_hides_other_hands(a: Bowl, b: Bowl, viewer: Player) {
 
   require a.game is some(one) and b.game is some(other) and look_alike(one, other, viewer)
   require a.game?.sailed == b.game?.sailed
-  claim if look(a.name, a.players, a.game, viewer) returns this {
-    if look(b.name, b.players, b.game, viewer) returns that { this == that }
+  claim if view(a.name, a.players, a.game, viewer) returns this {
+    if view(b.name, b.players, b.game, viewer) returns that { this == that }
   }
 
   prove every seat: Seat {
