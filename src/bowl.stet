@@ -59,6 +59,9 @@ data Player {
 // find it as if they had come just before. `place` is that connection's, among the players.
 data Pause { place: Int, ends: MonotonicTime }
 
+// What a bowl is waiting for. Each move that falls due is a different stage from the one before.
+type Stage = no_game | paused | proposal(turn: Int, captain: Seat) | answers(turn: Int)
+
 pub type Bowl {
   name: Name,
   players: List<Player> = [],
@@ -66,9 +69,10 @@ pub type Bowl {
   pause: Pause? = none,
   arrivals: Window = Window.new(),
 
-  // When the game began to wait for this proposal or these answers, or resumed if that's later.
-  // With no game, it's when the last one ended.
+  // Only `keep_time` sets these. The first is when the game began to wait for this proposal or
+  // these answers, or resumed if that's later.
   wait_began: MonotonicTime = MonotonicTime.distant_past(),
+  last_game_ended: MonotonicTime = MonotonicTime.distant_past(),
 }
   // A kept seat has its place and its name like any other.
   claim @players.size <= max_players and are_distinct(@players)
@@ -175,25 +179,6 @@ spec fn is_awaited(game: Game?, seat: Seat?) -> Bool {
     and if open.ballot is some(ballot) { ballot.waiting_for.has(own) } else { own == open.captain }
 }
 
-spec data Wait { game: Game?, wait_began: MonotonicTime }
-
-spec fn Bowl.wait(self) -> Wait { Wait { game: @game, wait_began: @wait_began } }
-
-// What one seat's move or departure does to the others' time. It doesn't restart a wait, and a new
-// wait or the end of the game gives them their time in full.
-spec fn keeps_time(before: Wait, after: Wait, mover: Seat?, now: MonotonicTime) -> Bool {
-  (if after.game is none {
-    after.wait_began == if before.game is none { before.wait_began } else { now }
-  })
-    and every seat: Seat {
-      if seat != mover and is_awaited(before.game, seat) {
-        is_awaited(after.game, seat) and after.wait_began == before.wait_began
-      } else if seat != mover and is_awaited(after.game, seat) {
-        after.wait_began == now
-      }
-    }
-}
-
 // The game is waiting for the same proposal from the same captain, or for answers to the same load.
 spec fn awaits_same_move(before: Game?, after: Game?) -> Bool {
   before is some(earlier)
@@ -203,12 +188,35 @@ spec fn awaits_same_move(before: Game?, after: Game?) -> Bool {
     and later.captain == earlier.captain
 }
 
-// Whoever acts, and that includes the player who is awaited, only a new move gets new time.
-spec fn times_each_move(before: Wait, after: Wait, now: MonotonicTime) -> Bool {
+// Who is awaited. Whatever one seat does, the game goes on waiting for just the same others, and it
+// doesn't pass to a new move while it's waiting for any of them.
+spec fn waits_for_the_others(before: Game?, after: Game?, mover: Seat?) -> Bool {
+  every seat: Seat {
+    if seat != mover {
+      is_awaited(before, seat) == (is_awaited(after, seat) and awaits_same_move(before, after))
+    }
+  }
+}
+
+spec data Timing { game: Game?, wait_began: MonotonicTime, last_game_ended: MonotonicTime }
+
+spec fn Bowl.timing(self) -> Timing {
+  Timing { game: @game, wait_began: @wait_began, last_game_ended: @last_game_ended }
+}
+
+// For how long. Whoever acts, and that includes the player who is awaited, only a new move gets new
+// time.
+spec fn times_each_move(before: Timing, after: Timing, now: MonotonicTime) -> Bool {
   if after.game is not none {
     after.wait_began
       == if awaits_same_move(before.game, after.game) { before.wait_began } else { now }
   }
+}
+
+// The end of a game gives everybody their quiet minutes in full, and nothing else at the bowl does.
+spec fn times_the_ending(before: Timing, after: Timing, now: MonotonicTime) -> Bool {
+  after.last_game_ended
+    == if before.game is not none and after.game is none { now } else { before.last_game_ended }
 }
 
 pub fn Bowl.new(name: Name) -> Bowl { Bowl { name } }
@@ -234,15 +242,36 @@ pub fn Bowl.move_deadline(self, id: ClientId) -> MonotonicTime? {
 // When a player is to be dropped if they send nothing more. It's none during a game.
 pub fn Bowl.silence_deadline(self, last_input: MonotonicTime) -> MonotonicTime? {
   claim (result is none) == (@game is not none)
-  claim if result is some(time) { time == max(last_input, @wait_began) + 30m }
+  claim if result is some(time) { time == max(last_input, @last_game_ended) + 30m }
 
   if @game is not none { return none }
-  max(last_input, @wait_began) + max_silence
+  max(last_input, @last_game_ended) + max_silence
+}
+
+fn Bowl.stage(self) -> Stage {
+  game = @game else return :no_game
+  if @is_paused() { return :paused }
+  if game.ballot is none {
+    :proposal(game.turns_used, game.captain)
+  } else {
+    :answers(game.turns_used)
+  }
+}
+
+// Call this after anything that may have moved the game on, with the stage that it was at before.
+fn Bowl.keep_time(edit self, before: Stage, now: MonotonicTime) {
+  after = @stage()
+  if after == before { return }
+  match after {
+    :proposal(_, _) | :answers(_) => @wait_began = now
+    :no_game => @last_game_ended = now
+    :paused => {}
+  }
 }
 
 pub fn Bowl.join(edit self, id: ClientId, name: Name) -> List<Message> {
   require not @players.any(player => player.id == id)
-  claim identical(@game, old @game) and @wait_began == old @wait_began
+  claim identical(@timing(), old @timing())
 
   // A newcomer gets no seat or key, and displaces nobody.
   claim identical(
@@ -269,9 +298,11 @@ pub fn Bowl.come_back(edit self, id: ClientId, key: SeatKey, now: MonotonicTime)
   claim keeps_limit(old @game, @game)
 
   // A game that resumes gives its time afresh, and no other return adds any.
-  claim if succeeds {
+  claim if succeeds and @game is not none {
     @wait_began == if old @is_paused() { now } else { old @wait_began }
   }
+
+  claim times_the_ending(old @timing(), @timing(), now)
 
   // A key that a seat has is refused only for coming too often, and any other is always refused.
   claim if any player in old @players { player.key == key } {
@@ -281,7 +312,7 @@ pub fn Bowl.come_back(edit self, id: ClientId, key: SeatKey, now: MonotonicTime)
   }
 
   claim if fails {
-    identical(@wait(), old @wait())
+    identical(@timing(), old @timing())
       and @pause == old @pause
       and has_same_seats(old @players, @players)
       and every at, player in @players { player.id == (old @players)[at].id }
@@ -321,6 +352,7 @@ pub fn Bowl.come_back(edit self, id: ClientId, key: SeatKey, now: MonotonicTime)
       }
   }
 
+  stage = @stage()
   edit game = @game else fail Refusal.wrong_key
   place = @players.find_where(each => each.key == key) else fail Refusal.wrong_key
   edit player = @players[place]
@@ -331,13 +363,11 @@ pub fn Bowl.come_back(edit self, id: ClientId, key: SeatKey, now: MonotonicTime)
   var messages = to_everyone(@players, words.comeback(@players[place].name))
   messages.push(Message { to: id, text: look(@name, @players, @game, @players[place]) })
 
-  if @pause.take() is some(pause) {
-    @wait_began = now
-    if pause.place != place {
-      messages += see_off(edit @players, edit @game, edit @wait_began, pause.place, now)
-    }
+  if @pause.take() is some(pause) and pause.place != place {
+    messages += see_off(edit @players, edit @game, pause.place)
   }
 
+  @keep_time(stage, now)
   Return { messages, replaced }
 }
 
@@ -348,8 +378,9 @@ pub fn Bowl.leave(
   now: MonotonicTime,
 ) -> List<Message> {
   claim every player in @players { player.id != id }
-  claim keeps_time(old @wait(), @wait(), old @player(id).seat, now)
-  claim times_each_move(old @wait(), @wait(), now)
+  claim waits_for_the_others(old @game, @game, old @player(id).seat)
+  claim times_each_move(old @timing(), @timing(), now)
+  claim times_the_ending(old @timing(), @timing(), now)
   claim identical(@arrivals, old @arrivals)
   claim keeps_limit(old @game, @game)
 
@@ -367,7 +398,7 @@ pub fn Bowl.leave(
 
   claim if @pause is some(pause) {
     pause.ends == now + 10m
-      and identical(@wait(), old @wait())
+      and identical(@timing(), old @timing())
       and (old @players)[pause.place].id == id
   }
 
@@ -382,6 +413,7 @@ pub fn Bowl.leave(
     }
   }
 
+  stage = @stage()
   place = @players.find_where(player => player.id == id) else panic("the player is at this bowl")
   if departure is :for_good { @players[place].key = none }
   is_last = @players.all(player => player.id is none or player.id == id)
@@ -391,17 +423,13 @@ pub fn Bowl.leave(
     return [Message { to: id, text: departure_news(@players[place]) }]
   }
 
-  see_off(edit @players, edit @game, edit @wait_began, place, now)
+  messages = see_off(edit @players, edit @game, place)
+  @keep_time(stage, now)
+  messages
 }
 
 // Tells the others that this player has gone, and plays on. Their seat is kept if it has a key.
-fn see_off(
-  edit players: List<Player>,
-  edit current: Game?,
-  edit wait_began: MonotonicTime,
-  place: Int,
-  now: MonotonicTime,
-) -> List<Message> {
+fn see_off(edit players: List<Player>, edit current: Game?, place: Int) -> List<Message> {
   proved require are_distinct(players) and is_on_the_way_out(players, current, place)
   proved require if current is some(game) { are_seated(players, game) and awaits_a_move(game) }
   spec leaver = (old players)[place]
@@ -410,17 +438,7 @@ fn see_off(
   claim if current is some(game) { are_seated(players, game) and awaits_a_move(game) }
   claim every player in players { player.id is none or player.id != leaver.id }
   claim keeps_limit(old current, current)
-  claim keeps_time(
-    old Wait { game: current, wait_began },
-    Wait { game: current, wait_began },
-    leaver.seat,
-    now,
-  )
-  claim times_each_move(
-    old Wait { game: current, wait_began },
-    Wait { game: current, wait_began },
-    now,
-  )
+  claim waits_for_the_others(old current, current, leaver.seat)
   claim if old current is some(before) and has_crew_to_move(before, leaver.seat) {
     current is some(after) and has_same_progress(before, after)
   }
@@ -443,7 +461,6 @@ fn see_off(
 
   edit game = current else return messages
   seat = player.seat else return messages
-  if game.is_waiting_only_for(seat) { wait_began = now }
   captain = game.captain
   game.leave(seat)
   if game.is_abandoned() {
@@ -465,8 +482,9 @@ fn departure_news(player: Player) -> Text {
 }
 
 pub fn Bowl.act(edit self, id: ClientId, action: Action, now: MonotonicTime) -> List<Message> {
-  claim keeps_time(old @wait(), @wait(), old @player(id).seat, now)
-  claim times_each_move(old @wait(), @wait(), now)
+  claim waits_for_the_others(old @game, @game, old @player(id).seat)
+  claim times_each_move(old @timing(), @timing(), now)
+  claim times_the_ending(old @timing(), @timing(), now)
   claim identical(@arrivals, old @arrivals)
   claim if old @game is not none and @game is not none { identical(@players, old @players) }
   claim if action is :start(_) and succeeds { @wait_began == now }
@@ -492,20 +510,19 @@ pub fn Bowl.act(edit self, id: ClientId, action: Action, now: MonotonicTime) -> 
   }
 
   player = copy @player(id)
-  match action {
-    :start(turns) => @start(player, turns, now)
+  stage = @stage()
+  messages: List<Message> = match action {
+    :start(turns) => @start(player, turns)
     :look => [Message { to: id, text: look(@name, @players, @game, player) }]
-    :propose(load) => @propose(player, load, now)
-    :answer(is_yes) => @answer(player, is_yes, now)
+    :propose(load) => @propose(player, load)
+    :answer(is_yes) => @answer(player, is_yes)
   }
+
+  @keep_time(stage, now)
+  messages
 }
 
-fn Bowl.start(
-  edit self,
-  starter: Player,
-  turns: RequestedTurns?,
-  now: MonotonicTime,
-) -> List<Message> {
+fn Bowl.start(edit self, starter: Player, turns: RequestedTurns?) -> List<Message> {
   // A seed from the clock or a counter would let a player work out the other hands.
   claim if succeeds { random.new called }
   claim before random.new(seed) {
@@ -527,13 +544,11 @@ fn Bowl.start(
     player.key = seat_key.draw()
   }
 
-  @wait_began = now
-
   to_everyone(@players, words.opening(starter.name))
     + to_each(@players, player => view(@name, @players, @game, player))
 }
 
-fn Bowl.propose(edit self, player: Player, load: Group, now: MonotonicTime) -> List<Message> {
+fn Bowl.propose(edit self, player: Player, load: Group) -> List<Message> {
   proved require @pause is none
 
   // A refusal is free, so it mustn't depend on any condition.
@@ -545,7 +560,6 @@ fn Bowl.propose(edit self, player: Player, load: Group, now: MonotonicTime) -> L
 
   edit game = @game else fail Refusal.no_game
   game.propose(player.seat else fail Refusal.watching, load)
-  @wait_began = now
   messages = to_everyone(@players, words.new_proposal(player.name, game.position, load))
   ending = settle(edit @players, edit @game)
   messages
@@ -557,14 +571,13 @@ fn Bowl.propose(edit self, player: Player, load: Group, now: MonotonicTime) -> L
 }
 
 // The others hear nothing until every answer is in, so that the timing can't give a no away.
-fn Bowl.answer(edit self, player: Player, is_yes: Bool, now: MonotonicTime) -> List<Message> {
+fn Bowl.answer(edit self, player: Player, is_yes: Bool) -> List<Message> {
   proved require @pause is none
   claim succeeds
     == old (@game is some(game) and player.seat is some(seat) and game.is_waiting_for(seat))
 
   edit game = @game else fail Refusal.no_game
   game.answer(player.seat else fail Refusal.watching, is_yes)
-  if game.ballot is some(ballot) and ballot.waiting_for.is_empty() { @wait_began = now }
   to_everyone([player], words.answer_is_in) + settle(edit @players, edit @game)
 }
 

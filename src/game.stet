@@ -101,12 +101,6 @@ pub fn Game.is_waiting_for(self, seat: Seat) -> Bool {
   @ballot is some(ballot) and ballot.waiting_for.has(seat)
 }
 
-// Whether the only move that's due, be it a proposal or an answer, is this seat's.
-pub fn Game.is_waiting_only_for(self, seat: Seat) -> Bool {
-  ballot = @ballot else return seat == @captain
-  ballot.waiting_for.all(each => each == seat)
-}
-
 pub fn Game.answer(edit self, seat: Seat, is_yes: Bool) {
   // Each player answers once, and a no is never forgotten.
   claim succeeds == old @is_waiting_for(seat)

@@ -169,6 +169,10 @@ pub fn State.silence_deadline(self, id: ClientId, last_input: MonotonicTime) -> 
   @bowls.at(bowl_name).silence_deadline(last_input)
 }
 
+// This doesn't leave cutting off to the session's cleanup, which comes only after the goodbye is
+// sent. A write never waits for a player whose move is late, so one who is behind in reading would
+// lose the goodbye and the replies before it. Once they're cut off, it can wait without holding up
+// the game.
 pub fn State.cut_off_if_late(edit self, edit tx: Tx, id: ClientId) {
   if @move_deadline(id) is some(deadline) and Clock.monotonic() >= deadline {
     @dismiss(edit tx, id, words.too_slow_to_move)

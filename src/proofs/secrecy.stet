@@ -26,7 +26,8 @@ pub fn who_said_no_is_hidden(
 
   // Between the two answers, the bowls differ only in whether a no has been heard.
   prove identical(real.players, bowl.players) and identical(both.players, bowl.players)
-  prove real.wait_began == both.wait_began and identical(real.arrivals, both.arrivals)
+  prove real.wait_began == both.wait_began and real.last_game_ended == both.last_game_ended
+  prove identical(real.arrivals, both.arrivals)
   prove real.game is some(a)
     and both.game is some(b)
     and a.ballot is some(x)
