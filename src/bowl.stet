@@ -39,7 +39,9 @@ pub type Refusal =
   | no_game
   | watching
 
-// A player goes for good by typing leave or quit, and is cut off by anything else.
+// A player goes for good by typing leave or quit, and is cut off by anything else. But somebody
+// with no seat has nothing to come back to, so the bowl takes any departure of theirs to be for
+// good.
 pub type Departure = for_good | cut_off
 
 // `replaced` is the connection that the seat had until now, if it had one.
@@ -57,7 +59,7 @@ data Player {
 
 // The last connection has gone. The game learns of that only when somebody comes back, so that they
 // find it as if they had come just before. `place` is that connection's, among the players.
-data Pause { place: Int, ends: MonotonicTime }
+data Pause { place: Int, departure: Departure, ends: MonotonicTime }
 
 // What a bowl is waiting for. Each move that falls due is a different stage from the one before.
 type Stage = no_game | paused | proposal(turn: Int, captain: Seat) | answers(turn: Int)
@@ -81,7 +83,7 @@ pub type Bowl {
   claim if @game is some(game) { are_seated(@players, game) and awaits_a_move(game) }
   claim if @pause is some(pause) {
     @game is not none
-      and is_on_the_way_out(@players, @game, pause.place)
+      and is_on_the_way_out(@players, @game, pause.place, pause.departure)
       and @players[pause.place].seat is not none
       and every player in @players { player.id is none }
   } else {
@@ -116,10 +118,17 @@ spec fn is_in_order(player: Player, current: Game?) -> Bool {
     and (player.id is none) == is_absent(player, current)
 }
 
-// The game still counts on this player, who may have lost their connection or their key.
-spec fn is_on_the_way_out(players: [Player], current: Game?, place: Int) -> Bool {
+// The game still counts on this player, who may have lost their connection. They have a key unless
+// they're going for good.
+spec fn is_on_the_way_out(
+  players: [Player],
+  current: Game?,
+  place: Int,
+  departure: Departure,
+) -> Bool {
   0 <= place < players.size
     and not is_absent(players[place], current)
+    and (players[place].key is none) == (departure is :for_good)
     and (players[place].key is none or (players[place].seat is not none and current is not none))
     and every at, player in players { at == place or is_in_order(player, current) }
 }
@@ -364,7 +373,7 @@ pub fn Bowl.come_back(edit self, id: ClientId, key: SeatKey, now: MonotonicTime)
   messages.push(Message { to: id, text: look(@name, @players, @game, @players[place]) })
 
   if @pause.take() is some(pause) and pause.place != place {
-    messages += see_off(edit @players, edit @game, pause.place)
+    messages += see_off(edit @players, edit @game, pause.place, pause.departure)
   }
 
   @keep_time(stage, now)
@@ -415,22 +424,28 @@ pub fn Bowl.leave(
 
   stage = @stage()
   place = @players.find_where(player => player.id == id) else panic("the player is at this bowl")
-  if departure is :for_good { @players[place].key = none }
+  how: Departure = if @players[place].seat is none { :for_good } else { departure }
+  if how is :for_good { @players[place].key = none }
   is_last = @players.all(player => player.id is none or player.id == id)
   if is_last and @players.any(player => player.key is not none) {
     @players[place].id = none
-    @pause = Pause { place, ends: now + max_pause }
-    return [Message { to: id, text: departure_news(@players[place]) }]
+    @pause = Pause { place, departure: how, ends: now + max_pause }
+    return [Message { to: id, text: words.departure(@players[place].name, how) }]
   }
 
-  messages = see_off(edit @players, edit @game, place)
+  messages = see_off(edit @players, edit @game, place, how)
   @keep_time(stage, now)
   messages
 }
 
-// Tells the others that this player has gone, and plays on. Their seat is kept if it has a key.
-fn see_off(edit players: List<Player>, edit current: Game?, place: Int) -> List<Message> {
-  proved require are_distinct(players) and is_on_the_way_out(players, current, place)
+// Tells the others that this player has gone, and plays on. Their seat is kept if they're cut off.
+fn see_off(
+  edit players: List<Player>,
+  edit current: Game?,
+  place: Int,
+  departure: Departure,
+) -> List<Message> {
+  proved require are_distinct(players) and is_on_the_way_out(players, current, place, departure)
   proved require if current is some(game) { are_seated(players, game) and awaits_a_move(game) }
   spec leaver = (old players)[place]
   claim players.size <= old players.size and are_distinct(players)
@@ -444,7 +459,7 @@ fn see_off(edit players: List<Player>, edit current: Game?, place: Int) -> List<
   }
 
   claim every at, before in old players {
-    if at == place and before.key is none {
+    if at == place and departure is :for_good {
       every player in players { player.name != before.name }
     } else if current is not none {
       any player in players {
@@ -456,8 +471,11 @@ fn see_off(edit players: List<Player>, edit current: Game?, place: Int) -> List<
   }
 
   player = copy players[place]
-  var messages = to_everyone(players, departure_news(player))
-  if player.key is none { _ = players.remove(place) } else { players[place].id = none }
+  var messages = to_everyone(players, words.departure(player.name, departure))
+  match departure {
+    :for_good => _ = players.remove(place)
+    :cut_off => players[place].id = none
+  }
 
   edit game = current else return messages
   seat = player.seat else return messages
@@ -473,12 +491,8 @@ fn see_off(edit players: List<Player>, edit current: Game?, place: Int) -> List<
   if has_new_captain {
     messages + prompt_everyone(players, game)
   } else {
-    messages + settle(edit players, edit current)
+    messages + end_turn_if_answered(edit players, edit current)
   }
-}
-
-fn departure_news(player: Player) -> Text {
-  words.departure(player.name, if player.key is none { :for_good } else { :cut_off })
 }
 
 pub fn Bowl.act(edit self, id: ClientId, action: Action, now: MonotonicTime) -> List<Message> {
@@ -561,7 +575,7 @@ fn Bowl.propose(edit self, player: Player, load: Group) -> List<Message> {
   edit game = @game else fail Refusal.no_game
   game.propose(player.seat else fail Refusal.watching, load)
   messages = to_everyone(@players, words.new_proposal(player.name, game.position, load))
-  ending = settle(edit @players, edit @game)
+  ending = end_turn_if_answered(edit @players, edit @game)
   messages
     + if ending.is_empty() and @game is some(open) {
       prompt_everyone(@players, open)
@@ -578,11 +592,11 @@ fn Bowl.answer(edit self, player: Player, is_yes: Bool) -> List<Message> {
 
   edit game = @game else fail Refusal.no_game
   game.answer(player.seat else fail Refusal.watching, is_yes)
-  to_everyone([player], words.answer_is_in) + settle(edit @players, edit @game)
+  to_everyone([player], words.answer_is_in) + end_turn_if_answered(edit @players, edit @game)
 }
 
 // If the turn is over, says what came of it and what's next. Otherwise there are no messages.
-fn settle(edit players: List<Player>, edit current: Game?) -> List<Message> {
+fn end_turn_if_answered(edit players: List<Player>, edit current: Game?) -> List<Message> {
   proved require current is some(game)
     and are_seated(players, game)
     and game.outcome() is none
