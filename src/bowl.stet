@@ -34,8 +34,7 @@ pub type Refusal =
   | watching
 
 // A player goes for good by typing leave or quit, and is cut off by anything else. But somebody
-// with no seat has nothing to come back to, so the bowl takes any departure of theirs to be for
-// good.
+// with no seat has nothing to come back to, and so always goes for good.
 pub type Departure = for_good | cut_off
 
 // `replaced` is the connection that the seat had until now, if it had one.

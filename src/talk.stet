@@ -6,7 +6,7 @@ import server/listener
 import ./bowl { ClientId }
 import ./command { ParseError }
 import ./game
-import ./state { Shared }
+import ./state { Outbox, Shared }
 import ./words
 
 const max_line_size = 256
@@ -14,13 +14,26 @@ const max_line_size = 256
 // The replies to a burst of lines go out together, up to this size.
 const max_batch_size = 64 << 10
 
+// A game may begin to wait for a player during a write to them, and that doesn't wake the write. No
+// wait is shorter than this, so a write that asks again this often never misses a deadline.
+const deadline_check_interval = bowl.max_move_time
+
+// What the listener allows by default for a connection, before it holds anything of ours.
+const bare_connection_memory = 20_480
+
 pub const options: listener.Options = listener.Options {
   idle_timeout: bowl.max_silence,
   shutdown_timeout: 4s,
   files_per_connection: 0,
-  memory_per_connection: 20_480 + 2 * state.max_outbox_size,
+
+  // One outbox may be filling while the last is being written.
+  memory_per_connection: bare_connection_memory + 2 * state.max_outbox_size,
   limits: tasks.Limits { cpu: :per_slice(10s), memory: 4 << 20 },
 }
+
+// How much of the next line has arrived. Reading an unfinished one would wait, and reading a long
+// one may fail, and end the connection.
+type NextLine = unfinished | short | long
 
 // However the connection ends, its Session is dropped, and that takes the player from their bowl.
 unique type Session { id: ClientId } cleanup disconnect(id)
@@ -38,69 +51,62 @@ pub fn handle_connection(edit connection: listener.Connection) {
   connection.mark_idle()
   run_line(session.id, connection.read_line(max_line_size).utf8_lossy())
   connection.idle_timeout = forever
-  var last_input = Clock.monotonic(), batch = Text()
+  var last_input = Clock.monotonic()
   loop {
-    outbox = shared_state.change(Shared, (state, tx) => {
-      state.cut_off_if_late(edit tx, session.id)
-      state.take_outbox(session.id)
-    })
+    replies = run_burst(edit connection, session.id)
+    send(connection.socket, session.id, replies.text)
+    if replies.is_last { return }
+    connection.mark_idle()  // A shutdown doesn't wait for a connection that is between requests.
 
-    batch += outbox.text
-    if outbox.is_last or batch.size >= max_batch_size or not has_short_line(connection) {
-      send(connection.socket, session.id, replace(edit batch, ""))
-      if outbox.is_last { return }
-      connection.mark_idle()  // A shutdown doesn't wait for a connection that is between requests.
-    }
-
-    if not has_line(connection) { wait_for_input(edit connection, session.id, edit last_input) }
-    if not has_line(connection) { continue }
-    line = connection.read_line_or(
-      max_line_size,
-      state.output_for(session.id),
-      () => has_output(session.id),
-    ) else continue
-
-    run_line(session.id, line.utf8_lossy())
-  }
-}
-
-// What's sent to a client that has hung up is just dropped. Its last lines may have yet to be read,
-// and `Connection.send` would fail and take them with it.
-fn send(socket: net.Conn, id: ClientId, text: Str) {
-  if text.is_empty() { return }
-  :sent(at_once) = Net.write_some(socket, text) else return
-  var rest = text.bytes[at_once..]
-  while not rest.is_empty() {
-    // A slow reader mustn't hold up a game, even one that begins to wait for them meanwhile.
-    limit = min(time_to_move(id), bowl.max_move_time)
-    if limit <= 0s { fail listener.EndReason.aborted }
-    match tasks.within(limit, () => net.write_counted(socket, rest, options.write_timeout)) {
-      :whole((:sent | :closed, _)) => return
-      :cut_short((_, count)) if not tasks.is_canceled() => rest = rest[count..]
-      else => fail listener.EndReason.aborted
+    // A line that ends a wait is run before the clock is checked again.
+    if wait_for_line(edit connection, session.id, edit last_input) {
+      run_next_line(edit connection, session.id)
     }
   }
 }
 
-fn has_output(id: ClientId) -> Bool { shared_state.read(Shared, state => state.has_output(id)) }
+// Runs the lines that have already arrived, and returns all that there is to send. It stops before
+// any read that might wait or fail, so that the replies so far are neither held up nor lost.
+fn run_burst(edit connection: listener.Connection, id: ClientId) -> Outbox {
+  var text = Text()
+  loop {
+    outbox = check_time_and_take_outbox(id)
+    text += outbox.text
+    if outbox.is_last or text.size >= max_batch_size or next_line(connection) is not :short {
+      return Outbox { text, is_last: outbox.is_last }
+    }
 
-// Whether a line can be read, or refused for its length, without waiting.
-fn has_line(connection: listener.Connection) -> Bool {
-  connection.buffered().has('\n') or connection.buffered_size() > max_line_size + "\r".size
+    run_next_line(edit connection, id)
+  }
 }
 
-// Whether the next read will neither wait nor fail.
-fn has_short_line(connection: listener.Connection) -> Bool {
-  connection.buffered().find('\n') is some(size) and size <= max_line_size
+// This comes between every two lines, so that no burst can put off a move's deadline.
+fn check_time_and_take_outbox(id: ClientId) -> Outbox {
+  shared_state.change(Shared, (state, tx) => {
+    state.cut_off_if_late(edit tx, id)
+    state.take_outbox(id)
+  })
 }
 
-// Waits for any byte, for something to send or for a move to be late. It fails if the client is
-// silent for too long.
-fn wait_for_input(
+fn next_line(connection: listener.Connection) -> NextLine {
+  match connection.buffered().find('\n') {
+    some(size) if size <= max_line_size => :short
+
+    // A line of the greatest size may have its CR, and still be waiting for its LF.
+    none if connection.buffered_size() <= max_line_size + "\r".size => :unfinished
+    else => :long
+  }
+}
+
+// Waits for any byte, for something to send or for a move to be late, unless there's a line to read
+// already. Returns whether there's one now. It fails if the client is silent for too long.
+fn wait_for_line(
   edit connection: listener.Connection,
   id: ClientId,
   edit last_input: MonotonicTime,
-) {
+) -> Bool {
+  if next_line(connection) is not :unfinished { return true }
+
   size_before = connection.buffered_size()
   event = connection.wait_for_more_input_or(
     state.output_for(id),
@@ -111,7 +117,36 @@ fn wait_for_input(
 
   // A game may have begun just as the time ran out, so ask again.
   if event is :timed_out and time_to_speak(id, last_input) <= 0s { fail listener.EndReason.idle }
+  next_line(connection) is not :unfinished
 }
+
+// The listener lets other connections run first, and may leave the line unread if there's something
+// to send.
+fn run_next_line(edit connection: listener.Connection, id: ClientId) {
+  line =
+    connection.read_line_or(max_line_size, state.output_for(id), () => has_output(id)) else return
+  run_line(id, line.utf8_lossy())
+}
+
+// What's sent to a client that has hung up is just dropped. Its last lines may have yet to be read,
+// and `Connection.send` would fail and take them with it.
+fn send(socket: net.Conn, id: ClientId, text: Str) {
+  if text.is_empty() { return }
+  :sent(at_once) = Net.write_some(socket, text) else return
+  var rest = text.bytes[at_once..]
+  while not rest.is_empty() {
+    // A slow reader mustn't hold up a game.
+    limit = min(time_to_move(id), deadline_check_interval)
+    if limit <= 0s { fail listener.EndReason.aborted }
+    match tasks.within(limit, () => net.write_counted(socket, rest, options.write_timeout)) {
+      :whole((:sent | :closed, _)) => return
+      :cut_short((_, count)) if not tasks.is_canceled() => rest = rest[count..]
+      else => fail listener.EndReason.aborted
+    }
+  }
+}
+
+fn has_output(id: ClientId) -> Bool { shared_state.read(Shared, state => state.has_output(id)) }
 
 fn time_to_move(id: ClientId) -> Duration {
   time_until(shared_state.read(Shared, state => state.move_deadline(id)))
