@@ -7,7 +7,7 @@ part bowl/seats, bowl/turns, bowl/deadlines, bowl/views, bowl/terms, proofs/secr
 import random
 import rate_limit { Window, WindowLimit }
 import ./command { Action, Name, RequestedTurns }
-import ./game { Game, Report, Seat }
+import ./game { Game, Report, Seat, adds_answer, would_even_out }
 import ./puzzle { PlayerCount, TurnLimit, max_players }
 import ./seat_key { SeatKey }
 import ./soup { Group }
@@ -60,11 +60,7 @@ pub type Bowl {
   game: Game? = none,  // only while one is under way
   pause: Pause? = none,
   arrivals: Window = Window.new(),
-
-  // Only `keep_time` sets these. The first is when the game began to wait for this proposal or
-  // these answers, or resumed if that's later.
-  wait_began: MonotonicTime = MonotonicTime.distant_past(),
-  last_game_ended: MonotonicTime = MonotonicTime.distant_past(),
+  timer: Timer = Timer {},
 }
   // A kept seat has its place and its name like any other.
   claim @players.size <= max_players and are_distinct(@players)

@@ -305,3 +305,25 @@ fn Game.finish_turn(edit self) -> Report? {
   @ballot = none
   Report { verdict, load: ballot.load, left: next.left }
 }
+
+// Whether the games differ by just this seat's answer. It's for the bowl's claims, which can't see
+// `has_no`, and so is the next.
+pub spec fn adds_answer(before: Game, after: Game, seat: Seat, is_yes: Bool) -> Bool {
+  identical(after, Game { ..before, ballot: after.ballot })
+    and before.ballot is some(earlier)
+    and after.ballot is some(later)
+    and later.load == earlier.load
+    and later.waiting_for == earlier.waiting_for.filter(each => each != seat)
+    and later.has_no == (earlier.has_no or not is_yes)
+}
+
+// Whether the games differ only in having heard a no, and `a` will have heard one after this
+// answer.
+pub spec fn would_even_out(a: Game, b: Game, is_yes: Bool) -> Bool {
+  identical(b, Game { ..a, ballot: b.ballot })
+    and a.ballot is some(x)
+    and b.ballot is some(y)
+    and x.load == y.load
+    and x.waiting_for == y.waiting_for
+    and (x.has_no or not is_yes)
+}

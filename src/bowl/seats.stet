@@ -85,7 +85,7 @@ pub fn Bowl.leave(
   }
 
   messages = see_off(edit @players, edit @game, place, how)
-  @keep_time(stage, now)
+  @timer.update(stage, @stage(), now)
   messages
 }
 
@@ -155,7 +155,7 @@ pub fn Bowl.come_back(edit self, id: ClientId, key: SeatKey, now: MonotonicTime)
 
   // A game that resumes gives its time afresh, and no other return adds any.
   claim if succeeds and @game is not none {
-    @wait_began == if old @is_paused() { now } else { old @wait_began }
+    @timer.wait_began == if old @is_paused() { now } else { old @timer.wait_began }
   }
 
   claim times_the_ending(old @timing(), @timing(), now)
@@ -223,7 +223,7 @@ pub fn Bowl.come_back(edit self, id: ClientId, key: SeatKey, now: MonotonicTime)
     messages += see_off(edit @players, edit @game, pause.place, pause.departure)
   }
 
-  @keep_time(stage, now)
+  @timer.update(stage, @stage(), now)
   Return { messages, replaced }
 }
 

@@ -91,6 +91,23 @@ spec fn has_same_progress(before: Game, after: Game) -> Bool {
     and after.ballot?.load == before.ballot?.load
 }
 
+// An answer that isn't the last is just added to the ballot, and only its sender hears of it.
+spec fn takes_quietly(
+  before: Game?,
+  after: Game?,
+  voter: Player,
+  is_yes: Bool,
+  sent: [Message],
+) -> Bool {
+  if before is some(earlier) and voter.seat is some(seat) and has_crew_to_move(earlier, seat) {
+    after is some(later)
+      and adds_answer(earlier, later, seat, is_yes)
+      and sent is [only]
+      and only.to == voter.id
+      and only.text == words.answer_is_in
+  }
+}
+
 spec fn keeps_limit(before: Game?, after: Game?) -> Bool {
   if before is some(earlier) and after is some(later) {
     later.puzzle.turn_limit == earlier.puzzle.turn_limit
@@ -125,23 +142,25 @@ spec fn waits_for_the_others(before: Game?, after: Game?, mover: Seat?) -> Bool 
   }
 }
 
-spec data Timing { game: Game?, wait_began: MonotonicTime, last_game_ended: MonotonicTime }
+spec data Timing { game: Game?, timer: Timer }
 
-spec fn Bowl.timing(self) -> Timing {
-  Timing { game: @game, wait_began: @wait_began, last_game_ended: @last_game_ended }
-}
+spec fn Bowl.timing(self) -> Timing { Timing { game: @game, timer: @timer } }
 
 // For how long. Whoever acts, and that includes the player who is awaited, only a new move gets new
 // time.
 spec fn times_each_move(before: Timing, after: Timing, now: MonotonicTime) -> Bool {
   if after.game is not none {
-    after.wait_began
-      == if awaits_same_move(before.game, after.game) { before.wait_began } else { now }
+    after.timer.wait_began
+      == if awaits_same_move(before.game, after.game) { before.timer.wait_began } else { now }
   }
 }
 
 // The end of a game gives everybody their quiet minutes in full, and nothing else at the bowl does.
 spec fn times_the_ending(before: Timing, after: Timing, now: MonotonicTime) -> Bool {
-  after.last_game_ended
-    == if before.game is not none and after.game is none { now } else { before.last_game_ended }
+  after.timer.last_game_ended
+    == if before.game is not none and after.game is none {
+      now
+    } else {
+      before.timer.last_game_ended
+    }
 }

@@ -7,8 +7,11 @@ pub fn Bowl.act(edit self, id: ClientId, action: Action, now: MonotonicTime) -> 
   claim times_the_ending(old @timing(), @timing(), now)
   claim identical(@arrivals, old @arrivals)
   claim if old @game is not none and @game is not none { identical(@players, old @players) }
-  claim if action is :start(_) and succeeds { @wait_began == now }
+  claim if action is :start(_) and succeeds { @timer.wait_began == now }
   claim keeps_limit(old @game, @game)
+  claim if action is :answer(is_yes) and succeeds {
+    takes_quietly(old @game, @game, old @player(id), is_yes, result)
+  }
 
   // A crew gets just the limit that it asks for, and a start that's refused changes nothing.
   claim if action is :start(turns) {
@@ -38,11 +41,19 @@ pub fn Bowl.act(edit self, id: ClientId, action: Action, now: MonotonicTime) -> 
     :answer(is_yes) => @answer(player, is_yes)
   }
 
-  @keep_time(stage, now)
+  @timer.update(stage, @stage(), now)
   messages
 }
 
 fn Bowl.start(edit self, starter: Player, turns: RequestedTurns?) -> List<Message> {
+  claim identical(self, Bowl { ..old self, players: @players, game: @game })
+  claim succeeds == (old (@game is none and @players.size >= 2) and turns is not some(1..=6))
+  claim if succeeds {
+    @game is some(game) and game.turns_used == 0 and puzzle.has_limit(game.puzzle, turns)
+  } else {
+    identical(self, old self)
+  }
+
   // A seed from the clock or a counter would let a player work out the other hands.
   claim if succeeds { random.new called }
   claim before random.new(seed) {
@@ -77,6 +88,7 @@ fn Bowl.propose(edit self, player: Player, load: Group) -> List<Message> {
       and player.seat == game.captain
       and game.ballot is none
       and game.position.can_load(load))
+  claim waits_for_the_others(old @game, @game, player.seat)
 
   edit game = @game else fail Refusal.no_game
   game.propose(player.seat else fail Refusal.watching, load)
@@ -95,6 +107,10 @@ fn Bowl.answer(edit self, player: Player, is_yes: Bool) -> List<Message> {
   proved require @pause is none
   claim succeeds
     == old (@game is some(game) and player.seat is some(seat) and game.is_waiting_for(seat))
+  claim waits_for_the_others(old @game, @game, player.seat)
+  claim if succeeds and player.id is not none {
+    takes_quietly(old @game, @game, player, is_yes, result)
+  }
 
   edit game = @game else fail Refusal.no_game
   game.answer(player.seat else fail Refusal.watching, is_yes)
@@ -132,9 +148,19 @@ fn end_turn_if_answered(edit players: List<Player>, edit current: Game?) -> List
   // While anybody who is here has yet to answer, the game goes on waiting for just those.
   claim if old current is some(before)
       and any seat: Seat { before.is_waiting_for(seat) and not before.absent.has(seat) } {
-    current is some(after) and after.ballot is not none and every seat: Seat {
-      after.is_waiting_for(seat) == (before.is_waiting_for(seat) and not before.absent.has(seat))
-    }
+    current is some(after)
+      and after.ballot is not none
+      and after.captain == before.captain
+      and every seat: Seat {
+        after.is_waiting_for(seat) == (before.is_waiting_for(seat) and not before.absent.has(seat))
+      }
+  }
+
+  // Otherwise a vote ends, and that's the end of the move.
+  claim if old current is some(before)
+      and before.ballot is some(ballot)
+      and every seat in ballot.waiting_for { before.absent.has(seat) } {
+    not awaits_same_move(old current, current)
   }
 
   edit game = current else panic("a game is under way")

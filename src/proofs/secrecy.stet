@@ -24,23 +24,40 @@ pub fn who_said_no_is_hidden(
   real_first = real.act(first, :answer(answers.0), times.0)
   both_first = both.act(first, :answer(false), times.0)
 
-  // Between the two answers, the bowls differ only in whether a no has been heard.
-  prove identical(real.players, bowl.players) and identical(both.players, bowl.players)
-  prove real.wait_began == both.wait_began and real.last_game_ended == both.last_game_ended
-  prove identical(real.arrivals, both.arrivals)
-  prove real.game is some(a)
-    and both.game is some(b)
-    and a.ballot is some(x)
-    and b.ballot is some(y)
-    and x.waiting_for == y.waiting_for
-    and x.load == y.load
-  real_second = real.act(second, :answer(answers.1), times.1)
-  both_second = both.act(second, :answer(false), times.1)
+  (real_second, both_second) =
+    second_answer_evens_out(edit real, edit both, second, answers.1, times.1)
   proof_only(
     identical(real_first, both_first)
       and identical(real_second, both_second)
       and identical(real, both)
   )
+}
+
+// Between the two answers, the bowls differ only in whether a no has been heard. After the second,
+// both have heard one.
+fn second_answer_evens_out(
+  edit real: Bowl,
+  edit both: Bowl,
+  id: ClientId,
+  is_yes: Bool,
+  now: MonotonicTime,
+) -> (List<Message>, List<Message>) {
+  proved require identical(both, Bowl { ..real, game: both.game }) and real.stage() == both.stage()
+  proved require real.game is some(a)
+    and both.game is some(b)
+    and seat_of(real, id) is some(seat)
+    and a.is_waiting_for(seat)
+    and would_even_out(a, b, is_yes)
+  claim succeeds and identical(result.0, result.1) and identical(real, both)
+
+  prove identical(real.player(id), both.player(id))
+  one = real.act(id, :answer(is_yes), now)
+  other = both.act(id, :answer(false), now)
+  prove identical(real.game, both.game)
+    and identical(real.players, both.players)
+    and identical(one, other)
+  prove real.stage() == both.stage()
+  (one, other)
 }
 
 spec fn seat_of(bowl: Bowl, id: ClientId) -> Seat? {
