@@ -68,16 +68,17 @@ pub fn handle_connection(edit connection: listener.Connection) {
 // Runs the lines that have already arrived, and returns all that there is to send. It stops before
 // any read that might wait or fail, so that the replies so far are neither held up nor lost.
 fn run_burst(edit connection: listener.Connection, id: ClientId) -> Outbox {
-  var text = Text()
-  loop {
-    outbox = check_time_and_take_outbox(id)
-    text += outbox.text
-    if outbox.is_last or text.size >= max_batch_size or next_line(connection) is not :short {
-      return Outbox { text, is_last: outbox.is_last }
-    }
-
+  var replies = check_time_and_take_outbox(id)
+  while not replies.is_last
+      and replies.text.size < max_batch_size
+      and next_line(connection) is :short {
     run_next_line(edit connection, id)
+    more = check_time_and_take_outbox(id)
+    replies.text += more.text
+    replies.is_last = more.is_last
   }
+
+  replies
 }
 
 // This comes between every two lines, so that no burst can put off a move's deadline.
