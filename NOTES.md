@@ -31,8 +31,8 @@ README.md has the rest.
   the same pair of passengers.
 
 ### Typing
-- Names have 1 to 20 of a-z, 0-9 and -. Upper case is read as lower case, in commands too. A comma
-  is read as a space.
+- Names have 1 to 20 of a-z, 0-9 and -, and no two at a bowl are the same. Upper case is read as lower
+  case, in commands too. A comma is read as a space.
 - TURNS is a number from 1 to 60, in digits, and may have leading zeros. `start` is refused first for
   having anything else after it, with a hint that offers 7 to 60. It's refused next for coming from
   somebody who isn't at a bowl, is at a game under way or is alone, and last for a limit of under 7.
@@ -42,8 +42,9 @@ README.md has the rest.
 - A mistyped command, or a load that the spoon can't take, costs no turn.
 
 ### Turns
-- The first captain is whoever has sat at the bowl longest. Players are skipped as captain while
-  they're away, and the last one left may finish alone.
+- The first captain is whoever has sat at the bowl longest. The captaincy goes round the bowl, and skips
+  those who have left or are away. The last player may finish alone.
+- A turn ends as soon as all who are still there have answered.
 - A captain may propose a load that breaks their own condition.
 - After a spill, each player is told privately which of their own conditions it broke.
 - A crew that lands on its last turn wins. A spill on the last turn costs just that turn.
@@ -56,8 +57,9 @@ README.md has the rest.
   is gone unless its game is paused, so the next to join under its name begins a new count.
 - A key is 12 random characters of a-z and 0-9, and tells nothing about the puzzle or another key. It
   works until the game ends, or its player types `leave` or `quit`.
-- However a player goes, their conditions still hold, and the cook answers truthfully for them. A seat
-  that's kept is listed as away, and takes one of the five places.
+- However a player goes, it costs no turn, and a proposal or an answer that they've given stands. Their
+  conditions still hold, and the cook answers truthfully for them.
+- A seat that's kept is listed as away, and takes one of the five places.
 - `back` gives a connection the seat's name, conditions and place in the order, and costs no turn. The
   cook's answers stand, and a captaincy that has passed on isn't returned.
 - If the seat still has a connection, that one is closed, and nothing more that it sends counts. This
